@@ -7,7 +7,17 @@ pub type Time = Int where -576_460_752_304 <= it <= 576_460_752_303
 pub type Minutes = u32
 pub type Storage = cold | warm
 
-pub type Event = taken_in | moved(Storage)
+// A number is never used again, so a late answer to one offer can't be taken for the next.
+pub type OfferNumber = Int
+
+pub data Offer { number: OfferNumber, receiver: Station }
+
+pub type Event =
+  | taken_in
+  | moved(Storage)
+  | offered(Offer)
+  | accepted(OfferNumber, Storage)
+  | canceled(OfferNumber)
 
 // What a station did, and how the parcel stood from then until the next step.
 pub data Step {
@@ -17,13 +27,47 @@ pub data Step {
   keeper: Station,
   storage: Storage,
   warm_seconds: Size,
+  open_offer: Offer? = none,
 }
 
-pub type Refusal = already_taken_in | not_the_keeper
+pub type Refusal =
+  | already_taken_in
+  | not_the_keeper
+  | offered_to_itself
+  | already_offered(Offer)
+  | not_on_offer(OfferNumber)
+  | not_the_receiver(Offer)
+  | beyond_allowance
 
 pub type Parcel { pub readonly allowance: Minutes, pub readonly steps: List<Step> }
   claim @steps.size > 0 and @steps[0].warm_seconds == 0
   claim every i in 1..@steps.size { carries_warm_time(@steps[i - 1], @steps[i]) }
+  claim @steps[0].open_offer is none and @steps[0].keeper == @steps[0].station
+  claim every i in 1..@steps.size { changes_keeper_only_by_acceptance(@steps[i - 1], @steps[i]) }
+  claim every i in 1..@steps.size { is_offered_only_by_keeper(@steps[i - 1], @steps[i]) }
+  claim every i in 1..@steps.size { respects_allowance(@steps[i - 1], @steps[i], @allowance) }
+
+spec fn changes_keeper_only_by_acceptance(before: Step, after: Step) -> Bool {
+  :accepted(number, _) = after.event else return after.keeper == before.keeper
+  offer = before.open_offer else return false
+  offer.number == number and offer.receiver == after.station and after.keeper == after.station
+}
+
+// Only the keeper opens an offer, and neither an acceptance nor a cancellation leaves one open.
+spec fn is_offered_only_by_keeper(before: Step, after: Step) -> Bool {
+  match after.event {
+    :offered(offer) =>
+      after.station == before.keeper and before.open_offer is none and after.open_offer == offer
+    :accepted(number, _) | :canceled(number) =>
+      before.open_offer?.number == number and after.open_offer is none
+    :taken_in | :moved(_) => after.open_offer == before.open_offer
+  }
+}
+
+spec fn respects_allowance(before: Step, after: Step, allowance: Minutes) -> Bool {
+  if after.warm_seconds <= allowance * 60 { return true }
+  after.keeper == before.keeper or after.keeper.kind is :inspection
+}
 
 spec fn carries_warm_time(before: Step, after: Step) -> Bool {
   warm_between = if before.storage is :warm { after.at - before.at } else { 0 }
@@ -74,19 +118,87 @@ pub fn Parcel.seconds_left(self, now: Time) -> Int {
   Int(@allowance) * 60 - @latest().warm_seconds_at(now)
 }
 
+pub fn Parcel.is_beyond_allowance(self, now: Time) -> Bool {
+  require @latest().at <= now
+
+  @seconds_left(now) < 0
+}
+
 // Returns why the station may not record this event, if it may not.
-pub fn Parcel.refusal(self, station: Station, event: Event) -> Refusal? {
+pub fn Parcel.refusal(self, station: Station, event: Event, now: Time) -> Refusal? {
+  require @latest().at <= now
+
+  // A receiver can always accept a parcel that's within its allowance, and inspection any parcel.
+  claim if event is :accepted(number, _) and @latest().open_offer is some(offer) {
+    (result is none)
+      == (offer.number == number
+        and offer.receiver == station
+        and (@seconds_left(now) >= 0 or station.kind is :inspection))
+  }
+
+  latest = @latest()
   match event {
     :taken_in => :already_taken_in
-    :moved(_) => if station != @latest().keeper { :not_the_keeper } else { none }
+    :moved(_) => latest.unless_kept_by(station)
+    :offered(offer) if offer.receiver == station => :offered_to_itself
+    :offered(offer) => latest.unless_kept_by(station)
+      else latest.unless_free()
+      else @unless_fit_for(offer.receiver, now)
+
+    // The allowance is checked again, since it may have run out while the offer was open.
+    :accepted(number, _) =>
+      latest.unless_offered_to(station, number) else @unless_fit_for(station, now)
+    :canceled(number) if not latest.is_on_offer(number) => :not_on_offer(number)
+    :canceled(_) => latest.unless_kept_by(station)
+  }
+}
+
+pub fn Step.is_on_offer(self, number: OfferNumber) -> Bool { @open_offer?.number == number }
+
+fn Step.unless_kept_by(self, station: Station) -> Refusal? {
+  if @keeper == station { none } else { :not_the_keeper }
+}
+
+fn Step.unless_free(self) -> Refusal? { :already_offered(try @open_offer) }
+
+fn Step.unless_offered_to(self, station: Station, number: OfferNumber) -> Refusal? {
+  match @open_offer {
+    some(offer) if offer.number == number => if offer.receiver == station {
+      none
+    } else {
+      :not_the_receiver(offer)
+    }
+    else => :not_on_offer(number)
+  }
+}
+
+fn Parcel.unless_fit_for(self, receiver: Station, now: Time) -> Refusal? {
+  require @latest().at <= now
+
+  if @is_beyond_allowance(now) and receiver.kind is not :inspection {
+    :beyond_allowance
+  } else {
+    none
   }
 }
 
 pub fn Parcel.record(edit self, station: Station, event: Event, now: Time) {
   require @latest().at <= now
-  proved require @refusal(station, event) is none
+  proved require @refusal(station, event, now) is none
+
+  claim @continues(old self) and @steps.size == old @steps.size + 1
+  claim @latest().at == now and @latest().station == station and @latest().event == event
+  claim @latest().storage == match event {
+    :moved(storage) | :accepted(_, storage) => storage
+    else => (old self).latest().storage
+  }
 
   @steps.push(@latest().followed_by(station, event, now))
+}
+
+// Nothing in the earlier parcel's record has been changed or lost.
+pub spec fn Parcel.continues(self, earlier: Parcel) -> Bool {
+  @allowance == earlier.allowance and earlier.steps.is_prefix_of(@steps)
 }
 
 fn Step.followed_by(self, station: Station, event: Event, now: Time) -> Step {
@@ -96,6 +208,9 @@ fn Step.followed_by(self, station: Station, event: Event, now: Time) -> Step {
   match event {
     :taken_in => {}
     :moved(storage) => next.storage = storage
+    :offered(offer) => next.open_offer = offer
+    :accepted(_, storage) => next = Step { ..next, keeper: station, storage, open_offer: none }
+    :canceled(_) => next.open_offer = none
   }
 
   next

@@ -2,12 +2,13 @@ import ./helpers { station }
 
 fn depot() -> Station { station("depot", :depot) }
 fn van() -> Station { station("van", :van) }
+fn lab() -> Station { station("lab", :inspection) }
 
 // A parcel with ten minutes' allowance, which the depot left on the dock at time 0.
 fn on_the_dock() -> Parcel { Parcel.new(10, depot(), :warm, 0) }
 
 fn Parcel.attempt(edit self, actor: Station, event: Event, now: Time) -> Refusal? {
-  refusal = @refusal(actor, event)
+  refusal = @refusal(actor, event, now)
   if refusal is none { @record(actor, event, now) }
   refusal
 }
@@ -34,4 +35,56 @@ test "only the keeper moves a parcel" {
 test "the longest stay and the largest allowance fit" {
   parcel = Parcel.new(0xffff_ffff, depot(), :warm, -576_460_752_304)
   expect parcel.seconds_left(576_460_752_303) == -895_223_466_907
+}
+
+fn offer(number: OfferNumber, receiver: Station) -> Event { :offered(Offer { number, receiver }) }
+
+fn offered_to_van() -> Parcel {
+  var parcel = on_the_dock()
+  expect parcel.attempt(depot(), offer(1, van()), 0) is none
+  parcel
+}
+
+test "the sender keeps a parcel until it's accepted, and its warm time goes with it" {
+  var parcel = offered_to_van()
+  expect parcel.latest().keeper == depot()
+  expect parcel.attempt(van(), :accepted(1, :warm), 100) is none
+  expect parcel.latest().keeper == van() and parcel.seconds_left(150) == 450
+}
+
+test "of an acceptance and a cancellation, the first wins" {
+  var accepted = offered_to_van(), canceled = offered_to_van()
+  expect accepted.attempt(van(), :accepted(1, :cold), 5) is none
+  expect accepted.attempt(depot(), :canceled(1), 5) == :not_on_offer(1)
+  expect canceled.attempt(depot(), :canceled(1), 5) is none
+  expect canceled.attempt(van(), :accepted(1, :cold), 5) == :not_on_offer(1)
+}
+
+test "a late answer to a canceled offer doesn't accept the next one" {
+  var parcel = offered_to_van()
+  expect parcel.attempt(depot(), :canceled(1), 1) is none
+  expect parcel.attempt(depot(), offer(2, van()), 2) is none
+  expect parcel.attempt(van(), :accepted(1, :cold), 3) == :not_on_offer(1)
+}
+
+test "each side of an offer can only play its own part" {
+  var parcel = offered_to_van()
+  expect parcel.attempt(each(depot(), lab()), :accepted(1, :cold), 1) is some(:not_the_receiver(_))
+  expect parcel.attempt(van(), :canceled(1), 1) == :not_the_keeper
+  expect parcel.attempt(van(), offer(2, lab()), 1) == :not_the_keeper
+  expect parcel.attempt(depot(), offer(2, lab()), 1) is some(:already_offered(_))
+  expect on_the_dock().refusal(depot(), offer(1, depot()), 1) == :offered_to_itself
+}
+
+test "a parcel may use all of its allowance, but not a second more" {
+  expect offered_to_van().refusal(van(), :accepted(1, :cold), 600) is none
+  expect offered_to_van().refusal(van(), :accepted(1, :cold), 601) == :beyond_allowance
+}
+
+test "a parcel beyond its allowance goes to inspection, and no further" {
+  var parcel = on_the_dock()
+  expect parcel.attempt(depot(), offer(1, van()), 601) == :beyond_allowance
+  expect parcel.attempt(depot(), offer(1, lab()), 601) is none
+  expect parcel.attempt(lab(), :accepted(1, :cold), 602) is none
+  expect parcel.attempt(lab(), offer(2, depot()), 603) == :beyond_allowance
 }
