@@ -90,7 +90,7 @@ spec fn count_warm_seconds(steps: [Step], until: Int) -> Int {
 pub fn Parcel.new(allowance: Minutes, keeper: Station, storage: Storage, at: Time) -> Parcel {
   claim result.allowance == allowance and result.steps.size == 1
   claim result.latest().keeper == keeper and result.latest().storage == storage
-  claim result.latest().at == at
+  claim result.latest().station == keeper and result.latest().at == at
 
   intake = Step { at, station: keeper, event: :taken_in, keeper, storage, warm_seconds: 0 }
   Parcel { allowance, steps: [intake] }
