@@ -1,0 +1,31 @@
+// The time that the journal goes by. It follows the date, except that setting the date back neither
+// turns it back nor stops it, since parcels go on warming meanwhile.
+import io
+import unix
+
+// One reading of the machine's clocks. Two uptimes can be compared only if they're of one boot.
+pub data Stamp { at: Moment, boot: Text, uptime_micros: Size }
+
+pub fn Stamp.read() -> Stamp {
+  boot = io.read_text("/proc/sys/kernel/random/boot_id")
+  Stamp {
+    at: Clock.now(),
+    boot: boot.trim(),
+    uptime_micros: unix.Process.read_clock(:since_boot) / 1000,
+  }
+}
+
+// Moves this reading forward, if that's needed for it to follow the previous one.
+pub fn Stamp.following(self, previous: Stamp?) -> Stamp {
+  claim result.at >= @at
+  claim if previous is some(earlier) { result.at >= earlier.at }
+
+  earlier = previous else return self
+  micros_since = if @boot == earlier.boot {
+    max(@uptime_micros - earlier.uptime_micros, 0)
+  } else {
+    0
+  }
+
+  Stamp { ..self, at: max(@at, earlier.at + micros_since * 1us) }
+}

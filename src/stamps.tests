@@ -1,0 +1,21 @@
+fn stamp(seconds: Int, boot: Str, uptime: Duration) -> Stamp {
+  Stamp { at: Moment.from_seconds(seconds), boot, uptime_micros: uptime.micros() }
+}
+
+test "a date that has moved forward is believed" {
+  reading = stamp(each(1060, 9_000_000_000), "a", 70s)
+  expect reading.following(stamp(1000, "a", 10s)) == reading
+  expect reading.following(none) == reading
+}
+
+test "time goes on passing when the date is set back" {
+  expect stamp(500, "a", 70s).following(stamp(1000, "a", 10s)) == stamp(1060, "a", 70s)
+}
+
+test "another boot's uptime says nothing" {
+  expect stamp(500, "b", each(1s, 70s)).following(stamp(1000, "a", 10s)).at.seconds() == 1000
+}
+
+test "a reading that was taken just before the latest record isn't earlier than it" {
+  expect stamp(999, "a", 9s).following(stamp(1000, "a", 10s)).at.seconds() == 1000
+}
