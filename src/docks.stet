@@ -1,0 +1,83 @@
+// A process's view of the shared folder: the ledger that the journal's entries add up to.
+import json { Json }
+import ./journals { Journal }
+import ./ledgers { Ledger, Request }
+import ./parcels { Time }
+import ./stamps { Stamp }
+
+data Entry { stamp: Stamp, request: Request }
+
+Entry is Json { is_saved = true }
+
+// A line has the right checksum, but this program couldn't have written it.
+pub data BadEntry { line: Int }
+
+// The ledger's time is that of the latest entry, so that every process replays the next one alike.
+type Replay { ledger: Ledger, latest: Stamp? = none }
+
+fn Replay.apply(edit self, entry: Entry) {
+  claim if succeeds { Ledger.apply(request: entry.request) returned _ }
+
+  @ledger.advance_to(entry.stamp.at.seconds())
+  @ledger.apply(entry.request)
+  @latest = entry.stamp
+}
+
+fn Replay.read(edit self, record: [u8], line: Int) -> Request {
+  entry = json.decode_saved<Entry>(record) catch _ { fail BadEntry { line } }
+  if entry.stamp.at.seconds() < @ledger.now { fail BadEntry { line } }
+  @apply(entry) catch _ { fail BadEntry { line } }
+  entry.request
+}
+
+pub type Dock { journal: Journal, replay: Replay }
+
+// Nothing is read until the first `catch_up` or `submit`.
+pub fn Dock.open(folder: Path) -> Dock {
+  Dock { journal: Journal.open(folder), replay: Replay { ledger: Ledger.new() } }
+}
+
+pub fn Dock.ledger(self) -> read Ledger { @replay.ledger }
+
+// Applies the new entries, and calls `observe` after each. Returns a time at which the ledger was
+// up to date.
+pub fn Dock.catch_up(edit self, observe: fn(Ledger, Request) = ignore) -> Time {
+  reading = Stamp.read()
+  @journal.read_new((record, line) => {
+    request = @replay.read(record, line)
+    observe(@replay.ledger, request)
+  })
+
+  reading.following(@replay.latest).at.seconds()
+}
+
+pub fn ignore(_ledger: Ledger, _request: Request) {}
+
+// Records the request that `decide` makes. No other process can write between the ledger that it
+// sees and that record. After a failure, the ledger may be ahead of the journal, so drop the Dock.
+pub fn Dock.submit<E>(edit self, decide: pure fn(Ledger) -> Request fails E) -> Request {
+  // Nothing is written unless the rules have allowed it.
+  claim before Journal.append(_, _, record) {
+    last Replay.apply(_, entry) returned _ and record == json.encode(entry).bytes
+  }
+
+  claim if succeeds { Journal.append returned _ }
+
+  _ = @catch_up()  // The long replay comes before the turn, so that it holds nobody up.
+  var turn = @journal.take_turn((record, line) => { _ = @replay.read(record, line) })
+  stamp = Stamp.read().following(@replay.latest)
+  @replay.ledger.advance_to(stamp.at.seconds())
+
+  entry = Entry { stamp, request: decide(@replay.ledger) }
+  @replay.apply(entry)
+  @journal.append(edit turn, json.encode(entry))
+  entry.request
+}
+
+// Returns the ledger as it stands now, for a report.
+pub fn snapshot(folder: Path) -> Ledger {
+  var dock = Dock.open(folder)
+  now = dock.catch_up()
+  dock.replay.ledger.advance_to(now)
+  dock.replay.ledger
+}

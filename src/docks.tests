@@ -1,0 +1,49 @@
+import io
+import system { FakeDisk }
+import unix { FakeProcess, Process }
+import ./helpers { name, request }
+
+fn booted_disk() -> FakeDisk {
+  var disk = FakeDisk.new()
+  disk.files["/proc/sys/kernel/random/boot_id"] = copy "first\n".bytes
+  disk
+}
+
+with Fs, Disk, FileInfo, FileControl = booted_disk(), Process = FakeProcess.new()
+
+fn with_depot() -> Dock {
+  journals.create("dock")
+  var dock = Dock.open("dock")
+  _ = dock.submit(_ => request("depot", :register(:depot)))
+  dock
+}
+
+test "a request is judged by what other processes have recorded since" {
+  var first = with_depot(), second = Dock.open("dock")
+  _ = second.submit(_ => request("depot", :intake(10, :cold), "a"))
+  expect first.submit(_ => request("depot", :intake(99, :cold), "a")) fails ledgers.Rejection(_)
+  expect snapshot("dock").parcel(name("a")).allowance == 10
+}
+
+test "an entry reads back as it was, to the microsecond" (stamp: Stamp) {
+  entry = Entry { stamp, request: request("depot", :offer(name("カゴ\"7"), name("van")), "a b") }
+  expect json.decode_saved<Entry>(json.encode(entry)) == entry
+}
+
+test "a line that's unreadable, out of order or against the rules stops the replay" {
+  var dock = with_depot()
+  stamp = Stamp.read()
+  record = each(
+    "nonsense",
+    json.encode(Entry { stamp, request: request("depot", :move(:cold), "a") }),
+    json.encode(Entry {
+      stamp: Stamp { ..stamp, at: stamp.at - 1m },
+      request: request("van", :register(:van)),
+    }),
+  )
+
+  var turn = dock.journal.take_turn((_, _) => {})
+  dock.journal.append(edit turn, record)
+  _ = take turn
+  expect snapshot("dock") fails BadEntry { line: 2 }
+}
