@@ -1,2 +1,44 @@
-// The commands come once the rules that they apply are in place.
-fn main() {}
+// handover FOLDER COMMAND
+//
+// Reads the command line, runs the command, and turns a failure into a message and an exit code.
+import cli
+import io
+import zone
+import ./arguments { Arguments }
+import ./commands
+import ./docks
+import ./histories
+import ./journals
+import ./ledgers
+import ./output
+import ./wording
+
+const refused: u8 = 1
+const misused: u8 = 2
+const broken: u8 = 3
+
+fn complain(exit_code: u8, lines: [Text]) -> u8 {
+  for line in lines { io.print_error("handover: {line}") }
+  exit_code
+}
+
+fn main() -> u8 {
+  Arguments { folder, command } = cli.read<Arguments>("handover") catch e { return cli.report(e) }
+  commands.run(folder.path(), command) catch failure {
+    return match failure {
+      ledgers.Rejection(rejection) => complain(refused, wording.rejection(rejection))
+      histories.FutureTime(_) => complain(refused, ["that time hasn't come yet"])
+      zone.UnknownZone(e) => complain(misused, ["{e}"])
+      journals.Damage(:bad_checksum(line)) =>
+        complain(broken, ["line {line} of the journal is damaged"])
+      journals.Damage(:rewritten) => complain(broken, ["the journal was replaced or cut short"])
+      docks.BadEntry(entry) =>
+        complain(broken, ["line {entry.line} of the journal can't be replayed"])
+      output.Lost(lost) =>
+        complain(broken, ["output was lost, but any change was recorded: {lost.cause}"])
+      io.Error(e) => complain(broken, ["{e.unquoted()}"])
+    }
+  }
+
+  0
+}

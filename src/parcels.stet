@@ -98,6 +98,19 @@ pub fn Parcel.new(allowance: Minutes, keeper: Station, storage: Storage, at: Tim
 
 pub fn Parcel.latest(self) -> read Step { @steps[@steps.size - 1] }
 
+// The record as it stood at a past time, which is none before the intake.
+pub fn Parcel.as_of(self, time: Time) -> Parcel? {
+  claim if result is some(earlier) { @continues(earlier) and earlier.latest().at <= time }
+  claim if @steps.get(result?.steps.size else 0) is some(next) { next.at > time }
+
+  count = @steps.find_where(step => step.at > time) else @steps.size
+  if count == 0 {
+    none
+  } else {
+    Parcel { allowance: @allowance, steps: copy @steps[..count] }
+  }
+}
+
 pub fn Step.is_warming(self) -> Bool { @storage is :warm }
 
 // The parcel's warm time at `now`, if no other step comes first.

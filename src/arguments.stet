@@ -1,0 +1,49 @@
+// The command line. The comments beside cases and fields are its help.
+import cli { Cli }
+import ./names { Name }
+import ./parcels { Minutes, Storage }
+import ./stations { Kind }
+
+// Passes chilled parcels between the stations that share FOLDER, by offer and acceptance.
+pub data Arguments { folder: cli.File, command: Command }
+
+pub Arguments is Cli { folder as "FOLDER", command as "COMMAND" }
+
+pub type Command =
+  | register(Register)  // add a depot, a van or an inspection station
+  | intake(Intake)      // become the first keeper of new parcels
+  | move(Move)          // move parcels into or out of cold storage
+  | history(History)    // print who has kept parcels, and how long they were warm
+
+pub type Parcels = List<Name> where it.size > 0
+
+pub data Register { name: Name, kind: Kind }
+
+pub Register is Cli { name as "STATION", kind as "--kind" }
+
+pub data Intake {
+  station: Name,
+  allowance: Minutes,  // how long each parcel may be warm in all
+  storage: Storage,
+  parcels: Parcels,
+}
+
+pub Intake is Cli {
+  station as "--as STATION"
+  allowance as "--allowance MINUTES"
+  storage as "--into"
+  parcels as "PARCEL"
+}
+
+pub data Move { station: Name, storage: Storage, parcels: Parcels }
+
+pub Move is Cli {
+  station as "--as STATION", storage as "--into", parcels as "PARCEL"
+}
+
+pub data History {
+  at: Moment?,  // stop at this time, such as 2027-01-08T06:30:00+09:00
+  parcels: Parcels,
+}
+
+pub History is Cli { at as "--at TIME", parcels as "PARCEL" }

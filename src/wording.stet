@@ -1,0 +1,49 @@
+// The words that reports and messages share.
+import zone { Zone }
+import ./ledgers { Rejection }
+import ./parcels { Refusal, Step, Time }
+
+pub fn time(at: Time, local: Zone) -> Text {
+  local.format("%Y-%m-%dT%H:%M:%S%:z", Moment.from_seconds(at))
+}
+
+pub fn duration(seconds: Size) -> Text { "{seconds / 60}m{(seconds % 60).zero_pad(2)}s" }
+
+pub fn time_left(seconds: Int) -> Text {
+  if seconds < 0 { "{duration(-seconds)} over" } else { "{duration(seconds)} left" }
+}
+
+pub fn event(step: Step) -> Text {
+  station = step.station.name
+  match step.event {
+    :taken_in => "taken in by {station}"
+    :moved(:cold) => "moved into cold storage by {station}"
+    :moved(:warm) => "moved out of cold storage by {station}"
+    :offered(offer) => "offered to {offer.receiver.name} by {station} (offer {offer.number})"
+    :accepted(number, _) => "accepted by {station} (offer {number})"
+    :canceled(number) => "canceled by {station} (offer {number})"
+  }
+}
+
+// Returns one line for each thing that's wrong.
+pub fn rejection(rejected: Rejection) -> List<Text> {
+  match rejected {
+    :already_registered(name) => ["{name} is already registered"]
+    :unknown_station(name) => ["there's no station {name}"]
+    :unknown_parcel(name) => ["there's no parcel {name}"]
+    :unknown_offer(number) => ["there's no offer {number}"]
+    :refused(refusals) => refusals.map(((name, reason)) => "{name} {refusal(reason)}")
+  }
+}
+
+fn refusal(reason: Refusal) -> Text {
+  match reason {
+    :already_taken_in => "has already been taken in"
+    :not_the_keeper => "is kept by another station"
+    :offered_to_itself => "can't be offered by a station to itself"
+    :already_offered(offer) => "is already offered to {offer.receiver.name} (offer {offer.number})"
+    :not_on_offer(number) => "isn't open on offer {number}"
+    :not_the_receiver(offer) => "is offered to {offer.receiver.name}"
+    :beyond_allowance => "is beyond its allowance, and can only go to inspection"
+  }
+}
