@@ -1,7 +1,7 @@
 // The command line. The comments beside cases and fields are its help.
 import cli { Cli }
 import ./names { Name }
-import ./parcels { Minutes, Storage }
+import ./parcels { Minutes, OfferNumber, Storage }
 import ./stations { Kind }
 
 // Passes chilled parcels between the stations that share FOLDER, by offer and acceptance.
@@ -13,6 +13,9 @@ pub type Command =
   | register(Register)  // add a depot, a van or an inspection station
   | intake(Intake)      // become the first keeper of new parcels
   | move(Move)          // move parcels into or out of cold storage
+  | offer(Offer)        // offer a cage of parcels to another station
+  | accept(Accept)      // become the keeper of the named parcels of an offer, or of all that can go
+  | cancel(Cancel)      // withdraw the named parcels of an offer, or all that are still open
   | history(History)    // print who has kept parcels, and how long they were warm
 
 pub type Parcels = List<Name> where it.size > 0
@@ -39,6 +42,30 @@ pub data Move { station: Name, storage: Storage, parcels: Parcels }
 
 pub Move is Cli {
   station as "--as STATION", storage as "--into", parcels as "PARCEL"
+}
+
+pub data Offer { station: Name, receiver: Name, cage: Name, parcels: Parcels }
+
+pub Offer is Cli {
+  station as "--as STATION"
+  receiver as "--to STATION"
+  cage as "--cage LABEL"
+  parcels as "PARCEL"
+}
+
+pub data Accept { station: Name, storage: Storage, number: OfferNumber, parcels: List<Name> }
+
+pub Accept is Cli {
+  station as "--as STATION"
+  storage as "--into"
+  number as "OFFER"
+  parcels as "PARCEL"
+}
+
+pub data Cancel { station: Name, number: OfferNumber, parcels: List<Name> }
+
+pub Cancel is Cli {
+  station as "--as STATION", number as "OFFER", parcels as "PARCEL"
 }
 
 pub data History {

@@ -1,21 +1,30 @@
 // What each command does.
 import system
 import zone
-import ./arguments { Command, History, Intake, Move, Register }
+import ./arguments { Accept, Cancel, Command, History, Intake, Move, Offer, Register }
 import ./docks { Dock }
 import ./histories
 import ./journals
 import ./ledgers { Action, Request }
 import ./names { Name }
+import ./offers
 import ./output { print }
 
-pub fn run(folder: Path, command: Command) {
+// `partial` means that a command about a whole cage didn't get its way with every parcel.
+pub type Outcome = complete | partial
+
+pub fn run(folder: Path, command: Command) -> Outcome {
   match command {
     :register(options) => register(folder, options)
     :intake(options) => take_in(folder, options)
     :move(options) => move(folder, options)
+    :offer(options) => offer(folder, options)
+    :accept(options) => return accept(folder, options)
+    :cancel(options) => return cancel(folder, options)
     :history(options) => print_histories(folder, options)
   }
+
+  :complete
 }
 
 fn register(folder: Path, options: Register) {
@@ -37,6 +46,46 @@ fn record(folder: Path, station: Name, action: Action, parcels: [Name]) {
   var dock = Dock.open(folder)
   request = dock.submit(_ => Request { station, action, parcels: Set.of(parcels) })
   print(histories.latest_steps(dock.ledger(), request.parcels.keys()))
+}
+
+fn offer(folder: Path, options: Offer) {
+  Offer { station, receiver, cage, parcels } = options
+  var dock = Dock.open(folder)
+  _ = dock.submit(_ => Request {
+    station,
+    action: :offer(cage, receiver),
+    parcels: Set.of(parcels),
+  })
+
+  print(offers.report(dock.ledger(), dock.ledger().latest_offer()))
+}
+
+fn accept(folder: Path, options: Accept) -> Outcome {
+  Accept { station, storage, number, parcels } = options
+  action = Action.accept(number, storage)
+  if not parcels.is_empty() {
+    record(folder, station, action, parcels)
+    return :complete
+  }
+
+  var dock = Dock.open(folder)
+  _ = dock.submit(ledger => Request { station, action, parcels: offers.to_accept(ledger, number) })
+  print(offers.report(dock.ledger(), number))
+  if offers.acceptance(dock.ledger(), number) is :whole { :complete } else { :partial }
+}
+
+fn cancel(folder: Path, options: Cancel) -> Outcome {
+  Cancel { station, number, parcels } = options
+  action = Action.cancel(number)
+  if not parcels.is_empty() {
+    record(folder, station, action, parcels)
+    return :complete
+  }
+
+  var dock = Dock.open(folder)
+  _ = dock.submit(ledger => Request { station, action, parcels: offers.to_close(ledger, number) })
+  print(offers.report(dock.ledger(), number))
+  if offers.acceptance(dock.ledger(), number) is :nothing { :complete } else { :partial }
 }
 
 fn print_histories(folder: Path, options: History) {

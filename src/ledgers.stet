@@ -46,6 +46,8 @@ pub fn Ledger.parcel(self, name: Name) -> read Parcel {
   @parcels.get(name) else fail Rejection.unknown_parcel(name)
 }
 
+pub fn Ledger.latest_offer(self) -> OfferNumber { @cages.size }
+
 pub fn Ledger.cage(self, number: OfferNumber) -> read Cage {
   if not 1 <= number <= @cages.size { fail Rejection.unknown_offer(number) }
   @cages[number - 1]
@@ -120,7 +122,7 @@ fn Ledger.take_in(edit self, request: Request, allowance: Minutes, storage: Stor
 
 fn Ledger.offer(edit self, request: Request, label: Name, receiver: Name) {
   sender = @station(request.station)
-  offer = Offer { number: @cages.size + 1, receiver: @station(receiver) }
+  offer = Offer { number: @latest_offer() + 1, receiver: @station(receiver) }
   @record(sender, :offered(offer), request.parcels)
   @cages.push(Cage { label, sender, offer, offered_at: @now, parcels: request.parcels.keys() })
 }

@@ -16,6 +16,7 @@ import ./wording
 const refused: u8 = 1
 const misused: u8 = 2
 const broken: u8 = 3
+const partial: u8 = 4
 
 fn complain(exit_code: u8, lines: [Text]) -> u8 {
   for line in lines { io.print_error("handover: {line}") }
@@ -24,7 +25,7 @@ fn complain(exit_code: u8, lines: [Text]) -> u8 {
 
 fn main() -> u8 {
   Arguments { folder, command } = cli.read<Arguments>("handover") catch e { return cli.report(e) }
-  commands.run(folder.path(), command) catch failure {
+  outcome = commands.run(folder.path(), command) catch failure {
     return match failure {
       ledgers.Rejection(rejection) => complain(refused, wording.rejection(rejection))
       histories.FutureTime(_) => complain(refused, ["that time hasn't come yet"])
@@ -40,5 +41,5 @@ fn main() -> u8 {
     }
   }
 
-  0
+  if outcome is :partial { partial } else { 0 }
 }

@@ -82,3 +82,64 @@ test "each kind of failure has its exit code, and writes nothing" with scenarios
     expect handover("history a") == failure(3, "line 3 of the journal is damaged")
   })
 }
+
+const offer_all = "offer --as depot --to van --cage c1 a b c"
+
+test "a whole cage is handed over, and its warm time goes with it" with scenarios {
+  with_dock(() => {
+    _ = ok("move --as depot --into warm a")
+    expect ok(offer_all).starts_with("offer 1: cage c1 from depot to van\n  a: open\n")
+    wait(2m)
+    expect ok("history a").contains("kept by depot")
+    _ = ok("accept --as van --into warm 1")
+    wait(3m)
+    expect ok("history a").contains("kept by van, warm, 5m00s left")
+    expect ok("history b").contains("kept by van, warm, 7m00s left")
+  })
+}
+
+test "each side is told what the other did first" with scenarios {
+  with_dock(() => {
+    _ = ok(offer_all)
+    _ = ok("cancel --as depot 1 b")
+    expect handover("accept --as van --into cold 1 a b")
+      == failure(1, "b was already canceled by depot (offer 1)")
+    _ = ok("accept --as van --into cold 1 a")
+    expect handover("cancel --as depot 1 a")
+      == failure(1, "a was already accepted by van (offer 1)")
+
+    stdout = "offer 1: cage c1 from depot to van\n  a: accepted\n  b: canceled\n  c: canceled\n"
+    expect handover("cancel --as depot 1") == CommandResult { exit_code: 4, stdout }
+    late = handover("accept --as van --into cold 1")
+    expect late.exit_code == 1 and late.stderr.lines().size == 3
+    expect handover("cancel --as depot 2") == failure(1, "there's no offer 2")
+  })
+}
+
+test "a parcel that runs out while it's on offer stays behind, and goes to inspection"
+    with scenarios {
+  with_dock(() => {
+    _ = ok("move --as depot --into warm b")
+    _ = ok(offer_all)
+    wait(11m)
+    accepted = handover("accept --as van --into cold 1")
+    expect accepted.exit_code == 4
+    expect accepted.stdout.ends_with(
+      "  a: accepted\n  b: open, but beyond its allowance\n  c: accepted\n"
+    )
+    expect handover("accept --as van --into cold 1") == CommandResult {
+      exit_code: 1,
+      stderr: """
+        handover: a was already accepted by van (offer 1)
+        handover: b is beyond its allowance, and can only go to inspection
+        handover: c was already accepted by van (offer 1)
+
+        """,
+    }
+
+    _ = ok("cancel --as depot 1 b")
+    _ = ok("offer --as depot --to lab --cage c2 b")
+    _ = ok("accept --as lab --into cold 2")
+    expect ok("history b").contains("kept by lab, cold, 1m00s over")
+  })
+}

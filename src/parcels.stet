@@ -36,6 +36,7 @@ pub type Refusal =
   | offered_to_itself
   | already_offered(Offer)
   | not_on_offer(OfferNumber)
+  | already_answered(Step)
   | not_the_receiver(Offer)
   | beyond_allowance
 
@@ -137,6 +138,12 @@ pub fn Parcel.is_beyond_allowance(self, now: Time) -> Bool {
   @seconds_left(now) < 0
 }
 
+pub fn Parcel.may_go_to(self, receiver: Station, now: Time) -> Bool {
+  require @latest().at <= now
+
+  receiver.kind is :inspection or not @is_beyond_allowance(now)
+}
+
 // Returns why the station may not record this event, if it may not.
 pub fn Parcel.refusal(self, station: Station, event: Event, now: Time) -> Refusal? {
   require @latest().at <= now
@@ -160,13 +167,31 @@ pub fn Parcel.refusal(self, station: Station, event: Event, now: Time) -> Refusa
 
     // The allowance is checked again, since it may have run out while the offer was open.
     :accepted(number, _) =>
-      latest.unless_offered_to(station, number) else @unless_fit_for(station, now)
-    :canceled(number) if not latest.is_on_offer(number) => :not_on_offer(number)
-    :canceled(_) => latest.unless_kept_by(station)
+      @unless_open(number) else latest.unless_offered_to(station) else @unless_fit_for(station, now)
+    :canceled(number) => @unless_open(number) else latest.unless_kept_by(station)
   }
 }
 
-pub fn Step.is_on_offer(self, number: OfferNumber) -> Bool { @open_offer?.number == number }
+// The step that ended the parcel's part in an offer, if it has ended.
+pub fn Parcel.answer_to(self, number: OfferNumber) -> read Step? {
+  @steps.first_where(step => step.event.answered_offer() == number)
+}
+
+pub fn Event.answered_offer(self) -> OfferNumber? {
+  match self {
+    :accepted(number, _) | :canceled(number) => number
+    :taken_in | :moved(_) | :offered(_) => none
+  }
+}
+
+pub fn Parcel.is_on_offer(self, number: OfferNumber) -> Bool {
+  @latest().open_offer?.number == number
+}
+
+fn Parcel.unless_open(self, number: OfferNumber) -> Refusal? {
+  if @is_on_offer(number) { return none }
+  if @answer_to(number) is some(step) { :already_answered(step) } else { :not_on_offer(number) }
+}
 
 fn Step.unless_kept_by(self, station: Station) -> Refusal? {
   if @keeper == station { none } else { :not_the_keeper }
@@ -174,25 +199,15 @@ fn Step.unless_kept_by(self, station: Station) -> Refusal? {
 
 fn Step.unless_free(self) -> Refusal? { :already_offered(try @open_offer) }
 
-fn Step.unless_offered_to(self, station: Station, number: OfferNumber) -> Refusal? {
-  match @open_offer {
-    some(offer) if offer.number == number => if offer.receiver == station {
-      none
-    } else {
-      :not_the_receiver(offer)
-    }
-    else => :not_on_offer(number)
-  }
+fn Step.unless_offered_to(self, station: Station) -> Refusal? {
+  offer = try @open_offer
+  if offer.receiver == station { none } else { :not_the_receiver(offer) }
 }
 
 fn Parcel.unless_fit_for(self, receiver: Station, now: Time) -> Refusal? {
   require @latest().at <= now
 
-  if @is_beyond_allowance(now) and receiver.kind is not :inspection {
-    :beyond_allowance
-  } else {
-    none
-  }
+  if @may_go_to(receiver, now) { none } else { :beyond_allowance }
 }
 
 pub fn Parcel.record(edit self, station: Station, event: Event, now: Time) {

@@ -55,16 +55,16 @@ test "the sender keeps a parcel until it's accepted, and its warm time goes with
 test "of an acceptance and a cancellation, the first wins" {
   var accepted = offered_to_van(), canceled = offered_to_van()
   expect accepted.attempt(van(), :accepted(1, :cold), 5) is none
-  expect accepted.attempt(depot(), :canceled(1), 5) == :not_on_offer(1)
+  expect accepted.attempt(depot(), :canceled(1), 5) is some(:already_answered(_))
   expect canceled.attempt(depot(), :canceled(1), 5) is none
-  expect canceled.attempt(van(), :accepted(1, :cold), 5) == :not_on_offer(1)
+  expect canceled.attempt(van(), :accepted(1, :cold), 5) is some(:already_answered(_))
 }
 
 test "a late answer to a canceled offer doesn't accept the next one" {
   var parcel = offered_to_van()
   expect parcel.attempt(depot(), :canceled(1), 1) is none
   expect parcel.attempt(depot(), offer(2, van()), 2) is none
-  expect parcel.attempt(van(), :accepted(1, :cold), 3) == :not_on_offer(1)
+  expect parcel.attempt(van(), :accepted(1, :cold), 3) is some(:already_answered(_))
 }
 
 test "each side of an offer can only play its own part" {

@@ -42,7 +42,8 @@ fn refusal(reason: Refusal) -> Text {
     :not_the_keeper => "is kept by another station"
     :offered_to_itself => "can't be offered by a station to itself"
     :already_offered(offer) => "is already offered to {offer.receiver.name} (offer {offer.number})"
-    :not_on_offer(number) => "isn't open on offer {number}"
+    :not_on_offer(number) => "isn't part of offer {number}"
+    :already_answered(step) => "was already {event(step)}"
     :not_the_receiver(offer) => "is offered to {offer.receiver.name}"
     :beyond_allowance => "is beyond its allowance, and can only go to inspection"
   }
