@@ -17,6 +17,7 @@ pub type Command =
   | accept(Accept)      // become the keeper of the named parcels of an offer, or of all that can go
   | cancel(Cancel)      // withdraw the named parcels of an offer, or all that are still open
   | history(History)    // print who has kept parcels, and how long they were warm
+  | loading(Loading)    // print a station's parcels, with the least warm time left first
 
 pub type Parcels = List<Name> where it.size > 0
 
@@ -74,3 +75,10 @@ pub data History {
 }
 
 pub History is Cli { at as "--at TIME", parcels as "PARCEL" }
+
+pub data Loading {
+  keeper: Name,
+  receiver: Name?,  // list only what's offered to this station
+}
+
+pub Loading is Cli { keeper as "STATION", receiver as "--to STATION" }

@@ -1,11 +1,12 @@
 // What each command does.
 import system
 import zone
-import ./arguments { Accept, Cancel, Command, History, Intake, Move, Offer, Register }
+import ./arguments { Accept, Cancel, Command, History, Intake, Loading, Move, Offer, Register }
 import ./docks { Dock }
 import ./histories
 import ./journals
 import ./ledgers { Action, Request }
+import ./loading
 import ./names { Name }
 import ./offers
 import ./output { print }
@@ -22,6 +23,7 @@ pub fn run(folder: Path, command: Command) -> Outcome {
     :accept(options) => return accept(folder, options)
     :cancel(options) => return cancel(folder, options)
     :history(options) => print_histories(folder, options)
+    :loading(options) => print_loading_order(folder, options)
   }
 
   :complete
@@ -93,4 +95,10 @@ fn print_histories(folder: Path, options: History) {
   ledger = docks.snapshot(folder)
   until = options.at?.seconds() else ledger.now
   print(options.parcels.map(name => histories.report(ledger, name, until, local)).join("\n"))
+}
+
+fn print_loading_order(folder: Path, options: Loading) {
+  ledger = docks.snapshot(folder)
+  receiver = options.receiver.map(name => ledger.station(name))
+  print(loading.report(ledger, ledger.station(options.keeper), receiver))
 }
