@@ -1,5 +1,9 @@
 // These tests run the real main on a simulated machine.
-import server/scenarios { CommandResult, move_clock, read_file, run_command, wait, write_file }
+import tasks
+import server/scenarios {
+  CommandResult, check_all_or_nothing, check_concurrent, move_clock, power_loss, read_file,
+  run_command, wait, write_file,
+}
 
 fn handover(words: Str) -> CommandResult { run_command("dock {words}") }
 
@@ -141,5 +145,51 @@ test "a parcel that runs out while it's on offer stays behind, and goes to inspe
     _ = ok("offer --as depot --to lab --cage c2 b")
     _ = ok("accept --as lab --into cold 2")
     expect ok("history b").contains("kept by lab, cold, 1m00s over")
+  })
+}
+
+// Commands that get in each other's way once a and b are on offer.
+table Rival  | arguments: Str {
+  accept     | "dock accept --as van --into cold 1"
+  accept_one | "dock accept --as van --into cold 1 a"
+  cancel     | "dock cancel --as depot 1"
+  offer      | "dock offer --as depot --to lab --cage c2 c"
+  intake     | "dock intake --as van --allowance 5 --into cold d"
+}
+
+fn with_open_offer(scene: fn()) {
+  with_dock(() => {
+    _ = ok("offer --as depot --to van --cage c1 a b")
+    scene()
+  })
+}
+
+// Between them, these show each parcel's keeper and open offer.
+const keeper_reports: List<Text> = ["dock loading depot", "dock loading van"]
+
+test "two commands at once act as if one ran after the other" (first: Rival, second: Rival)
+    with scenarios {
+  with_open_offer(
+    () => check_concurrent(first.arguments, second.arguments, reads: keeper_reports, busy: ["busy"])
+  )
+}
+
+test "whatever fails, a command happens completely or not at all" (command: Rival) with scenarios {
+  with_open_offer(() => check_all_or_nothing(command.arguments, reads: keeper_reports))
+}
+
+test "whatever fails, sender and receiver are never both told that they won" with scenarios {
+  with_open_offer(() => {
+    rivals: List<Rival> = [:accept, :cancel, :offer]
+    codes = simulate(() => tasks.map(rivals, rival => run_command(rival.arguments).exit_code))
+    was_accepted = ok("history a").contains("kept by van")
+    if codes[0] == 0 { expect was_accepted }
+    if codes[1] == 0 { expect not was_accepted }
+
+    // What a report has shown has to last too, even if its writer was killed before it synced.
+    power_loss()
+    for parcel in ["a", "b"] {
+      expect ok("history {parcel}").contains("kept by van") == was_accepted
+    }
   })
 }
