@@ -1,7 +1,7 @@
 // The command line. The comments beside cases and fields are its help.
 import cli { Cli }
 import ./names { Name }
-import ./parcels { Minutes, OfferNumber, Storage }
+import ./parcels { Minutes, OfferNumber, Reason, Storage }
 import ./stations { Kind }
 
 // Passes chilled parcels between the stations that share FOLDER, by offer and acceptance.
@@ -11,13 +11,15 @@ pub Arguments is Cli { folder as "FOLDER", command as "COMMAND" }
 
 pub type Command =
   | register(Register)  // add a depot, a van or an inspection station
-  | intake(Intake)      // become the first keeper of new parcels
-  | move(Move)          // move parcels into or out of cold storage
-  | offer(Offer)        // offer a cage of parcels to another station
-  | accept(Accept)      // become the keeper of the named parcels of an offer, or of all that can go
-  | cancel(Cancel)      // withdraw the named parcels of an offer, or all that are still open
-  | history(History)    // print who has kept parcels, and how long they were warm
-  | loading(Loading)    // print a station's parcels, with the least warm time left first
+  | intake(Intake)  // become the first keeper of new parcels
+  | move(Move)  // move parcels into or out of cold storage
+  | offer(Offer)  // offer a cage of parcels to another station
+  | accept(Accept)  // become the keeper of the named parcels of an offer, or of all that can go
+  | cancel(Cancel)  // withdraw the named parcels of an offer, or all that are still open
+  | decline(Decline)  // turn down the named parcels of an offer, or all that are still open
+  | found(Found)  // report parcels that have turned up here, though another station keeps them
+  | history(History)  // print who has kept parcels, and how long they were warm
+  | loading(Loading)  // print a station's parcels, with the least warm time left first
 
 pub type Parcels = List<Name> where it.size > 0
 
@@ -68,6 +70,19 @@ pub data Cancel { station: Name, number: OfferNumber, parcels: List<Name> }
 pub Cancel is Cli {
   station as "--as STATION", number as "OFFER", parcels as "PARCEL"
 }
+
+pub data Decline { station: Name, reason: Reason, number: OfferNumber, parcels: List<Name> }
+
+pub Decline is Cli {
+  station as "--as STATION"
+  reason as "--reason"
+  number as "OFFER"
+  parcels as "PARCEL"
+}
+
+pub data Found { station: Name, parcels: Parcels }
+
+pub Found is Cli { station as "--as STATION", parcels as "PARCEL" }
 
 pub data History {
   at: Moment?,  // stop at this time, such as 2027-01-08T06:30:00+09:00

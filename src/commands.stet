@@ -1,7 +1,9 @@
 // What each command does.
 import system
 import zone
-import ./arguments { Accept, Cancel, Command, History, Intake, Loading, Move, Offer, Register }
+import ./arguments {
+  Accept, Cancel, Command, Decline, History, Intake, Loading, Move, Offer, Register,
+}
 import ./docks { Dock }
 import ./histories
 import ./journals
@@ -22,6 +24,8 @@ pub fn run(folder: Path, command: Command) -> Outcome {
     :offer(options) => offer(folder, options)
     :accept(options) => return accept(folder, options)
     :cancel(options) => return cancel(folder, options)
+    :decline(options) => decline(folder, options)
+    :found(options) => record(folder, options.station, :report_found, options.parcels)
     :history(options) => print_histories(folder, options)
     :loading(options) => print_loading_order(folder, options)
   }
@@ -88,6 +92,16 @@ fn cancel(folder: Path, options: Cancel) -> Outcome {
   _ = dock.submit(ledger => Request { station, action, parcels: offers.to_close(ledger, number) })
   print(offers.report(dock.ledger(), number))
   if offers.acceptance(dock.ledger(), number) is :nothing { :complete } else { :partial }
+}
+
+fn decline(folder: Path, options: Decline) {
+  Decline { station, reason, number, parcels } = options
+  action = Action.decline(number, reason)
+  if not parcels.is_empty() { return record(folder, station, action, parcels) }
+
+  var dock = Dock.open(folder)
+  _ = dock.submit(ledger => Request { station, action, parcels: offers.to_close(ledger, number) })
+  print(offers.report(dock.ledger(), number))
 }
 
 fn print_histories(folder: Path, options: History) {

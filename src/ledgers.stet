@@ -1,6 +1,6 @@
 // Everything that the stations know, and the one way to change it.
 import ./names { Name }
-import ./parcels { Event, Minutes, Offer, OfferNumber, Parcel, Refusal, Storage, Time }
+import ./parcels { Event, Minutes, Offer, OfferNumber, Parcel, Reason, Refusal, Storage, Time }
 import ./stations { Kind, Registration, Station }
 
 pub type Action =
@@ -10,6 +10,8 @@ pub type Action =
   | offer(cage: Name, receiver: Name)
   | accept(OfferNumber, Storage)
   | cancel(OfferNumber)
+  | decline(OfferNumber, Reason)
+  | report_found
 
 // What a station asks for. It happens to all of the parcels, or to none.
 pub data Request { station: Name, action: Action, parcels: Set<Name> = Set() }
@@ -78,6 +80,8 @@ pub fn Ledger.apply(edit self, request: Request) {
     :move(storage) => :moved(storage)
     :accept(number, storage) => :accepted(number, storage)
     :cancel(number) => :canceled(number)
+    :decline(number, reason) => :declined(number, reason)
+    :report_found => :found
   }
 
   @record(@station(request.station), event, request.parcels)
@@ -100,6 +104,8 @@ spec fn carries_out(parcel: Parcel, request: Request, now: Time) -> Bool {
     :offer(_, receiver) => step.event is :offered(offer) and offer.receiver.name == receiver
     :accept(number, storage) => step.event == :accepted(number, storage)
     :cancel(number) => step.event == :canceled(number)
+    :decline(number, reason) => step.event == :declined(number, reason)
+    :report_found => step.event == :found
   }
 }
 

@@ -148,6 +148,20 @@ test "a parcel that runs out while it's on offer stays behind, and goes to inspe
   })
 }
 
+test "a parcel that's declined, or found elsewhere, stays with its keeper" with scenarios {
+  with_dock(() => {
+    _ = ok(offer_all)
+    expect handover("decline --as lab --reason damaged 1 a") == failure(1, "a is offered to van")
+    _ = ok("accept --as van --into cold 1 a")
+    _ = ok("decline --as van --reason damaged 1 b")
+    expect ok("decline --as van --reason missing 1")
+      .ends_with("  a: accepted\n  b: declined as damaged\n  c: declined as missing\n")
+    expect ok("found --as lab c") == "c: found at lab, cold, 10m00s left\n"
+    expect ok("history c").contains("kept by depot")
+    expect handover("found --as depot c") == failure(1, "c is already kept by this station")
+  })
+}
+
 // Commands that get in each other's way once a and b are on offer.
 table Rival  | arguments: Str {
   accept     | "dock accept --as van --into cold 1"

@@ -49,6 +49,7 @@ fn status(ledger: Ledger, cage: Cage, parcel: Parcel) -> Text {
   match parcel.answer_to(cage.offer.number)?.event {
     some(:accepted(_, _)) => "accepted"
     some(:canceled(_)) => "canceled"
+    some(:declined(_, reason)) => "declined as {reason.name}"
     some(_) => panic("no other event answers an offer")
     none if parcel.may_go_to(cage.offer.receiver, ledger.now) => "open"
     none => "open, but beyond its allowance"

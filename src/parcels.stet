@@ -12,12 +12,16 @@ pub type OfferNumber = Int
 
 pub data Offer { number: OfferNumber, receiver: Station }
 
+pub type Reason = missing | damaged | unwanted
+
 pub type Event =
   | taken_in
   | moved(Storage)
   | offered(Offer)
   | accepted(OfferNumber, Storage)
   | canceled(OfferNumber)
+  | declined(OfferNumber, Reason)
+  | found  // It turned up at a station that isn't its keeper.
 
 // What a station did, and how the parcel stood from then until the next step.
 pub data Step {
@@ -34,6 +38,7 @@ pub type Refusal =
   | already_taken_in
   | not_the_keeper
   | offered_to_itself
+  | found_by_keeper
   | already_offered(Offer)
   | not_on_offer(OfferNumber)
   | already_answered(Step)
@@ -54,14 +59,14 @@ spec fn changes_keeper_only_by_acceptance(before: Step, after: Step) -> Bool {
   offer.number == number and offer.receiver == after.station and after.keeper == after.station
 }
 
-// Only the keeper opens an offer, and neither an acceptance nor a cancellation leaves one open.
+// Only the keeper opens an offer, and its first answer ends it.
 spec fn is_offered_only_by_keeper(before: Step, after: Step) -> Bool {
   match after.event {
     :offered(offer) =>
       after.station == before.keeper and before.open_offer is none and after.open_offer == offer
-    :accepted(number, _) | :canceled(number) =>
+    :accepted(number, _) | :canceled(number) | :declined(number, _) =>
       before.open_offer?.number == number and after.open_offer is none
-    :taken_in | :moved(_) => after.open_offer == before.open_offer
+    :taken_in | :moved(_) | :found => after.open_offer == before.open_offer
   }
 }
 
@@ -169,6 +174,8 @@ pub fn Parcel.refusal(self, station: Station, event: Event, now: Time) -> Refusa
     :accepted(number, _) =>
       @unless_open(number) else latest.unless_offered_to(station) else @unless_fit_for(station, now)
     :canceled(number) => @unless_open(number) else latest.unless_kept_by(station)
+    :declined(number, _) => @unless_open(number) else latest.unless_offered_to(station)
+    :found => if latest.keeper == station { :found_by_keeper } else { none }
   }
 }
 
@@ -179,8 +186,8 @@ pub fn Parcel.answer_to(self, number: OfferNumber) -> read Step? {
 
 pub fn Event.answered_offer(self) -> OfferNumber? {
   match self {
-    :accepted(number, _) | :canceled(number) => number
-    :taken_in | :moved(_) | :offered(_) => none
+    :accepted(number, _) | :canceled(number) | :declined(number, _) => number
+    :taken_in | :moved(_) | :offered(_) | :found => none
   }
 }
 
@@ -234,11 +241,11 @@ fn Step.followed_by(self, station: Station, event: Event, now: Time) -> Step {
 
   var next = Step { ..self, at: now, station, event, warm_seconds: @warm_seconds_at(now) }
   match event {
-    :taken_in => {}
+    :taken_in | :found => {}
     :moved(storage) => next.storage = storage
     :offered(offer) => next.open_offer = offer
     :accepted(_, storage) => next = Step { ..next, keeper: station, storage, open_offer: none }
-    :canceled(_) => next.open_offer = none
+    :canceled(_) | :declined(_, _) => next.open_offer = none
   }
 
   next

@@ -22,6 +22,8 @@ pub fn event(step: Step) -> Text {
     :offered(offer) => "offered to {offer.receiver.name} by {station} (offer {offer.number})"
     :accepted(number, _) => "accepted by {station} (offer {number})"
     :canceled(number) => "canceled by {station} (offer {number})"
+    :declined(number, reason) => "declined by {station} as {reason.name} (offer {number})"
+    :found => "found at {station}"
   }
 }
 
@@ -41,6 +43,7 @@ fn refusal(reason: Refusal) -> Text {
     :already_taken_in => "has already been taken in"
     :not_the_keeper => "is kept by another station"
     :offered_to_itself => "can't be offered by a station to itself"
+    :found_by_keeper => "is already kept by this station"
     :already_offered(offer) => "is already offered to {offer.receiver.name} (offer {offer.number})"
     :not_on_offer(number) => "isn't part of offer {number}"
     :already_answered(step) => "was already {event(step)}"
