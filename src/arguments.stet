@@ -10,16 +10,17 @@ pub data Arguments { folder: cli.File, command: Command }
 pub Arguments is Cli { folder as "FOLDER", command as "COMMAND" }
 
 pub type Command =
-  | register(Register)  // add a depot, a van or an inspection station
-  | intake(Intake)  // become the first keeper of new parcels
-  | move(Move)  // move parcels into or out of cold storage
-  | offer(Offer)  // offer a cage of parcels to another station
-  | accept(Accept)  // become the keeper of the named parcels of an offer, or of all that can go
-  | cancel(Cancel)  // withdraw the named parcels of an offer, or all that are still open
-  | decline(Decline)  // turn down the named parcels of an offer, or all that are still open
-  | found(Found)  // report parcels that have turned up here, though another station keeps them
-  | history(History)  // print who has kept parcels, and how long they were warm
-  | loading(Loading)  // print a station's parcels, with the least warm time left first
+  | register(Register)            // add a depot, a van or an inspection station
+  | intake(Intake)                // become the first keeper of new parcels
+  | move(Move)                    // move parcels into or out of cold storage
+  | offer(Offer)                  // offer a cage of parcels to another station
+  | accept(Accept)                // become the keeper of some or all of an offer's parcels
+  | cancel(Cancel)                // withdraw some or all of an offer's parcels
+  | decline(Decline)              // turn down some or all of an offer's parcels
+  | found(Found)                  // report that another station's parcels have turned up here
+  | history(History)              // print who has kept parcels, and how long they were warm
+  | loading(Loading)              // print a station's parcels, with the least warm time left first
+  | discrepancies(Discrepancies)  // print the parcels that need attention
 
 pub type Parcels = List<Name> where it.size > 0
 
@@ -97,3 +98,9 @@ pub data Loading {
 }
 
 pub Loading is Cli { keeper as "STATION", receiver as "--to STATION" }
+
+pub data Discrepancies {
+  patience: Minutes = 15,  // how long an offer may go unanswered
+}
+
+pub Discrepancies is Cli { patience as "--patience MINUTES" }

@@ -2,8 +2,9 @@
 import system
 import zone
 import ./arguments {
-  Accept, Cancel, Command, Decline, History, Intake, Loading, Move, Offer, Register,
+  Accept, Cancel, Command, Decline, Discrepancies, History, Intake, Loading, Move, Offer, Register,
 }
+import ./discrepancies
 import ./docks { Dock }
 import ./histories
 import ./journals
@@ -28,6 +29,7 @@ pub fn run(folder: Path, command: Command) -> Outcome {
     :found(options) => record(folder, options.station, :report_found, options.parcels)
     :history(options) => print_histories(folder, options)
     :loading(options) => print_loading_order(folder, options)
+    :discrepancies(options) => print_discrepancies(folder, options)
   }
 
   :complete
@@ -115,4 +117,9 @@ fn print_loading_order(folder: Path, options: Loading) {
   ledger = docks.snapshot(folder)
   receiver = options.receiver.map(name => ledger.station(name))
   print(loading.report(ledger, ledger.station(options.keeper), receiver))
+}
+
+fn print_discrepancies(folder: Path, options: Discrepancies) {
+  local = zone.local(system.time_zone())
+  print(discrepancies.report(docks.snapshot(folder), options.patience, local))
 }

@@ -158,6 +158,8 @@ test "a parcel that's declined, or found elsewhere, stays with its keeper" with 
       .ends_with("  a: accepted\n  b: declined as damaged\n  c: declined as missing\n")
     expect ok("found --as lab c") == "c: found at lab, cold, 10m00s left\n"
     expect ok("history c").contains("kept by depot")
+    expect ok("discrepancies")
+      .ends_with("2027-03-01T18:00:00+09:00  c       depot   found at lab\n")
     expect handover("found --as depot c") == failure(1, "c is already kept by this station")
   })
 }

@@ -1,0 +1,74 @@
+// What needs someone's attention now. What has been settled is still in the parcels' histories.
+import unicode
+import zone { Zone }
+import ./ledgers { Cage, Ledger }
+import ./names { Name }
+import ./offers { Acceptance }
+import ./parcels { Minutes, Parcel, Step, Time }
+import ./wording
+
+data Discrepancy { since: Time, parcel: Name, keeper: Name, problem: Text }
+
+// An offer that has had no answer for `patience` counts as one.
+pub fn report(ledger: Ledger, patience: Minutes, local: Zone) -> Text {
+  found = find_all(ledger, patience)
+  if found.is_empty() { return "no discrepancies\n" }
+
+  var rows: List<List<Text>> = [["SINCE", "PARCEL", "KEEPER", "DISCREPANCY"]]
+  for item in found {
+    rows.push([wording.time(item.since, local), "{item.parcel}", "{item.keeper}", item.problem])
+  }
+
+  unicode.format_table(rows, [])
+}
+
+fn find_all(ledger: Ledger, patience: Minutes) -> List<Discrepancy> {
+  acceptances =
+    Map.of(ledger.cages, cage => (cage.offer.number, offers.acceptance(ledger, cage.offer.number)))
+  var found = List<Discrepancy>()
+  for name, parcel in ledger.parcels {
+    keeper = parcel.latest().keeper
+    var problems = complaints(parcel).map(step => (step.at, wording.event(step)))
+    if keeper.kind is not :inspection and parcel.is_beyond_allowance(ledger.now) {
+      problems.push((ran_out_at(parcel), "beyond its allowance, and not at inspection"))
+    }
+
+    if parcel.latest().open_offer is some(offer) {
+      cage = ledger.cage(offer.number)
+      if delay(cage, acceptances[offer.number], ledger.now, patience) is some(problem) {
+        problems.push((cage.offered_at, problem))
+      }
+    }
+
+    for (since, problem) in take problems {
+      found.push(Discrepancy { since, parcel: name, keeper: keeper.name, problem })
+    }
+  }
+
+  found.sort_by(item => item.since)
+  found
+}
+
+// An acceptance settles where a parcel is and who answers for it, so only later complaints count.
+fn complaints(parcel: Parcel) -> List<Step> {
+  handed_over = parcel.steps.find_last_where(step => step.event is :accepted(_, _)) else 0
+  parcel.steps[handed_over..].filter(step => step.event is :declined(_, _) | :found)
+}
+
+// When a parcel that's beyond its allowance used the last of it.
+fn ran_out_at(parcel: Parcel) -> Time {
+  allowed = Int(parcel.allowance) * 60
+  step = parcel.steps.last_where(each => each.warm_seconds <= allowed)
+    else panic("an intake has no warm time")
+  step.at + (allowed - step.warm_seconds)
+}
+
+fn delay(cage: Cage, acceptance: Acceptance, now: Time, patience: Minutes) -> Text? {
+  offer = cage.offer
+  if acceptance is :part {
+    return "left behind when {offer.receiver.name} accepted part of offer {offer.number}"
+  }
+
+  if now - cage.offered_at < Int(patience) * 60 { return none }
+  "no answer from {offer.receiver.name} to offer {offer.number}"
+}

@@ -1,0 +1,41 @@
+import ./helpers { offer_to, request, small_dock }
+
+fn listing(ledger: Ledger) -> Text { report(ledger, 5, Zone.new_utc()) }
+
+test "an offer becomes a discrepancy once it has waited too long" {
+  var ledger = small_dock()
+  ledger.apply(request("depot", offer_to("van"), "a"))
+  ledger.advance_to(299)
+  expect listing(ledger) == "no discrepancies\n"
+  ledger.advance_to(300)
+  expect listing(ledger).ends_with("a       depot   no answer from van to offer 1\n")
+}
+
+test "discrepancies are listed oldest first, until an acceptance settles them" {
+  var ledger = small_dock()
+  ledger.apply(request("depot", :move(:cold), "b c"))
+  ledger.apply(request("depot", offer_to("van"), "a b c"))
+  ledger.advance_to(60)
+  ledger.apply(request("van", :accept(1, :cold), "a"))
+  ledger.apply(request("van", :decline(1, :missing), "b"))
+  ledger.advance_to(120)
+  ledger.apply(request("lab", :report_found, "b"))
+  ledger.apply(request("van", :move(:warm), "a"))
+  ledger.advance_to(900)
+  ledger.apply(request("van", :move(:cold), "a"))
+  expect listing(ledger) == """
+    SINCE                      PARCEL  KEEPER  DISCREPANCY
+    1970-01-01T00:00:00+00:00  c       depot   left behind when van accepted part of offer 1
+    1970-01-01T00:01:00+00:00  b       depot   declined by van as missing (offer 1)
+    1970-01-01T00:02:00+00:00  b       depot   found at lab
+    1970-01-01T00:11:00+00:00  a       van     beyond its allowance, and not at inspection
+
+    """
+
+  ledger.apply(request("van", :accept(1, :cold), "c"))
+  ledger.apply(request("van", offer_to("lab"), "a"))
+  ledger.apply(request("lab", :accept(2, :cold), "a"))
+  ledger.apply(request("depot", offer_to("lab"), "b"))
+  ledger.apply(request("lab", :accept(3, :cold), "b"))
+  expect listing(ledger) == "no discrepancies\n"
+}
