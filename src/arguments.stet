@@ -17,7 +17,8 @@ pub type Command =
   | accept(Accept)                // become the keeper of some or all of an offer's parcels
   | cancel(Cancel)                // withdraw some or all of an offer's parcels
   | decline(Decline)              // turn down some or all of an offer's parcels
-  | found(Found)                  // report that another station's parcels have turned up here
+  | found(Scan)                   // report that another station's parcels have turned up here
+  | deliver(Scan)                 // record that customers have taken parcels
   | history(History)              // print who has kept parcels, and how long they were warm
   | loading(Loading)              // print a station's parcels, with the least warm time left first
   | discrepancies(Discrepancies)  // print the parcels that need attention
@@ -81,9 +82,9 @@ pub Decline is Cli {
   parcels as "PARCEL"
 }
 
-pub data Found { station: Name, parcels: Parcels }
+pub data Scan { station: Name, parcels: Parcels }
 
-pub Found is Cli { station as "--as STATION", parcels as "PARCEL" }
+pub Scan is Cli { station as "--as STATION", parcels as "PARCEL" }
 
 pub data History {
   at: Moment?,  // stop at this time, such as 2027-01-08T06:30:00+09:00

@@ -27,6 +27,7 @@ pub fn run(folder: Path, command: Command) -> Outcome {
     :cancel(options) => return cancel(folder, options)
     :decline(options) => decline(folder, options)
     :found(options) => record(folder, options.station, :report_found, options.parcels)
+    :deliver(options) => record(folder, options.station, :deliver, options.parcels)
     :history(options) => print_histories(folder, options)
     :loading(options) => print_loading_order(folder, options)
     :discrepancies(options) => print_discrepancies(folder, options)

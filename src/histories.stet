@@ -25,7 +25,8 @@ pub fn report(ledger: Ledger, name: Name, until: Time, local: Zone) -> Text {
     ])
   }
 
-  "{title}: kept by {parcel.latest().keeper.name}, {condition(parcel, until)}\n"
+  verb = if parcel.is_delivered() { "delivered" } else { "kept" }
+  "{title}: {verb} by {parcel.latest().keeper.name}, {condition(parcel, until)}\n"
     + unicode.format_table(rows, [:left, :left, :left, :right])
 }
 

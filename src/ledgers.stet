@@ -12,6 +12,7 @@ pub type Action =
   | cancel(OfferNumber)
   | decline(OfferNumber, Reason)
   | report_found
+  | deliver
 
 // What a station asks for. It happens to all of the parcels, or to none.
 pub data Request { station: Name, action: Action, parcels: Set<Name> = Set() }
@@ -82,6 +83,7 @@ pub fn Ledger.apply(edit self, request: Request) {
     :cancel(number) => :canceled(number)
     :decline(number, reason) => :declined(number, reason)
     :report_found => :found
+    :deliver => :delivered
   }
 
   @record(@station(request.station), event, request.parcels)
@@ -106,6 +108,7 @@ spec fn carries_out(parcel: Parcel, request: Request, now: Time) -> Bool {
     :cancel(number) => step.event == :canceled(number)
     :decline(number, reason) => step.event == :declined(number, reason)
     :report_found => step.event == :found
+    :deliver => step.event == :delivered
   }
 }
 

@@ -13,8 +13,7 @@ pub data Plan { order: List<Waiting>, for_inspection: List<Waiting> }
 
 // Covers all that the station keeps, or just what it's offering to `receiver`.
 fn is_covered(parcel: Parcel, keeper: Station, receiver: Station?) -> Bool {
-  latest = parcel.latest()
-  latest.keeper == keeper and (receiver is none or latest.open_offer?.receiver == receiver)
+  parcel.is_at(keeper) and (receiver is none or parcel.latest().open_offer?.receiver == receiver)
 }
 
 fn Waiting.of(name: Name, parcel: Parcel, now: Time) -> Waiting {

@@ -164,6 +164,23 @@ test "a parcel that's declined, or found elsewhere, stays with its keeper" with 
   })
 }
 
+test "a delivery stops the clock and ends the record, unless it's too late" with scenarios {
+  with_dock(() => {
+    _ = ok(offer_all)
+    expect handover("deliver --as depot a") == failure(1, "a is already offered to van (offer 1)")
+    expect handover("deliver --as van a") == failure(1, "a is kept by another station")
+    _ = ok("accept --as van --into warm 1")
+    wait(4m)
+    _ = ok("deliver --as van a b")
+    wait(1h)
+    expect ok("history a").contains(": delivered by van, warm, 6m00s left\n")
+    expect handover("move --as van --into cold a") == failure(1, "a has already been delivered")
+    expect handover("deliver --as van c")
+      == failure(1, "c is beyond its allowance, and can only go to inspection")
+    expect ok("loading van").lines()[1..] == ["inspect  c       54m00s over  warm     -"]
+  })
+}
+
 // Commands that get in each other's way once a and b are on offer.
 table Rival  | arguments: Str {
   accept     | "dock accept --as van --into cold 1"

@@ -22,6 +22,7 @@ pub type Event =
   | canceled(OfferNumber)
   | declined(OfferNumber, Reason)
   | found  // It turned up at a station that isn't its keeper.
+  | delivered
 
 // What a station did, and how the parcel stood from then until the next step.
 pub data Step {
@@ -36,6 +37,7 @@ pub data Step {
 
 pub type Refusal =
   | already_taken_in
+  | already_delivered
   | not_the_keeper
   | offered_to_itself
   | found_by_keeper
@@ -52,6 +54,7 @@ pub type Parcel { pub readonly allowance: Minutes, pub readonly steps: List<Step
   claim every i in 1..@steps.size { changes_keeper_only_by_acceptance(@steps[i - 1], @steps[i]) }
   claim every i in 1..@steps.size { is_offered_only_by_keeper(@steps[i - 1], @steps[i]) }
   claim every i in 1..@steps.size { respects_allowance(@steps[i - 1], @steps[i], @allowance) }
+  claim every i in 1..@steps.size { ends_with_keepers_delivery(@steps[i - 1], @steps[i]) }
 
 spec fn changes_keeper_only_by_acceptance(before: Step, after: Step) -> Bool {
   :accepted(number, _) = after.event else return after.keeper == before.keeper
@@ -66,13 +69,19 @@ spec fn is_offered_only_by_keeper(before: Step, after: Step) -> Bool {
       after.station == before.keeper and before.open_offer is none and after.open_offer == offer
     :accepted(number, _) | :canceled(number) | :declined(number, _) =>
       before.open_offer?.number == number and after.open_offer is none
-    :taken_in | :moved(_) | :found => after.open_offer == before.open_offer
+    :taken_in | :moved(_) | :found | :delivered => after.open_offer == before.open_offer
   }
 }
 
 spec fn respects_allowance(before: Step, after: Step, allowance: Minutes) -> Bool {
   if after.warm_seconds <= allowance * 60 { return true }
+  if after.event is :delivered { return false }
   after.keeper == before.keeper or after.keeper.kind is :inspection
+}
+
+spec fn ends_with_keepers_delivery(before: Step, after: Step) -> Bool {
+  if before.event is :delivered { return false }
+  after.event is not :delivered or (after.station == before.keeper and before.open_offer is none)
 }
 
 spec fn carries_warm_time(before: Step, after: Step) -> Bool {
@@ -83,7 +92,11 @@ spec fn carries_warm_time(before: Step, after: Step) -> Bool {
 // Whether the parcel was out of cold storage during one second, going by the last step before it.
 spec fn was_warm(steps: [Step], second: Int) -> Bool {
   step = steps.last() else return false
-  if step.at <= second { step.storage is :warm } else { was_warm(steps[..steps.size - 1], second) }
+  if step.at <= second {
+    step.storage is :warm and step.event is not :delivered
+  } else {
+    was_warm(steps[..steps.size - 1], second)
+  }
 }
 
 // Looks at each second since the intake once, and counts the warm ones.
@@ -117,7 +130,13 @@ pub fn Parcel.as_of(self, time: Time) -> Parcel? {
   }
 }
 
-pub fn Step.is_warming(self) -> Bool { @storage is :warm }
+pub fn Parcel.is_delivered(self) -> Bool { @latest().event is :delivered }
+
+pub fn Parcel.is_at(self, station: Station) -> Bool {
+  @latest().keeper == station and not @is_delivered()
+}
+
+pub fn Step.is_warming(self) -> Bool { @storage is :warm and @event is not :delivered }
 
 // The parcel's warm time at `now`, if no other step comes first.
 pub fn Step.warm_seconds_at(self, now: Time) -> Size {
@@ -161,6 +180,8 @@ pub fn Parcel.refusal(self, station: Station, event: Event, now: Time) -> Refusa
         and (@seconds_left(now) >= 0 or station.kind is :inspection))
   }
 
+  if @is_delivered() { return :already_delivered }
+
   latest = @latest()
   match event {
     :taken_in => :already_taken_in
@@ -176,6 +197,8 @@ pub fn Parcel.refusal(self, station: Station, event: Event, now: Time) -> Refusa
     :canceled(number) => @unless_open(number) else latest.unless_kept_by(station)
     :declined(number, _) => @unless_open(number) else latest.unless_offered_to(station)
     :found => if latest.keeper == station { :found_by_keeper } else { none }
+    :delivered if @is_beyond_allowance(now) => :beyond_allowance
+    :delivered => latest.unless_kept_by(station) else latest.unless_free()
   }
 }
 
@@ -187,7 +210,7 @@ pub fn Parcel.answer_to(self, number: OfferNumber) -> read Step? {
 pub fn Event.answered_offer(self) -> OfferNumber? {
   match self {
     :accepted(number, _) | :canceled(number) | :declined(number, _) => number
-    :taken_in | :moved(_) | :offered(_) | :found => none
+    :taken_in | :moved(_) | :offered(_) | :found | :delivered => none
   }
 }
 
@@ -241,7 +264,7 @@ fn Step.followed_by(self, station: Station, event: Event, now: Time) -> Step {
 
   var next = Step { ..self, at: now, station, event, warm_seconds: @warm_seconds_at(now) }
   match event {
-    :taken_in | :found => {}
+    :taken_in | :found | :delivered => {}
     :moved(storage) => next.storage = storage
     :offered(offer) => next.open_offer = offer
     :accepted(_, storage) => next = Step { ..next, keeper: station, storage, open_offer: none }
@@ -253,6 +276,7 @@ fn Step.followed_by(self, station: Station, event: Event, now: Time) -> Step {
 
 proof fn running_total_is_the_count(steps: [Step], until: Int) {
   require steps.size > 0 and steps[0].warm_seconds == 0 and steps[steps.size - 1].at <= until
+  require every i in 1..steps.size { steps[i - 1].event is not :delivered }
   require every i in 1..steps.size { carries_warm_time(steps[i - 1], steps[i]) }
 
   spec step = steps[steps.size - 1]

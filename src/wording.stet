@@ -24,6 +24,7 @@ pub fn event(step: Step) -> Text {
     :canceled(number) => "canceled by {station} (offer {number})"
     :declined(number, reason) => "declined by {station} as {reason.name} (offer {number})"
     :found => "found at {station}"
+    :delivered => "delivered by {station}"
   }
 }
 
@@ -41,6 +42,7 @@ pub fn rejection(rejected: Rejection) -> List<Text> {
 fn refusal(reason: Refusal) -> Text {
   match reason {
     :already_taken_in => "has already been taken in"
+    :already_delivered => "has already been delivered"
     :not_the_keeper => "is kept by another station"
     :offered_to_itself => "can't be offered by a station to itself"
     :found_by_keeper => "is already kept by this station"
