@@ -49,12 +49,21 @@ pub Move is Cli {
   station as "--as STATION", storage as "--into", parcels as "PARCEL"
 }
 
-pub data Offer { station: Name, receiver: Name, cage: Name, parcels: Parcels }
+pub data Offer {
+  station: Name,
+  receiver: Name,
+  cage: Name,
+  wait: Wait?,  // wait this long for the answer, or until Ctrl-C, and then cancel what's still open
+  parcels: Parcels,
+}
+
+pub type Wait = Duration where it >= 0s
 
 pub Offer is Cli {
   station as "--as STATION"
   receiver as "--to STATION"
   cage as "--cage LABEL"
+  wait as "--wait DURATION"
   parcels as "PARCEL"
 }
 

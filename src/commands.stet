@@ -13,6 +13,7 @@ import ./loading
 import ./names { Name }
 import ./offers
 import ./output { print }
+import ./waiting
 
 // `partial` means that a command about a whole cage didn't get its way with every parcel.
 pub type Outcome = complete | partial
@@ -22,7 +23,7 @@ pub fn run(folder: Path, command: Command) -> Outcome {
     :register(options) => register(folder, options)
     :intake(options) => take_in(folder, options)
     :move(options) => move(folder, options)
-    :offer(options) => offer(folder, options)
+    :offer(options) => return offer(folder, options)
     :accept(options) => return accept(folder, options)
     :cancel(options) => return cancel(folder, options)
     :decline(options) => decline(folder, options)
@@ -57,16 +58,18 @@ fn record(folder: Path, station: Name, action: Action, parcels: [Name]) {
   print(histories.latest_steps(dock.ledger(), request.parcels.keys()))
 }
 
-fn offer(folder: Path, options: Offer) {
-  Offer { station, receiver, cage, parcels } = options
-  var dock = Dock.open(folder)
-  _ = dock.submit(_ => Request {
-    station,
-    action: :offer(cage, receiver),
-    parcels: Set.of(parcels),
-  })
+fn offer(folder: Path, options: Offer) -> Outcome {
+  Offer { station, receiver, cage, wait, parcels } = options
+  request = Request { station, action: :offer(cage, receiver), parcels: Set.of(parcels) }
+  if wait is some(limit) {
+    acceptance = waiting.offer_and_wait(folder, request, limit)
+    return if acceptance is :whole { :complete } else { :partial }
+  }
 
+  var dock = Dock.open(folder)
+  _ = dock.submit(_ => request)
   print(offers.report(dock.ledger(), dock.ledger().latest_offer()))
+  :complete
 }
 
 fn accept(folder: Path, options: Accept) -> Outcome {

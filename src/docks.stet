@@ -1,7 +1,7 @@
 // A process's view of the shared folder: the ledger that the journal's entries add up to.
 import json { Json }
 import ./journals { Journal }
-import ./ledgers { Ledger, Request }
+import ./ledgers { Ledger, Rejection, Request }
 import ./parcels { Time }
 import ./stamps { Stamp }
 
@@ -54,8 +54,9 @@ pub fn Dock.catch_up(edit self, observe: fn(Ledger, Request) = ignore) -> Time {
 pub fn ignore(_ledger: Ledger, _request: Request) {}
 
 // Records the request that `decide` makes. No other process can write between the ledger that it
-// sees and that record. After a failure, the ledger may be ahead of the journal, so drop the Dock.
-pub fn Dock.submit<E>(edit self, decide: pure fn(Ledger) -> Request fails E) -> Request {
+// sees and that record. After a failure, don't catch up or submit again, since the ledger may be
+// ahead of the journal. After a Rejection, only its time is.
+pub fn Dock.submit(edit self, decide: pure fn(Ledger) -> Request fails Rejection) -> Request {
   // Nothing is written unless the rules have allowed it.
   claim before Journal.append(_, _, record) {
     last Replay.apply(_, entry) returned _ and record == json.encode(entry).bytes

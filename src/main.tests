@@ -2,7 +2,7 @@
 import tasks
 import server/scenarios {
   CommandResult, check_all_or_nothing, check_concurrent, move_clock, power_loss, read_file,
-  run_command, wait, write_file,
+  run_command, start_command, wait, write_file,
 }
 
 fn handover(words: Str) -> CommandResult { run_command("dock {words}") }
@@ -178,6 +178,66 @@ test "a delivery stops the clock and ends the record, unless it's too late" with
     expect handover("deliver --as van c")
       == failure(1, "c is beyond its allowance, and can only go to inspection")
     expect ok("loading van").lines()[1..] == ["inspect  c       54m00s over  warm     -"]
+  })
+}
+
+test "a waiting sender is woken by the acceptance" with scenarios {
+  with_dock(() => {
+    sender = start_command("dock {offer_all} --wait 1m")
+    wait(2300ms)
+    _ = ok("accept --as van --into cold 1")
+    expect sender.wait_for_exit(200ms) == 0
+    expect sender.stdout().ends_with("  a: accepted\n  b: accepted\n  c: accepted\n")
+  })
+}
+
+test "a sender that runs out of time, or is interrupted, cancels the rest" with scenarios {
+  with_dock(() => {
+    sender = start_command("dock {offer_all} --wait 1m")
+    wait(1s)
+    _ = ok("accept --as van --into cold 1 b")
+    expect sender.wait_for_exit(50s) is none
+    if each(true, false) { wait(9s) } else { sender.signal(each(:int, :term, :hup)) }
+    expect sender.wait_for_exit(500ms) == 4
+    expect sender.stdout().ends_with("  a: canceled\n  b: accepted\n  c: canceled\n")
+  })
+}
+
+test "a sender stops waiting once nothing can be accepted" with scenarios {
+  with_dock(() => {
+    _ = ok("intake --as depot --allowance 1 --into warm d")
+    sender = start_command("dock offer --as depot --to van --cage c1 d --wait 1h")
+    expect sender.wait_for_exit(60s) is none
+    expect sender.wait_for_exit(3s) == 4
+  })
+}
+
+test "a sender that's killed is still the keeper, and its offer stands" with scenarios {
+  with_dock(() => {
+    sender = start_command("dock {offer_all} --wait 1m")
+    wait(1s)
+    sender.signal(:kill)
+    wait(5m)
+    expect ok("history a").contains("kept by depot")
+    _ = ok("accept --as van --into cold 1")
+  })
+}
+
+test "an acceptance at the deadline gives both sides the same answer" with scenarios {
+  with_dock(() => {
+    (sender, receiver) = simulate(
+      only: [],
+      () => tasks.all(
+        () => handover("{offer_all} --wait 1s"),
+        () => {
+          _ = tasks.sleep(1s + 5ms * each(0..8))
+          handover("accept --as van --into cold 1")
+        },
+      ),
+    )
+
+    expected = if ok("history a").contains("kept by van") { (0, 0) } else { (4, 1) }
+    expect (sender.exit_code, receiver.exit_code) == expected
   })
 }
 

@@ -1,7 +1,7 @@
 // What has become of a cage that was offered.
 import ./ledgers { Cage, Ledger }
 import ./names { Name }
-import ./parcels { OfferNumber, Parcel }
+import ./parcels { OfferNumber, Parcel, Time }
 
 pub type Acceptance = nothing | part | whole
 
@@ -12,14 +12,20 @@ pub fn acceptance(ledger: Ledger, number: OfferNumber) -> Acceptance {
   if accepted == 0 { :nothing } else if accepted < offered.size { :part } else { :whole }
 }
 
+// Whether the receiver could still accept any of the offer.
+pub fn can_be_accepted(ledger: Ledger, number: OfferNumber, now: Time) -> Bool {
+  cage = ledger.cage(number)
+  cage.parcels.any(name => is_acceptable(ledger.parcel(name), cage, now))
+}
+
+fn is_acceptable(parcel: Parcel, cage: Cage, now: Time) -> Bool {
+  parcel.is_on_offer(cage.offer.number) and parcel.may_go_to(cage.offer.receiver, now)
+}
+
 // The parcels that are meant by accepting an offer without naming any.
 pub fn to_accept(ledger: Ledger, number: OfferNumber) -> Set<Name> {
-  receiver = ledger.cage(number).offer.receiver
-  select(
-    ledger,
-    number,
-    parcel => parcel.is_on_offer(number) and parcel.may_go_to(receiver, ledger.now),
-  )
+  cage = ledger.cage(number)
+  select(ledger, number, parcel => is_acceptable(parcel, cage, ledger.now))
 }
 
 // The parcels that are meant by ending an offer without naming any.

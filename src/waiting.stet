@@ -1,0 +1,58 @@
+// A sender that stays with its offer, and cancels whatever hasn't been answered when it leaves.
+import io
+import sockets { SignalQueue }
+import tasks
+import ./bells { Bell }
+import ./docks { Dock }
+import ./ledgers { Rejection, Request }
+import ./offers { Acceptance }
+import ./output { print }
+import ./parcels { OfferNumber }
+
+pub fn offer_and_wait(folder: Path, request: Request, limit: Duration) -> Acceptance {
+  // Signals are queued from before the offer is made, so that none of these can leave it open.
+  sockets.receive_signals([:int, :term, :hup], signals => {
+    var bell = Bell.new(folder), dock = Dock.open(folder)
+    _ = dock.submit(_ => request)
+    number = dock.ledger().latest_offer()
+    print(offers.report(dock.ledger(), number))
+
+    wait_for_answers(edit dock, edit bell, signals, number, limit)
+    cancel_rest(edit dock, number)
+    print(offers.report(dock.ledger(), number))
+    offers.acceptance(dock.ledger(), number)
+  })
+}
+
+fn wait_for_answers(
+  edit dock: Dock,
+  edit bell: Bell,
+  signals: SignalQueue,
+  number: OfferNumber,
+  limit: Duration,
+) {
+  deadline = Clock.monotonic() + limit
+  while Clock.monotonic() < deadline {
+    (failure, signal) =
+      tasks.race(() => failure_of_wait(edit bell), () => signals.next(deadline - Clock.monotonic()))
+    if signal is not none { return }
+    if failure is some(error) { fail error }
+
+    now = dock.catch_up() catch io.Error { reason: :busy, .. } { continue }
+    if not offers.can_be_accepted(dock.ledger(), number, now) { return }
+  }
+}
+
+// A side of a race isn't allowed to fail.
+fn failure_of_wait(edit bell: Bell) -> io.Error? {
+  bell.wait() catch error { return error }
+  none
+}
+
+fn cancel_rest(edit dock: Dock, number: OfferNumber) {
+  _ = dock.submit(ledger => Request {
+    station: ledger.cage(number).sender.name,
+    action: :cancel(number),
+    parcels: offers.to_close(ledger, number),
+  }) catch Rejection(:refused(_)) {}  // Every parcel has had its answer, so there's nothing to cancel.
+}
