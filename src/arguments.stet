@@ -22,6 +22,7 @@ pub type Command =
   | history(History)              // print who has kept parcels, and how long they were warm
   | loading(Loading)              // print a station's parcels, with the least warm time left first
   | discrepancies(Discrepancies)  // print the parcels that need attention
+  | watch(station: Name)          // follow a station's handovers, with warnings about warm time
 
 pub type Parcels = List<Name> where it.size > 0
 

@@ -14,6 +14,7 @@ import ./names { Name }
 import ./offers
 import ./output { print }
 import ./waiting
+import ./watching
 
 // `partial` means that a command about a whole cage didn't get its way with every parcel.
 pub type Outcome = complete | partial
@@ -32,6 +33,7 @@ pub fn run(folder: Path, command: Command) -> Outcome {
     :history(options) => print_histories(folder, options)
     :loading(options) => print_loading_order(folder, options)
     :discrepancies(options) => print_discrepancies(folder, options)
+    :watch(station) => watching.watch(folder, station, zone.local(system.time_zone()))
   }
 
   :complete

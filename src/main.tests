@@ -241,6 +241,31 @@ test "an acceptance at the deadline gives both sides the same answer" with scena
   })
 }
 
+test "a station's feed has its open offers, its own news, and each warning once" with scenarios {
+  with_dock(() => {
+    _ = ok("offer --as depot --to van --cage c1 a b")
+    feed = start_command("dock watch van")
+    wait(1m)
+    _ = ok("move --as depot --into warm c")
+    _ = ok("cancel --as depot 1 b")
+    _ = ok("accept --as van --into warm 1 a")
+    wait(12m, jumps: 720)  // By default the clock would jump several seconds at a time.
+    expect feed.stdout() == """
+      2027-03-01T18:00:00+09:00  a: offered to van by depot (offer 1)
+      2027-03-01T18:00:00+09:00  b: offered to van by depot (offer 1)
+      2027-03-01T18:00:00+09:00  watching van
+      2027-03-01T18:01:00+09:00  b: canceled by depot (offer 1)
+      2027-03-01T18:01:00+09:00  a: accepted by van (offer 1)
+      2027-03-01T18:06:00+09:00  a: WARNING, warm with 5m00s left
+      2027-03-01T18:11:01+09:00  a: BEYOND ITS ALLOWANCE, inspection only
+
+      """
+
+    write_file("dock/journal", "")
+    expect feed.wait_for_exit(2s) == 3
+  })
+}
+
 // Commands that get in each other's way once a and b are on offer.
 table Rival  | arguments: Str {
   accept     | "dock accept --as van --into cold 1"

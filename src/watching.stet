@@ -1,0 +1,97 @@
+// A station's live feed: its offers and handovers, and warnings about its parcels' warm time.
+import io
+import zone { Zone }
+import ./bells { Bell }
+import ./docks { Dock }
+import ./ledgers { Ledger }
+import ./names { Name }
+import ./output { print }
+import ./parcels { Parcel, Step, Time }
+import ./stations { Station }
+import ./wording
+
+const warning_seconds = 5 * 60
+
+type Urgency = calm | running_out | beyond_allowance
+
+fn urgency(parcel: Parcel, now: Time) -> Urgency {
+  if parcel.is_beyond_allowance(now) { return :beyond_allowance }
+  is_short = parcel.seconds_left(now) <= warning_seconds
+  if is_short and parcel.latest().is_warming() { :running_out } else { :calm }
+}
+
+type Feed {
+  station: Station,
+  local: Zone,
+  kept: Map<Name, Urgency> = Map(),  // The station's parcels, with what it was last told of each.
+  unprinted: Text = "",
+}
+
+fn Feed.say(edit self, at: Time, message: Str) {
+  @unprinted.add("{wording.time(at, @local)}  {message}\n")
+}
+
+fn Feed.is_party_to(self, step: Step) -> Bool {
+  step.keeper == @station or step.open_offer?.receiver == @station
+}
+
+// Lists the open offers to and from the station, which is what it needs to know after a restart.
+fn Feed.begin(edit self, ledger: Ledger) {
+  for name, parcel in ledger.parcels {
+    @track(name, parcel)
+    if parcel.latest().open_offer is none or not @is_party_to(parcel.latest()) { continue }
+    step = parcel.steps.last_where(earlier => earlier.event is :offered(_))
+      else panic("an open offer was made")
+    @say(step.at, "{name}: {wording.event(step)}")
+  }
+}
+
+fn Feed.note_step(edit self, name: Name, parcel: Parcel) {
+  @track(name, parcel)
+  if parcel.steps.last_items(2).any(step => @is_party_to(step)) {
+    @say(parcel.latest().at, "{name}: {wording.event(parcel.latest())}")
+  }
+}
+
+fn Feed.track(edit self, name: Name, parcel: Parcel) {
+  if not parcel.is_at(@station) {
+    _ = @kept.swap_remove(name)
+  } else if not @kept.has(name) {
+    @kept[name] = :calm
+  }
+}
+
+fn Feed.warn(edit self, ledger: Ledger, now: Time) {
+  for name in @kept.keys() {
+    parcel = ledger.parcels[name]
+    current = urgency(parcel, now)
+    if @kept.put(name, current) == current { continue }
+    match current {
+      :calm => {}
+      :running_out =>
+        @say(now, "{name}: WARNING, warm with {wording.time_left(parcel.seconds_left(now))}")
+      :beyond_allowance => @say(now, "{name}: BEYOND ITS ALLOWANCE, inspection only")
+    }
+  }
+}
+
+// Runs until it's stopped. It writes nothing to the folder, so any signal may end it.
+pub fn watch(folder: Path, station: Name, local: Zone) {
+  var bell = Bell.new(folder), dock = Dock.open(folder)
+  var now = dock.catch_up()
+  var feed = Feed { station: dock.ledger().station(station), local }
+  feed.begin(dock.ledger())
+  feed.say(now, "watching {station}")
+
+  loop {
+    feed.warn(dock.ledger(), now)
+    print(replace(edit feed.unprinted, ""))
+    bell.wait()
+    now = dock.catch_up((ledger, request) => {
+      for name in request.parcels { feed.note_step(name, ledger.parcels[name]) }
+    }) catch io.Error { reason: :busy, .. } {
+      io.print_error("handover: the journal is locked by another process, so this feed is behind")
+      continue
+    }
+  }
+}
