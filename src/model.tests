@@ -1,0 +1,109 @@
+// Compares the ledger with a model of the spec that ticks through each second.
+import ./helpers { name, offer_to, request, small_dock }
+import ./ledgers { Action }
+
+type Who = depot | van | lab
+type Label = a | b | c
+type Pause = Int where 0 <= it <= 400
+type Verb = move | offer | accept | cancel | decline | found | deliver
+
+// Without an `impostor`, the station whose part it is acts, so that stories get somewhere.
+data Turn {
+  pause: Pause,
+  verb: Verb,
+  first: Label,
+  second: Label?,
+  other: Who,
+  is_cold: Bool,
+  impostor: Who?,
+  is_stale: Bool,
+}
+
+data ModelParcel {
+  keeper: Who = :depot,
+  is_cold: Bool = false,
+  is_delivered: Bool = false,
+  warm_seconds: Int = 0,
+  offer: (Int, Who)? = none,
+}
+
+fn ModelParcel.allows(self, turn: Turn, actor: Who, number: Int) -> Bool {
+  is_fresh = @warm_seconds <= 600
+  is_free_to_send = @keeper == actor and @offer is none
+  not @is_delivered and match turn.verb {
+    :move => @keeper == actor
+    :offer => is_free_to_send and turn.other != actor and (is_fresh or turn.other is :lab)
+    :accept => @offer == (number, actor) and (is_fresh or actor is :lab)
+    :cancel => @keeper == actor and @offer is some((open, _)) and open == number
+    :decline => @offer == (number, actor)
+    :found => @keeper != actor
+    :deliver => is_free_to_send and is_fresh
+  }
+}
+
+fn ModelParcel.apply(edit self, turn: Turn, actor: Who, new_offer: Int) {
+  match turn.verb {
+    :move => @is_cold = turn.is_cold
+    :offer => @offer = (new_offer, turn.other)
+    :accept => self = ModelParcel { ..self, keeper: actor, is_cold: turn.is_cold, offer: none }
+    :cancel | :decline => @offer = none
+    :found => {}
+    :deliver => @is_delivered = true
+  }
+}
+
+fn Turn.action(self, number: Int) -> Action {
+  match @verb {
+    :move => :move(if @is_cold { :cold } else { :warm })
+    :offer => offer_to(@other.name)
+    :accept => :accept(number, if @is_cold { :cold } else { :warm })
+    :cancel => :cancel(number)
+    :decline => :decline(number, :missing)
+    :found => :report_found
+    :deliver => :deliver
+  }
+}
+
+fn Turn.natural_actor(self, parcel: ModelParcel) -> Who {
+  if @verb is :accept | :decline | :found and parcel.offer is some((_, receiver)) {
+    receiver
+  } else {
+    parcel.keeper
+  }
+}
+
+test "the ledger allows what the model does, and agrees on keepers and warm time" (
+  turns: List<Turn>,
+) {
+  var ledger = small_dock(), offers = 0, now = 0
+  var model = Map.of(Label.all, label => (label, ModelParcel {}))
+  for turn in turns {
+    for _ in 0..turn.pause {
+      now += 1
+      for label in Label.all {
+        if not model[label].is_cold and not model[label].is_delivered {
+          model[label].warm_seconds += 1
+        }
+      }
+    }
+
+    labels = Set.of([turn.first, turn.second else turn.first])
+    actor = turn.impostor else turn.natural_actor(model[turn.first])
+    number = if not turn.is_stale and model[turn.first].offer is some((open, _)) { open } else { 1 }
+    asked = request(actor.name, turn.action(number), labels.map(label => label.name).join(" "))
+    ledger.advance_to(now)
+    if labels.all(label => model[label].allows(turn, actor, number)) {
+      ledger.apply(asked)
+      if turn.verb is :offer { offers += 1 }
+      for label in labels { model[label].apply(turn, actor, offers) }
+    } else {
+      expect ledger.apply(asked) fails :refused(_)
+    }
+
+    for label, expected in model {
+      parcel = ledger.parcel(name(label.name))
+      expect parcel.latest().keeper.name == name(expected.keeper.name)
+      expect parcel.seconds_left(now) == 600 - expected.warm_seconds
+    }
+  }
+}
