@@ -1,4 +1,5 @@
 // A process's view of the shared folder: the ledger that the journal's entries add up to.
+import io
 import json { Json }
 import ./journals { Journal }
 import ./ledgers { Ledger, Rejection, Request }
@@ -30,7 +31,7 @@ fn Replay.read(edit self, record: [u8], line: Int) -> Request {
   entry.request
 }
 
-pub type Dock { journal: Journal, replay: Replay }
+pub type Dock { journal: Journal, replay: Replay, has_warned: Bool = false }
 
 // Nothing is read until the first `catch_up` or `submit`.
 pub fn Dock.open(folder: Path) -> Dock {
@@ -47,6 +48,11 @@ pub fn Dock.catch_up(edit self, observe: fn(Ledger, Request) = ignore) -> Time {
     request = @replay.read(record, line)
     observe(@replay.ledger, request)
   })
+
+  if reading.has_lost_track_of(@replay.latest) and not @has_warned {
+    io.print_error("handover: warning: the date is behind the journal's, so warm time may be short")
+    @has_warned = true
+  }
 
   reading.following(@replay.latest).at.seconds()
 }

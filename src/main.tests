@@ -70,6 +70,17 @@ test "warm time goes on adding up when the date is set back" with scenarios {
   })
 }
 
+test "a restart with the date set back is warned of, until the next record" with scenarios {
+  with_dock(() => {
+    write_file("/proc/sys/kernel/random/boot_id", "second\n")
+    move_clock(-1h)
+    moved = handover("move --as depot --into warm a")
+    expect moved.exit_code == 0 and moved.stderr.contains("the date is behind")
+    wait(1m)
+    expect ok("history a").contains("warm, 9m00s left\n")
+  })
+}
+
 test "each kind of failure has its exit code, and writes nothing" with scenarios {
   with_dock(() => {
     journal = read_file("dock/journal") else panic("it has been made")

@@ -29,3 +29,8 @@ pub fn Stamp.following(self, previous: Stamp?) -> Stamp {
 
   Stamp { ..self, at: max(@at, earlier.at + micros_since * 1us) }
 }
+
+// After a restart only the date can say how much time has passed, so it mustn't be behind.
+pub fn Stamp.has_lost_track_of(self, previous: Stamp?) -> Bool {
+  previous is some(earlier) and @boot != earlier.boot and @at < earlier.at
+}
