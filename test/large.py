@@ -1,0 +1,60 @@
+#!/usr/bin/env python3
+"""Runs each command of $PROGRAM on a long journal, and times it. An argument sets its parcels."""
+import json
+import os
+import subprocess
+import sys
+import time
+import zlib
+
+PARCELS = int(sys.argv[1]) if len(sys.argv) > 1 else 100_000
+CAGE_SIZE = 50
+HUGE_CAGE = " ".join(f"h{n}" for n in range(50_000))
+
+
+def requests():
+    yield "depot", {"register": "depot"}, []
+    yield "van", {"register": "van"}, []
+    for number, first in enumerate(range(0, PARCELS, CAGE_SIZE), 1):
+        cage = [f"p{n}" for n in range(first, first + CAGE_SIZE)]
+        yield "depot", {"intake": [30, "cold"]}, cage
+        yield "depot", {"move": "warm"}, cage
+        yield "depot", {"offer": ["cage", "van"]}, cage
+        yield "van", {"accept": [number, "cold"]}, cage
+
+
+def write_journal():
+    stamp = {"at": "2020-01-01T00:00:00.000Z", "boot": "old", "uptime_micros": 0}
+    checksum = 0
+    os.mkdir("dock")
+    with open("dock/journal", "w") as journal:
+        for station, action, parcels in requests():
+            request = {"station": station, "action": action, "parcels": parcels}
+            record = json.dumps({"stamp": stamp, "request": request})
+            checksum = zlib.crc32(record.encode(), checksum)
+            journal.write(f"{record} {checksum:08x}\n")
+
+
+def expect_lines(count, words, exit_code=0):
+    began = time.monotonic()
+    done = subprocess.run([os.environ["PROGRAM"], "dock", *words.split()], capture_output=True)
+    print(f"{time.monotonic() - began:6.2f}s  {words[:40]}")
+    assert (done.returncode, done.stdout.count(b"\n")) == (exit_code, count), done.stderr[:200]
+
+
+write_journal()
+offers = PARCELS // CAGE_SIZE
+expect_lines(6, "history p0")
+expect_lines(1, "move --as van --into warm p0")
+expect_lines(PARCELS + 1, "loading van")
+expect_lines(50_000, f"intake --as depot --allowance 30 --into cold {HUGE_CAGE}")
+expect_lines(100_002, f"offer --as depot --to van --cage c --wait 1s {HUGE_CAGE}", exit_code=4)
+expect_lines(50_001, f"offer --as depot --to van --cage c {HUGE_CAGE}")
+expect_lines(50_001, f"decline --as van --reason missing {offers + 2}")
+expect_lines(50_000, f"found --as van {HUGE_CAGE}")
+expect_lines(100_001, "discrepancies")
+expect_lines(50_001, f"offer --as depot --to van --cage c {HUGE_CAGE}")
+expect_lines(50_001, f"cancel --as depot {offers + 3}")
+expect_lines(50_001, f"offer --as depot --to van --cage c {HUGE_CAGE}")
+expect_lines(50_001, f"accept --as van --into cold {offers + 4}")
+expect_lines(50_000, f"deliver --as van {HUGE_CAGE}")

@@ -1,0 +1,104 @@
+#!/usr/bin/env python3
+"""Runs the built program, $PROGRAM, as real stations that race, wait and get killed."""
+import fcntl
+import os
+import random
+import signal
+import subprocess
+import time
+
+signal.signal(signal.SIGALRM, lambda *_: exit("the test took too long"))
+signal.alarm(240)
+started = []
+
+
+def start(words):
+    command = [os.environ["PROGRAM"], "dock", *words.split()]
+    started.append(
+        subprocess.Popen(command, stdout=subprocess.PIPE, stderr=subprocess.PIPE, text=True)
+    )
+    return started[-1]
+
+
+def ok(words):
+    process = start(words)
+    out, err = process.communicate()
+    assert process.returncode == 0, (words, err)
+    return out
+
+
+def finish(process):
+    process.communicate()
+    return process.returncode
+
+
+def keeper(parcel):
+    return ok(f"history {parcel}").split("kept by ")[1].split(",")[0]
+
+
+def take_in(parcels):
+    ok(f"intake --as depot --allowance 60 --into cold {parcels}")
+
+
+def offer_new(parcels):
+    take_in(parcels)
+    return ok(f"offer --as depot --to van --cage c {parcels}").split()[1].rstrip(":")
+
+
+def exactly_one_side_wins_a_race():
+    for n in range(30):
+        number = offer_new(f"r{n} s{n}")
+        sides = [("van", "accept --as van --into cold"), ("depot", "cancel --as depot")]
+        random.shuffle(sides)
+        running = [(name, start(f"{words} {number}")) for name, words in sides]
+        [(won, winner), (lost, _)] = sorted((finish(process), name) for name, process in running)
+        assert (won, lost) == (0, 1)
+        assert keeper(f"r{n}") == keeper(f"s{n}") == winner
+
+
+def a_killed_acceptance_is_whole_or_absent():
+    for n in range(30):
+        accept = f"accept --as van --into cold {offer_new(f'k{n} l{n}')}"
+        receiver = start(accept)
+        time.sleep(n * 0.0002)
+        receiver.kill()
+        finish(receiver)
+        holder = keeper(f"k{n}")
+        assert keeper(f"l{n}") == holder
+        assert finish(start(accept)) == {"depot": 0, "van": 1}[holder]
+        assert keeper(f"k{n}") == "van"
+
+
+def an_interrupted_sender_cancels_and_the_feed_shows_it():
+    take_in("w1 w2")
+    feed = start("watch van")
+    assert feed.stdout.readline().endswith("watching van\n")
+    sender = start("offer --as depot --to van --cage c --wait 2m w1 w2")
+    number = sender.stdout.readline().split()[1].rstrip(":")
+    ok(f"accept --as van --into cold {number} w1")
+    sender.terminate()
+    assert finish(sender) == 4
+    for news in ["w1: offered", "w2: offered", "w1: accepted", "w2: canceled"]:
+        assert news in feed.stdout.readline()
+    feed.terminate()
+
+
+def a_stuck_lock_is_reported():
+    take_in("x")
+    with open("dock/journal") as journal:
+        fcntl.flock(journal, fcntl.LOCK_EX)
+        assert finish(start("move --as depot --into warm x")) == 3
+    assert "kept by depot, cold" in ok("history x")
+
+
+try:
+    ok("register depot --kind depot")
+    ok("register van --kind van")
+    exactly_one_side_wins_a_race()
+    a_killed_acceptance_is_whole_or_absent()
+    an_interrupted_sender_cancels_and_the_feed_shows_it()
+    a_stuck_lock_is_reported()
+finally:
+    for process in started:
+        process.kill()
+        process.wait()
