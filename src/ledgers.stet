@@ -35,6 +35,8 @@ pub type Ledger {
 }
   claim every _, parcel in @parcels { parcel.latest().at <= @now }
   claim every name, station in @stations { station.name == name }
+  // No parcel drops out of the record, and no history or allowance is rewritten.
+  claim every method { keeps_every_history(old @parcels, @parcels) }
 
 pub fn Ledger.new() -> Ledger { Ledger { now: 0 } }
 
@@ -59,9 +61,6 @@ pub fn Ledger.cage(self, number: OfferNumber) -> read Cage {
 pub fn Ledger.apply(edit self, request: Request) {
   // A request that's rejected changes nothing.
   claim if fails { identical(self, old self) }
-
-  // No parcel drops out of the record, and no history or allowance is rewritten.
-  claim keeps_every_history(old @parcels, @parcels)
 
   // Each parcel that's named ends with the step that was asked for, and no other parcel changes.
   claim if succeeds and request.action is not :register(_) {

@@ -13,6 +13,19 @@ import ./ledgers
 import ./output
 import ./wording
 
+// Every record goes through `Dock.submit`, which checks it first, and nothing else writes a file.
+claim never uses journals.Journal.append except [docks.Dock.submit]
+
+claim never uses files except [
+  files.read,
+  io.File.lock,
+  io.File.sync,
+  io.Folder.open_appender,
+  io.Folder.open_to_edit,
+  journals.create,
+  journals.Journal.append,
+]
+
 const refused: u8 = 1
 const misused: u8 = 2
 const broken: u8 = 3
