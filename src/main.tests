@@ -1,8 +1,9 @@
 // These tests run the real main on a simulated machine.
+import io
 import tasks
 import server/scenarios {
-  CommandResult, check_all_or_nothing, check_concurrent, move_clock, power_loss, read_file,
-  run_command, start_command, wait, write_file,
+  CommandResult, check_all_or_nothing, check_concurrent, main_host, move_clock, power_loss,
+  read_file, run_command, start_command, wait, write_file,
 }
 
 fn handover(words: Str) -> CommandResult { run_command("dock {words}") }
@@ -274,6 +275,24 @@ test "a station's feed has its open offers, its own news, and each warning once"
 
     write_file("dock/journal", "")
     expect feed.wait_for_exit(2s) == 3
+  })
+}
+
+test "a feed and a waiting sender outlast a station that's stuck with the lock" with scenarios {
+  with_dock(() => {
+    feed = start_command("dock watch depot")
+    sender = start_command("dock {offer_all} --wait 1m")
+    wait(1s)
+    main_host().run_function(() => {
+      _lock = io.lock("dock/journal") catch e { panic("the lock is free: {e}") }
+      _ = tasks.sleep(15s)
+    })
+
+    _ = ok("accept --as van --into cold 1")
+    expect sender.wait_for_exit(2s) == 0
+    wait(2s)
+    expect feed.stderr().contains("this feed is behind")
+    expect feed.stdout().ends_with("c: accepted by van (offer 1)\n")
   })
 }
 
