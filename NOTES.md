@@ -4,6 +4,7 @@
 - **How does a parcel leave the service?** The spec has no end to a parcel's life. Here its keeper records a delivery, which stands for the customer's acceptance and stops the warm clock. A parcel beyond its allowance can't be delivered.
 - **Can inspection clear a parcel?** Here it can't. An allowance never changes, so a parcel beyond it stays with an inspection station.
 - **Do stations trust each other?** Here they do. Whoever can write to the shared folder can act as any station.
+- **Is the folder shared between machines?** It's taken to be on one machine, whose locks and clocks every station uses. Network file systems are untested.
 
 ## Rules that must always hold
 1. Every parcel has exactly one keeper, and no parcel ever drops out of the record.
@@ -13,3 +14,20 @@
 5. A parcel beyond its allowance goes nowhere but inspection.
 6. What I was told is recorded stays recorded after a crash or a power cut, and nothing is ever half recorded.
 7. The loading order leaves out none of my parcels, and the one with the least warm time left comes first.
+
+## Other rules
+- Time is counted in whole seconds. A parcel that has used exactly its allowance is still within it.
+- The allowance is checked at the offer and again at the acceptance. A parcel that runs out in between stays on offer until it's canceled or declined, and `offer --wait` stops waiting for it.
+- A command that names parcels happens to all of them or none. A name that's given twice counts once.
+- A parcel is on one offer at a time. Its sender can still move it, but can't deliver it.
+- Accepting part of an offer leaves the rest open. A cage's label can be used again, but an offer's number and a parcel's name can't.
+- A name is one word of visible characters. Full-width and half-width spellings are the same name, but upper and lower case aren't.
+- A station's kind never changes.
+- Declining a parcel or reporting it found changes neither its keeper nor its storage. Nothing can be recorded after a delivery.
+- A discrepancy is a parcel that has been declined or found elsewhere since its last acceptance, that's beyond its allowance and not at inspection, or that's still open on an offer which was partly accepted or has waited for `--patience`.
+- In the loading order, a tie goes to a warm parcel before a cold one, and then to the earlier intake.
+- `watch` warns when a warm parcel has five minutes left, and again when it's beyond its allowance.
+- If the date is set back, time goes on by the machine's uptime, so printed times stay ahead of the date. A date that's set forward counts as time that passed.
+- After a restart with the date behind the journal's, the time until the next record can't be measured and isn't counted. Every command warns of that.
+- A command gives up on the journal's lock after 10 seconds. `watch` and a waiting sender keep trying.
+- A damaged line in the journal stops every command. Nothing is skipped or repaired.
