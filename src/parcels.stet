@@ -294,5 +294,4 @@ proof fn running_total_is_the_count(steps: [Step], until: Int) {
 
   prove every second in since { was_warm(steps, second) == step.is_warming() }
   prove range_list(steps[0].at, until) == before + since
-  count_join(before, since, second => was_warm(steps, second))
 }
