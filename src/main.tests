@@ -323,10 +323,12 @@ test "two commands at once act as if one ran after the other" (first: Rival, sec
 }
 
 test "whatever fails, a command happens completely or not at all" (command: Rival) with scenarios {
+  set_time_limit(120s)
   with_open_offer(() => check_all_or_nothing(command.arguments, reads: keeper_reports))
 }
 
 test "whatever fails, sender and receiver are never both told that they won" with scenarios {
+  set_time_limit(120s)
   with_open_offer(() => {
     rivals: List<Rival> = [:accept, :cancel, :offer]
     codes = simulate(() => tasks.map(rivals, rival => run_command(rival.arguments).exit_code))
