@@ -18,6 +18,7 @@ type Replay { ledger: Ledger, latest: Stamp? = none }
 
 fn Replay.apply(edit self, entry: Entry) {
   claim if succeeds { Ledger.apply(request: entry.request) returned _ }
+  claim before Ledger.apply(ledger, _) { ledger.now >= entry.stamp.at.seconds() }
 
   @ledger.advance_to(entry.stamp.at.seconds())
   @ledger.apply(entry.request)
@@ -66,6 +67,18 @@ pub fn Dock.submit(edit self, decide: pure fn(Ledger) -> Request fails Rejection
   // Nothing is written unless the rules have allowed it.
   claim before Journal.append(_, _, record) {
     last Replay.apply(_, entry) returned _ and record == json.encode(entry).bytes
+  }
+
+  // The request is judged by a clock that was read after the wait for the lock, in which a parcel
+  // may have run out.
+  claim before Journal.append {
+    Journal.take_turn returned _ and after Journal.take_turn returned _ { Stamp.read returned _ }
+  }
+
+  claim before Journal.append {
+    last Stamp.read returned reading
+      and last Replay.apply(_, entry) returned _
+      and entry.stamp.at >= reading.at
   }
 
   claim if succeeds { Journal.append returned _ }

@@ -278,16 +278,63 @@ test "a station's feed has its open offers, its own news, and each warning once"
   })
 }
 
+// Acts as a station that's slow to finish reading or writing.
+fn hold_lock(time: Duration, is_reader: Bool = false) {
+  main_host().run_function(() => {
+    _lock = io.lock("dock/journal", shared: is_reader) catch e { panic("the lock is free: {e}") }
+    _ = tasks.sleep(time)
+  })
+}
+
+// Runs a command that has to wait six seconds for the lock.
+fn behind_lock(words: Str, is_reader: Bool) -> CommandResult {
+  (_, outcome) = tasks.all(
+    () => hold_lock(7s, is_reader),
+    () => {
+      _ = tasks.sleep(1s)
+      handover(words)
+    },
+  )
+
+  outcome
+}
+
+// A reader lets the command replay the journal, and holds up only its turn to write.
+test "a parcel that runs out while a command waits for the lock goes nowhere" with scenarios {
+  with_dock(() => {
+    _ = ok("move --as depot --into warm a b")
+    _ = ok("offer --as depot --to van --cage c1 a")
+    wait(10m - 3s)
+    (command, parcel) = each(
+      ("accept --as van --into cold 1", "a"),
+      ("offer --as depot --to van --cage c2", "b"),
+      ("deliver --as depot", "b"),
+    )
+
+    expect behind_lock("{command} {parcel}", is_reader: each(true, false))
+      == failure(1, "{parcel} is beyond its allowance, and can only go to inspection")
+  })
+}
+
+test "the rest of its cage is still accepted, and the wait counts as warm time" with scenarios {
+  with_dock(() => {
+    _ = ok("move --as depot --into warm a")
+    _ = ok(offer_all)
+    wait(10m - 3s)
+    _ = ok("move --as depot --into warm b")
+    accepted = behind_lock("accept --as van --into cold 1", is_reader: each(true, false))
+    expect accepted.exit_code == 4
+    expect accepted.stdout.contains("  a: open, but beyond its allowance\n  b: accepted\n")
+    expect ok("history b").contains("kept by van, cold, 9m53s left")
+  })
+}
+
 test "a feed and a waiting sender outlast a station that's stuck with the lock" with scenarios {
   with_dock(() => {
     feed = start_command("dock watch depot")
     sender = start_command("dock {offer_all} --wait 1m")
     wait(1s)
-    main_host().run_function(() => {
-      _lock = io.lock("dock/journal") catch e { panic("the lock is free: {e}") }
-      _ = tasks.sleep(15s)
-    })
-
+    hold_lock(15s)
     _ = ok("accept --as van --into cold 1")
     expect sender.wait_for_exit(2s) == 0
     wait(2s)
