@@ -29,5 +29,5 @@
 - `watch` warns when a warm parcel has five minutes left, and again when it's beyond its allowance.
 - If the date is set back, time goes on by the machine's uptime, so printed times stay ahead of the date. A date that's set forward counts as time that passed.
 - After a restart with the date behind the journal's, the time until the next record can't be measured and isn't counted. Every command warns of that.
-- A command gives up on the journal's lock after 10 seconds. `watch` and a waiting sender keep trying.
+- A command gives up on the journal's lock after 10 seconds. `watch` keeps trying, and so does a waiting sender once it has made its offer. A signal that comes while the sender is trying to cancel makes that try its last, and if it fails, the offer stays open.
 - A damaged line in the journal stops every command. Nothing is skipped or repaired.

@@ -343,6 +343,55 @@ test "a feed and a waiting sender outlast a station that's stuck with the lock" 
   })
 }
 
+test "a sender whose deadline comes while the lock is stuck still cancels" with scenarios {
+  with_dock(() => {
+    sender = start_command("dock {offer_all} --wait 5s")
+    wait(1s)
+    hold_lock(45s, is_reader: each(true, false))
+    expect sender.wait_for_exit(2s) == 4
+    expect sender.stdout().ends_with("  a: canceled\n  b: canceled\n  c: canceled\n")
+    expect handover("accept --as van --into cold 1 a")
+      == failure(1, "a was already canceled by depot (offer 1)")
+  })
+}
+
+test "a signal makes that sender give up, and it's still the keeper" with scenarios {
+  with_dock(() => {
+    sender = start_command("dock {offer_all} --wait 5s")
+    wait(1s)
+    _ = tasks.all(
+      () => hold_lock(45s),
+      () => {
+        _ = tasks.sleep(25s)
+        sender.signal(each(:int, :term, :hup))
+      },
+    )
+
+    expect sender.wait_for_exit(1s) == 3
+    expect sender.stderr() == """
+      handover: the journal is locked, so offer 1 can't be canceled yet
+      handover: dock/journal: it's busy
+
+      """
+    _ = ok("cancel --as depot 1 a b c")
+  })
+}
+
+test "a feed that starts while the lock is stuck begins once it's free" with scenarios {
+  with_dock(() => {
+    (_, feed) = tasks.all(
+      () => hold_lock(25s),
+      () => {
+        _ = tasks.sleep(1s)
+        start_command("dock watch van")
+      },
+    )
+
+    expect feed.wait_for_exit(2s) is none
+    expect feed.stdout().ends_with("watching van\n")
+  })
+}
+
 // Commands that get in each other's way once a and b are on offer.
 table Rival  | arguments: Str {
   accept     | "dock accept --as van --into cold 1"

@@ -18,7 +18,7 @@ pub fn offer_and_wait(folder: Path, request: Request, limit: Duration) -> Accept
     print(offers.report(dock.ledger(), number))
 
     wait_for_answers(edit dock, edit bell, signals, number, limit)
-    cancel_rest(edit dock, number)
+    keep_trying_to_cancel(edit dock, folder, signals, number)
     print(offers.report(dock.ledger(), number))
     offers.acceptance(dock.ledger(), number)
   })
@@ -47,6 +47,20 @@ fn wait_for_answers(
 fn failure_of_wait(edit bell: Bell) -> io.Error? {
   bell.wait() catch error { return error }
   none
+}
+
+// Giving up on a stuck lock leaves the offer open, so it takes a signal.
+fn keep_trying_to_cancel(edit dock: Dock, folder: Path, signals: SignalQueue, number: OfferNumber) {
+  loop {
+    cancel_rest(edit dock, number) catch io.Error(error) {
+      if error.reason is not :busy or signals.next(wait: 0s) is not none { fail error }
+      io.print_error("handover: the journal is locked, so offer {number} can't be canceled yet")
+      dock = Dock.open(folder)  // One whose `submit` has failed can't be used again.
+      continue
+    }
+
+    return
+  }
 }
 
 fn cancel_rest(edit dock: Dock, number: OfferNumber) {

@@ -75,10 +75,23 @@ fn Feed.warn(edit self, ledger: Ledger, now: Time) {
   }
 }
 
+fn report_stuck_lock() {
+  io.print_error("handover: the journal is locked by another process, so this feed is behind")
+}
+
+fn first_catch_up(edit dock: Dock) -> Time {
+  loop {
+    return dock.catch_up() catch io.Error { reason: :busy, .. } {
+      report_stuck_lock()
+      continue
+    }
+  }
+}
+
 // Runs until it's stopped. It writes nothing to the folder, so any signal may end it.
 pub fn watch(folder: Path, station: Name, local: Zone) {
   var bell = Bell.new(folder), dock = Dock.open(folder)
-  var now = dock.catch_up()
+  var now = first_catch_up(edit dock)
   var feed = Feed { station: dock.ledger().station(station), local }
   feed.begin(dock.ledger())
   feed.say(now, "watching {station}")
@@ -90,7 +103,7 @@ pub fn watch(folder: Path, station: Name, local: Zone) {
     now = dock.catch_up((ledger, request) => {
       for name in request.parcels { feed.note_step(name, ledger.parcels[name]) }
     }) catch io.Error { reason: :busy, .. } {
-      io.print_error("handover: the journal is locked by another process, so this feed is behind")
+      report_stuck_lock()
       continue
     }
   }
