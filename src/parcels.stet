@@ -55,6 +55,8 @@ pub type Parcel { pub readonly allowance: Minutes, pub readonly steps: List<Step
   claim every i in 1..@steps.size { is_offered_only_by_keeper(@steps[i - 1], @steps[i]) }
   claim every i in 1..@steps.size { respects_allowance(@steps[i - 1], @steps[i], @allowance) }
   claim every i in 1..@steps.size { ends_with_keepers_delivery(@steps[i - 1], @steps[i]) }
+  claim every i in 1..@steps.size { is_by_the_right_station(@steps[i - 1], @steps[i]) }
+  claim every i in 1..@steps.size { changes_storage_only_by_keeper(@steps[i - 1], @steps[i]) }
 
 spec fn changes_keeper_only_by_acceptance(before: Step, after: Step) -> Bool {
   :accepted(number, _) = after.event else return after.keeper == before.keeper
@@ -76,12 +78,27 @@ spec fn is_offered_only_by_keeper(before: Step, after: Step) -> Bool {
 spec fn respects_allowance(before: Step, after: Step, allowance: Minutes) -> Bool {
   if after.warm_seconds <= allowance * 60 { return true }
   if after.event is :delivered { return false }
+  if after.event is :offered(offer) and offer.receiver.kind is not :inspection { return false }
   after.keeper == before.keeper or after.keeper.kind is :inspection
 }
 
 spec fn ends_with_keepers_delivery(before: Step, after: Step) -> Bool {
   if before.event is :delivered { return false }
   after.event is not :delivered or (after.station == before.keeper and before.open_offer is none)
+}
+
+spec fn is_by_the_right_station(before: Step, after: Step) -> Bool {
+  match after.event {
+    :moved(_) | :offered(_) | :canceled(_) | :delivered => after.station == before.keeper
+    :accepted(_, _) | :declined(_, _) => before.open_offer?.receiver == after.station
+    :found => after.station != before.keeper
+    :taken_in => false
+  }
+}
+
+// Nobody else can start or stop a parcel's warm clock.
+spec fn changes_storage_only_by_keeper(before: Step, after: Step) -> Bool {
+  after.storage == before.storage or after.station == after.keeper
 }
 
 spec fn carries_warm_time(before: Step, after: Step) -> Bool {
@@ -133,6 +150,9 @@ pub fn Parcel.as_of(self, time: Time) -> Parcel? {
 pub fn Parcel.is_delivered(self) -> Bool { @latest().event is :delivered }
 
 pub fn Parcel.is_at(self, station: Station) -> Bool {
+  claim result
+    == (@latest().keeper == station and every step in @steps { step.event is not :delivered })
+
   @latest().keeper == station and not @is_delivered()
 }
 
@@ -178,6 +198,31 @@ pub fn Parcel.refusal(self, station: Station, event: Event, now: Time) -> Refusa
       == (offer.number == number
         and offer.receiver == station
         and (@seconds_left(now) >= 0 or station.kind is :inspection))
+  }
+
+  // Its keeper can always offer a free parcel to inspection, and one that's beyond its allowance to
+  // nobody else.
+  spec is_free_to_go = @is_at(station) and @latest().open_offer is none
+  claim if event is :offered(offer) {
+    (result is none)
+      == (is_free_to_go
+        and offer.receiver != station
+        and (@seconds_left(now) >= 0 or offer.receiver.kind is :inspection))
+  }
+
+  // Either side can always end an offer, so no parcel is stuck on one.
+  claim if event is :canceled(number) {
+    (result is none) == (@latest().open_offer?.number == number and @latest().keeper == station)
+  }
+
+  claim if event is :declined(number, _) {
+    (result is none) == (@latest().open_offer == Offer { number, receiver: station })
+  }
+
+  claim if event is :moved(_) { (result is none) == @is_at(station) }
+  claim if event is :found { (result is none) == not (@is_delivered() or @is_at(station)) }
+  claim if event is :delivered {
+    (result is none) == (is_free_to_go and @seconds_left(now) >= 0)
   }
 
   if @is_delivered() { return :already_delivered }
