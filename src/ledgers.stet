@@ -1,6 +1,8 @@
 // Everything that the stations know, and the one way to change it.
 import ./names { Name }
-import ./parcels { Event, Minutes, Offer, OfferNumber, Parcel, Reason, Refusal, Storage, Time }
+import ./parcels {
+  Event, Minutes, Offer, OfferNumber, Parcel, Reason, Refusal, Step, Storage, Time,
+}
 import ./stations { Kind, Registration, Station }
 
 pub type Action =
@@ -37,6 +39,13 @@ pub type Ledger {
   claim every name, station in @stations { station.name == name }
   // No parcel drops out of the record, and no history or allowance is rewritten.
   claim every method { keeps_every_history(old @parcels, @parcels) }
+  // A station's kind never changes, and every step goes by the kind that was registered.
+  claim every method {
+    every name, station in old @stations { @stations.get(name) == station }
+  }
+  claim every _, parcel in @parcels {
+    every step in parcel.steps { names_registered_stations(step, @stations) }
+  }
 
 pub fn Ledger.new() -> Ledger { Ledger { now: 0 } }
 
@@ -73,6 +82,12 @@ pub fn Ledger.apply(edit self, request: Request) {
     request.parcels.has(name) or @parcels.get(name) == (old @parcels).get(name)
   }
 
+  // A free name can always be registered, and the station has the kind that it asked for.
+  claim if request.action is :register(kind) {
+    succeeds == not (old @stations).has(request.station)
+      and if succeeds { @stations.get(request.station)?.kind == kind }
+  }
+
   event: Event = match request.action {
     :register(kind) => return @register(request.station, kind)
     :intake(allowance, storage) => return @take_in(request, allowance, storage)
@@ -92,6 +107,18 @@ spec fn keeps_every_history(before: Map<Name, Parcel>, after: Map<Name, Parcel>)
   every name, earlier in before {
     after.get(name) is some(parcel) and parcel.continues(earlier)
   }
+}
+
+spec fn is_registered(station: Station, registered: Map<Name, Station>) -> Bool {
+  registered.get(station.name) == station
+}
+
+spec fn names_registered_stations(step: Step, registered: Map<Name, Station>) -> Bool {
+  if step.open_offer is some(offer) and not is_registered(offer.receiver, registered) {
+    return false
+  }
+
+  is_registered(step.station, registered) and is_registered(step.keeper, registered)
 }
 
 spec fn carries_out(parcel: Parcel, request: Request, now: Time) -> Bool {
@@ -151,6 +178,9 @@ fn Ledger.check(self, station: Station, event: Event, chosen: Set<Name>) {
 }
 
 fn Ledger.record(edit self, station: Station, event: Event, chosen: Set<Name>) {
+  proved require is_registered(station, @stations)
+  proved require if event is :offered(offer) { is_registered(offer.receiver, @stations) }
+
   claim if fails { identical(self, old self) }
   claim keeps_every_history(old @parcels, @parcels)
   claim every name: Name {
