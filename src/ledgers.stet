@@ -47,6 +47,19 @@ pub type Ledger {
     every step in parcel.steps { names_registered_stations(step, @stations) }
   }
 
+  // Offers are numbered in order and never removed, so no number is used again.
+  claim every index, cage in @cages { cage.offer.number == index + 1 }
+  claim every method { (old @cages).is_prefix_of(@cages) }
+
+  // A cage and its parcels agree about their offer.
+  claim every name, parcel in @parcels {
+    every step in parcel.steps { agrees_with_its_cage(name, step, @cages) }
+  }
+
+  claim every cage in @cages {
+    every name in cage.parcels { was_offered_in(@parcels.get(name), cage) }
+  }
+
 pub fn Ledger.new() -> Ledger { Ledger { now: 0 } }
 
 // Time never runs backward here, or the same minute could be counted again.
@@ -82,6 +95,13 @@ pub fn Ledger.apply(edit self, request: Request) {
     request.parcels.has(name) or @parcels.get(name) == (old @parcels).get(name)
   }
 
+  // An offer adds one cage, with just the parcels that it names, and nothing else adds any.
+  claim if succeeds and request.action is :offer(_, _) {
+    @cages.size == old @cages.size + 1 and @cages.last()?.parcels == request.parcels.keys()
+  } else {
+    @cages == old @cages
+  }
+
   // A free name can always be registered, and the station has the kind that it asked for.
   claim if request.action is :register(kind) {
     succeeds == not (old @stations).has(request.station)
@@ -100,7 +120,9 @@ pub fn Ledger.apply(edit self, request: Request) {
     :deliver => :delivered
   }
 
-  @record(@station(request.station), event, request.parcels)
+  station = @station(request.station)
+  @check(station, event, request.parcels)
+  record(edit @parcels, station, event, request.parcels, @now)
 }
 
 spec fn keeps_every_history(before: Map<Name, Parcel>, after: Map<Name, Parcel>) -> Bool {
@@ -119,6 +141,17 @@ spec fn names_registered_stations(step: Step, registered: Map<Name, Station>) ->
   }
 
   is_registered(step.station, registered) and is_registered(step.keeper, registered)
+}
+
+spec fn agrees_with_its_cage(name: Name, step: Step, cages: [Cage]) -> Bool {
+  offer = step.open_offer else return true
+  cage = cages.get(offer.number - 1) else return false
+  cage.offer == offer and cage.sender == step.keeper and cage.parcels.has(name)
+}
+
+spec fn was_offered_in(parcel: Parcel?, cage: Cage) -> Bool {
+  steps = parcel?.steps else return false
+  any step in steps { step.open_offer == cage.offer and step.at == cage.offered_at }
 }
 
 spec fn carries_out(parcel: Parcel, request: Request, now: Time) -> Bool {
@@ -158,8 +191,10 @@ fn Ledger.take_in(edit self, request: Request, allowance: Minutes, storage: Stor
 fn Ledger.offer(edit self, request: Request, label: Name, receiver: Name) {
   sender = @station(request.station)
   offer = Offer { number: @latest_offer() + 1, receiver: @station(receiver) }
-  @record(sender, :offered(offer), request.parcels)
+  @check(sender, :offered(offer), request.parcels)
+  record(edit @parcels, sender, :offered(offer), request.parcels, @now)
   @cages.push(Cage { label, sender, offer, offered_at: @now, parcels: request.parcels.keys() })
+  prove every name in request.parcels { @cages[@cages.size - 1].parcels.has(name) }
 }
 
 fn Ledger.check(self, station: Station, event: Event, chosen: Set<Name>) {
@@ -177,36 +212,54 @@ fn Ledger.check(self, station: Station, event: Event, chosen: Set<Name>) {
   if not refusals.is_empty() { fail Rejection.refused(refusals) }
 }
 
-fn Ledger.record(edit self, station: Station, event: Event, chosen: Set<Name>) {
-  proved require is_registered(station, @stations)
-  proved require if event is :offered(offer) { is_registered(offer.receiver, @stations) }
+// This isn't a method, because an offer's steps and its cage only agree once both have been added.
+fn record(
+  edit all: Map<Name, Parcel>,
+  station: Station,
+  event: Event,
+  chosen: Set<Name>,
+  now: Time,
+) {
+  proved require every name in chosen {
+    all.get(name) is some(parcel)
+      and parcel.latest().at <= now
+      and parcel.refusal(station, event, now) is none
+  }
 
-  claim if fails { identical(self, old self) }
-  claim keeps_every_history(old @parcels, @parcels)
   claim every name: Name {
-    chosen.has(name) or @parcels.get(name) == (old @parcels).get(name)
+    if chosen.has(name) {
+      adds_step((old all).get(name), all.get(name), station, event, now)
+    } else {
+      all.get(name) == (old all).get(name)
+    }
   }
 
-  claim if succeeds {
-    every name in chosen { ends_with(@parcels.get(name), station, event, @now) }
-  }
-
-  @check(station, event, chosen)
   for name in chosen {
-    invariant keeps_every_history(old @parcels, @parcels)
     invariant every other: Name {
       if chosen.has(other) and not _rest.has(other) {
-        ends_with(@parcels.get(other), station, event, @now)
+        adds_step((old all).get(other), all.get(other), station, event, now)
       } else {
-        @parcels.get(other) == (old @parcels).get(other)
+        all.get(other) == (old all).get(other)
       }
     }
 
-    @parcels[name].record(station, event, @now)
+    all[name].record(station, event, now)
   }
 }
 
-spec fn ends_with(parcel: Parcel?, station: Station, event: Event, now: Time) -> Bool {
-  step = parcel?.latest() else return false
-  step.station == station and step.event == event and step.at == now
+spec fn adds_step(
+  before: Parcel?,
+  after: Parcel?,
+  station: Station,
+  event: Event,
+  now: Time,
+) -> Bool {
+  earlier = before else return false
+  parcel = after else return false
+  step = parcel.latest()
+  parcel.continues(earlier)
+    and parcel.steps.size == earlier.steps.size + 1
+    and step.station == station
+    and step.event == event
+    and step.at == now
 }
