@@ -189,10 +189,20 @@ fn Ledger.take_in(edit self, request: Request, allowance: Minutes, storage: Stor
 }
 
 fn Ledger.offer(edit self, request: Request, label: Name, receiver: Name) {
+  claim if succeeds and request.action == :offer(label, receiver) {
+    every name in request.parcels {
+      @parcels.get(name) is some(parcel) and carries_out(parcel, request, @now)
+    }
+  }
+
   sender = @station(request.station)
   offer = Offer { number: @latest_offer() + 1, receiver: @station(receiver) }
   @check(sender, :offered(offer), request.parcels)
   record(edit @parcels, sender, :offered(offer), request.parcels, @now)
+  prove every cage in @cages {
+    every name in cage.parcels { was_offered_in(@parcels.get(name), cage) }
+  }
+
   @cages.push(Cage { label, sender, offer, offered_at: @now, parcels: request.parcels.keys() })
   prove every name in request.parcels { @cages[@cages.size - 1].parcels.has(name) }
 }
@@ -224,6 +234,7 @@ fn record(
     all.get(name) is some(parcel)
       and parcel.latest().at <= now
       and parcel.refusal(station, event, now) is none
+      and parcel.reuses_no_number(event)
   }
 
   claim every name: Name {

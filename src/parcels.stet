@@ -48,7 +48,7 @@ pub type Refusal =
   | beyond_allowance
 
 pub type Parcel { pub readonly allowance: Minutes, pub readonly steps: List<Step> }
-  claim @steps.size > 0 and @steps[0].warm_seconds == 0
+  claim @steps.size > 0 and @steps[0].event is :taken_in and @steps[0].warm_seconds == 0
   claim every i in 1..@steps.size { carries_warm_time(@steps[i - 1], @steps[i]) }
   claim @steps[0].open_offer is none and @steps[0].keeper == @steps[0].station
   claim every i in 1..@steps.size { changes_keeper_only_by_acceptance(@steps[i - 1], @steps[i]) }
@@ -57,6 +57,11 @@ pub type Parcel { pub readonly allowance: Minutes, pub readonly steps: List<Step
   claim every i in 1..@steps.size { ends_with_keepers_delivery(@steps[i - 1], @steps[i]) }
   claim every i in 1..@steps.size { is_by_the_right_station(@steps[i - 1], @steps[i]) }
   claim every i in 1..@steps.size { changes_storage_only_by_keeper(@steps[i - 1], @steps[i]) }
+  // An offer has one answer at most, so it's never both accepted and canceled.
+  claim every j in 0..@steps.size {
+    every i in 0..j { stays_answered(@steps[i], @steps[j]) }
+  }
+  claim every step in @steps { is_open_or_answered(step.open_offer, @steps) }
 
 spec fn changes_keeper_only_by_acceptance(before: Step, after: Step) -> Bool {
   :accepted(number, _) = after.event else return after.keeper == before.keeper
@@ -73,6 +78,17 @@ spec fn is_offered_only_by_keeper(before: Step, after: Step) -> Bool {
       before.open_offer?.number == number and after.open_offer is none
     :taken_in | :moved(_) | :found | :delivered => after.open_offer == before.open_offer
   }
+}
+
+spec fn stays_answered(earlier: Step, later: Step) -> Bool {
+  number = earlier.event.answered_offer() else return true
+  later.open_offer?.number != number and later.event.answered_offer() != number
+}
+
+spec fn is_open_or_answered(made: Offer?, steps: [Step]) -> Bool {
+  offer = made else return true
+  steps.last()?.open_offer == offer
+    or any step in steps { step.event.answered_offer() == offer.number }
 }
 
 spec fn respects_allowance(before: Step, after: Step, allowance: Minutes) -> Bool {
@@ -249,6 +265,15 @@ pub fn Parcel.refusal(self, station: Station, event: Event, now: Time) -> Refusa
 
 // The step that ended the parcel's part in an offer, if it has ended.
 pub fn Parcel.answer_to(self, number: OfferNumber) -> read Step? {
+  claim if result is some(step) { @steps.has(step) and step.event.answered_offer() == number }
+
+  // There's only one, so the sender and the receiver are told the same, whenever they ask.
+  claim every step in @steps {
+    if step.event is :accepted(n, _) | :canceled(n) | :declined(n, _) and n == number {
+      result == step and not @is_on_offer(number)
+    }
+  }
+
   @steps.first_where(step => step.event.answered_offer() == number)
 }
 
@@ -288,6 +313,7 @@ fn Parcel.unless_fit_for(self, receiver: Station, now: Time) -> Refusal? {
 pub fn Parcel.record(edit self, station: Station, event: Event, now: Time) {
   require @latest().at <= now
   proved require @refusal(station, event, now) is none
+  proved require @reuses_no_number(event)
 
   claim @continues(old self) and @steps.size == old @steps.size + 1
   claim @latest().at == now and @latest().station == station and @latest().event == event
@@ -297,6 +323,11 @@ pub fn Parcel.record(edit self, station: Station, event: Event, now: Time) {
   }
 
   @steps.push(@latest().followed_by(station, event, now))
+}
+
+pub spec fn Parcel.reuses_no_number(self, event: Event) -> Bool {
+  :offered(offer) = event else return true
+  every step in @steps { step.open_offer?.number != offer.number }
 }
 
 // Nothing in the earlier parcel's record has been changed or lost.
