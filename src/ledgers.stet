@@ -63,7 +63,11 @@ pub type Ledger {
 pub fn Ledger.new() -> Ledger { Ledger { now: 0 } }
 
 // Time never runs backward here, or the same minute could be counted again.
-pub fn Ledger.advance_to(edit self, time: Time) { @now = max(@now, time) }
+pub fn Ledger.advance_to(edit self, time: Time) {
+  claim @now == if time > old @now { time } else { old @now }
+
+  @now = max(@now, time)
+}
 
 pub fn Ledger.station(self, name: Name) -> Station {
   @stations.get(name) else fail Rejection.unknown_station(name)
@@ -107,6 +111,30 @@ pub fn Ledger.apply(edit self, request: Request) {
     succeeds == not (old @stations).has(request.station)
       and if succeeds { @stations.get(request.station)?.kind == kind }
   }
+
+  // No other request is rejected without a reason either.
+  claim if request.action is :intake(_, _) {
+    succeeds
+      == (@stations.has(request.station)
+        and every name in request.parcels { not (old @parcels).has(name) })
+  }
+
+  claim if @stations.get(request.station) is some(actor)
+      and event_for(request.action, old self) is some(asked) {
+    succeeds == every name in request.parcels {
+      (old @parcels).get(name) is some(parcel) and parcel.refusal(actor, asked, old @now) is none
+    }
+  }
+
+  // Parcels stay in the order of their intake, by which the loading order breaks its last tie.
+  claim @parcels.keys()
+    == if succeeds and request.action is :intake(_, _) {
+      (old @parcels).keys() + request.parcels.keys()
+    } else {
+      (old @parcels).keys()
+    }
+
+  claim @now == old @now
 
   event: Event = match request.action {
     :register(kind) => return @register(request.station, kind)
@@ -154,6 +182,20 @@ spec fn was_offered_in(parcel: Parcel?, cage: Cage) -> Bool {
   any step in steps { step.open_offer == cage.offer and step.at == cage.offered_at }
 }
 
+spec fn event_for(action: Action, ledger: Ledger) -> Event? {
+  match action {
+    :register(_) | :intake(_, _) => none
+    :move(storage) => :moved(storage)
+    :offer(_, receiver) =>
+      :offered(Offer { number: ledger.cages.size + 1, receiver: try ledger.stations.get(receiver) })
+    :accept(number, storage) => :accepted(number, storage)
+    :cancel(number) => :canceled(number)
+    :decline(number, reason) => :declined(number, reason)
+    :report_found => :found
+    :deliver => :delivered
+  }
+}
+
 spec fn carries_out(parcel: Parcel, request: Request, now: Time) -> Bool {
   step = parcel.latest()
   if step.at != now or step.station.name != request.station { return false }
@@ -177,13 +219,20 @@ fn Ledger.register(edit self, name: Name, kind: Kind) {
 }
 
 fn Ledger.take_in(edit self, request: Request, allowance: Minutes, storage: Storage) {
+  claim if succeeds {
+    @parcels.keys() == (old @parcels).keys() + request.parcels.keys()
+  }
+
   keeper = @station(request.station)
-  known = request.parcels.keys().filter(name => @parcels.has(name))
+  arriving = request.parcels.keys()
+  known = arriving.filter(name => @parcels.has(name))
   if not known.is_empty() {
     fail Rejection.refused(known.map(name => (name, Refusal.already_taken_in)))
   }
 
-  for name in request.parcels {
+  for index, name in arriving {
+    invariant @parcels.keys() == (old @parcels).keys() + arriving[..index]
+
     @parcels[name] = Parcel.new(allowance, keeper, storage, @now)
   }
 }
@@ -193,6 +242,10 @@ fn Ledger.offer(edit self, request: Request, label: Name, receiver: Name) {
     every name in request.parcels {
       @parcels.get(name) is some(parcel) and carries_out(parcel, request, @now)
     }
+  }
+
+  claim every name: Name {
+    request.parcels.has(name) or @parcels.get(name) == (old @parcels).get(name)
   }
 
   sender = @station(request.station)
@@ -237,6 +290,7 @@ fn record(
       and parcel.reuses_no_number(event)
   }
 
+  claim all.keys() == (old all).keys()
   claim every name: Name {
     if chosen.has(name) {
       adds_step((old all).get(name), all.get(name), station, event, now)
@@ -246,6 +300,7 @@ fn record(
   }
 
   for name in chosen {
+    invariant all.keys() == (old all).keys()
     invariant every other: Name {
       if chosen.has(other) and not _rest.has(other) {
         adds_step((old all).get(other), all.get(other), station, event, now)
