@@ -2,31 +2,106 @@
 import unicode
 import ./ledgers { Ledger }
 import ./names { Name }
-import ./parcels { Parcel, Time }
+import ./parcels { Parcel }
 import ./stations { Station }
 import ./wording
 
-pub data Waiting { name: Name, seconds_left: Int, is_cold: Bool }
+// `arrival` is the number of parcels that were taken in before this one.
+pub data Waiting { name: Name, seconds_left: Int, is_cold: Bool, arrival: Size }
 
 // `for_inspection` has the parcels that are beyond their allowance.
 pub data Plan { order: List<Waiting>, for_inspection: List<Waiting> }
 
 // Covers all that the station keeps, or just what it's offering to `receiver`.
+pub fn plan(ledger: Ledger, keeper: Station, receiver: Station?) -> Plan {
+  // None of those parcels is left out.
+  claim every name, parcel in ledger.parcels {
+    if is_to_be_listed(parcel, keeper, receiver) {
+      result.order.any(item => item.name == name)
+        or result.for_inspection.any(item => item.name == name)
+    }
+  }
+
+  // No other is listed, and each has the time left that the ledger gives it.
+  claim every item in result.order {
+    is_true_of(item, ledger, keeper, receiver) and item.seconds_left >= 0
+  }
+
+  claim every item in result.for_inspection {
+    is_true_of(item, ledger, keeper, receiver) and item.seconds_left < 0
+  }
+
+  // Both orders are strict, so no parcel is listed twice.
+  claim every j in 0..result.order.size {
+    every i in 0..j { goes_before(result.order[i], result.order[j]) }
+  }
+
+  claim every j in 0..result.for_inspection.size {
+    every i in 0..j {
+      result.for_inspection[i].arrival < result.for_inspection[j].arrival
+    }
+  }
+
+  arrange(gather(ledger, keeper, receiver))
+}
+
+spec fn is_to_be_listed(parcel: Parcel, keeper: Station, receiver: Station?) -> Bool {
+  step = parcel.latest()
+  if receiver is some(station) and step.open_offer?.receiver != station { return false }
+  step.keeper == keeper and step.event is not :delivered
+}
+
+spec fn is_true_of(item: Waiting, ledger: Ledger, keeper: Station, receiver: Station?) -> Bool {
+  parcel = ledger.parcels.get(item.name) else return false
+  is_to_be_listed(parcel, keeper, receiver)
+    and item.seconds_left == parcel.seconds_left(ledger.now)
+    and item.is_cold == (parcel.latest().storage is :cold)
+    and ledger.parcels.keys().get(item.arrival) == item.name
+}
+
+spec fn goes_before(first: Waiting, second: Waiting) -> Bool {
+  if first.seconds_left != second.seconds_left { return first.seconds_left < second.seconds_left }
+  if first.is_cold != second.is_cold { second.is_cold } else { first.arrival < second.arrival }
+}
+
 fn is_covered(parcel: Parcel, keeper: Station, receiver: Station?) -> Bool {
   parcel.is_at(keeper) and (receiver is none or parcel.latest().open_offer?.receiver == receiver)
 }
 
-fn Waiting.of(name: Name, parcel: Parcel, now: Time) -> Waiting {
-  require parcel.latest().at <= now
+fn gather(ledger: Ledger, keeper: Station, receiver: Station?) -> List<Waiting> {
+  var waiting = List<Waiting>(), arrival: Size = 0
+  for name, parcel in ledger.parcels {
+    invariant arrival == ledger.parcels.size - _rest.size()
+    invariant every item in waiting {
+      is_true_of(item, ledger, keeper, receiver) and item.arrival < arrival
+    }
 
-  Waiting {
-    name,
-    seconds_left: parcel.seconds_left(now),
-    is_cold: parcel.latest().storage is :cold,
+    invariant every j in 0..waiting.size {
+      every i in 0..j { waiting[i].arrival < waiting[j].arrival }
+    }
+
+    invariant every other, seen in ledger.parcels {
+      if not _rest.has(other) and is_to_be_listed(seen, keeper, receiver) {
+        waiting.any(item => item.name == other)
+      }
+    }
+
+    if is_covered(parcel, keeper, receiver) {
+      waiting.push(Waiting {
+        name,
+        seconds_left: parcel.seconds_left(ledger.now),
+        is_cold: parcel.latest().storage is :cold,
+        arrival,
+      })
+    }
+
+    arrival += 1
   }
+
+  waiting
 }
 
-pub fn plan(waiting: [Waiting]) -> Plan {
+fn arrange(waiting: [Waiting]) -> Plan {
   // Every parcel is listed, and it's in the loading order only if it's within its allowance.
   claim is_permutation(result.order, waiting.filter(parcel => parcel.seconds_left >= 0))
   claim result.for_inspection == waiting.filter(parcel => parcel.seconds_left < 0)
@@ -38,18 +113,14 @@ pub fn plan(waiting: [Waiting]) -> Plan {
 
   // Of two parcels with the same time left, the warm one is about to have less.
   var order = waiting.filter(parcel => parcel.seconds_left >= 0)
-  order.sort_by(parcel => (parcel.seconds_left, parcel.is_cold))
+  order.sort_by(parcel => (parcel.seconds_left, parcel.is_cold, parcel.arrival))
   Plan { order, for_inspection: waiting.filter(parcel => parcel.seconds_left < 0) }
 }
 
 pub fn report(ledger: Ledger, keeper: Station, receiver: Station?) -> Text {
-  var waiting = List<Waiting>()
-  for name, parcel in ledger.parcels {
-    if is_covered(parcel, keeper, receiver) { waiting.push(Waiting.of(name, parcel, ledger.now)) }
-  }
+  Plan { order, for_inspection } = plan(ledger, keeper, receiver)
+  if order.is_empty() and for_inspection.is_empty() { return "nothing to load\n" }
 
-  if waiting.is_empty() { return "nothing to load\n" }
-  Plan { order, for_inspection } = plan(waiting)
   var rows: List<List<Text>> = [["ORDER", "PARCEL", "WARM TIME", "STORAGE", "OFFERED TO"]]
   for index, parcel in order { rows.push(row(ledger, "{index + 1}", parcel)) }
   for parcel in for_inspection { rows.push(row(ledger, "inspect", parcel)) }

@@ -36,3 +36,13 @@ test "the order can be for one receiver, and has only the keeper's parcels" {
     """
   expect report(ledger, van, none) == "nothing to load\n"
 }
+
+test "the last tie goes to the earlier intake, whatever the names or the order of acceptance" {
+  var ledger = small_dock()
+  ledger.apply(request("depot", :intake(10, :cold), "m"))
+  ledger.apply(request("depot", :intake(10, :cold), "z k"))
+  ledger.apply(request("depot", offer_to("van"), "z k m"))
+  ledger.apply(request("van", :accept(1, :cold), "k z m"))
+  expect plan(ledger, ledger.station(name("van")), none).order.map(item => "{item.name}")
+    == ["m", "z", "k"]
+}
