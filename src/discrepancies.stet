@@ -51,8 +51,22 @@ fn find_all(ledger: Ledger, patience: Minutes) -> List<Discrepancy> {
 
 // An acceptance settles where a parcel is and who answers for it, so only later complaints count.
 fn complaints(parcel: Parcel) -> List<Step> {
+  claim every i, step in parcel.steps {
+    if is_unsettled(parcel.steps, i) { result.has(step) }
+  }
+
+  claim every step in result {
+    any i in 0..parcel.steps.size { parcel.steps[i] == step and is_unsettled(parcel.steps, i) }
+  }
+
   handed_over = parcel.steps.find_last_where(step => step.event is :accepted(_, _)) else 0
   parcel.steps[handed_over..].filter(step => step.event is :declined(_, _) | :found)
+}
+
+spec fn is_unsettled(steps: [Step], index: Int) -> Bool {
+  step = steps.get(index) else return false
+  step.event is :declined(_, _) | :found
+    and every later in index + 1..steps.size { steps[later].event is not :accepted(_, _) }
 }
 
 // When a parcel that's beyond its allowance used the last of it.

@@ -39,3 +39,35 @@ test "discrepancies are listed oldest first, until an acceptance settles them" {
   ledger.apply(request("lab", :accept(3, :cold), "b"))
   expect listing(ledger) == "no discrepancies\n"
 }
+
+test "each handover settles the complaints before it, and none after it" {
+  var ledger = small_dock()
+  for index, (sender, receiver) in [("depot", "van"), ("van", "depot"), ("depot", "van")] {
+    ledger.apply(request("lab", :report_found, "a"))
+    ledger.apply(request(sender, offer_to(receiver), "a"))
+    expect find_all(ledger, 5).map(item => "{item.keeper}: {item.problem}")
+      == ["{sender}: found at lab"]
+    ledger.apply(request(receiver, :accept(index + 1, :cold), "a"))
+    expect listing(ledger) == "no discrepancies\n"
+  }
+}
+
+test "nothing that the keeper does alone settles a complaint" {
+  var ledger = small_dock()
+  ledger.apply(request("lab", :report_found, "a"))
+  for action in [offer_to("van"), :cancel(1), :move(:cold), :deliver] {
+    ledger.apply(request("depot", action, "a"))
+    expect find_all(ledger, 5).map(item => item.problem) == ["found at lab"]
+  }
+}
+
+test "a parcel that's chilled with no time left runs out when it's next taken out" {
+  var ledger = small_dock()
+  ledger.advance_to(600)
+  ledger.apply(request("depot", :move(:cold), "a b c"))
+  ledger.advance_to(900)
+  ledger.apply(request("depot", :move(:warm), "a"))
+  expect listing(ledger) == "no discrepancies\n"
+  ledger.advance_to(901)
+  expect find_all(ledger, 5).map(item => item.since) == [900]
+}
