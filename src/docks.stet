@@ -44,6 +44,9 @@ pub fn Dock.ledger(self) -> read Ledger { @replay.ledger }
 // Applies the new entries, and calls `observe` after each. Returns a time at which the ledger was
 // up to date.
 pub fn Dock.catch_up(edit self, observe: fn(Ledger, Request) = ignore) -> Time {
+  // A later reading could fall after an entry that this process hasn't seen.
+  claim before Stamp.read { not Journal.read_new called }
+
   reading = Stamp.read()
   @journal.read_new((record, line) => {
     request = @replay.read(record, line)

@@ -46,3 +46,11 @@ test "a line that's unreadable, out of order or against the rules stops the repl
   _ = take turn
   expect snapshot("dock") fails BadEntry { line: 2 }
 }
+
+test "a parcel goes on warming while the machine sleeps, even if the date doesn't show it" {
+  var dock = with_depot()
+  _ = dock.submit(_ => request("depot", :intake(10, :warm), "a"))
+  Process.time_asleep = 11m
+  ledger = snapshot("dock")
+  expect ledger.parcel(name("a")).seconds_left(ledger.now) == -60
+}

@@ -81,3 +81,9 @@ test "a power cut loses no record that was added" {
   found = read_all()
   expect found == "one,two" or (found == "one" and not was_added)
 }
+
+test "a power cut doesn't lose a new folder or its journal" {
+  add("one")
+  Disk.restart(each(0..10))
+  expect read_all() == "one"
+}

@@ -82,6 +82,29 @@ test "a restart with the date set back is warned of, until the next record" with
   })
 }
 
+test "a feed warns of that only once" with scenarios {
+  with_dock(() => {
+    write_file("/proc/sys/kernel/random/boot_id", "second\n")
+    move_clock(-1h)
+    feed = start_command("dock watch van")
+    wait(5s)
+    expect feed.stderr().count("the date is behind") == 1
+  })
+}
+
+test "the time for which the power is off counts as warm, with no warning" with scenarios {
+  with_dock(() => {
+    _ = ok("move --as depot --into warm a")
+    _ = ok(offer_all)
+    power_loss()
+    write_file("/proc/sys/kernel/random/boot_id", "second\n")
+    move_clock(11m)
+    expect ok("history a").contains("kept by depot, warm, 1m00s over\n")
+    expect handover("accept --as van --into cold 1 a")
+      == failure(1, "a is beyond its allowance, and can only go to inspection")
+  })
+}
+
 test "each kind of failure has its exit code, and writes nothing" with scenarios {
   with_dock(() => {
     journal = read_file("dock/journal") else panic("it has been made")

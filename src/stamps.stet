@@ -20,6 +20,15 @@ pub fn Stamp.following(self, previous: Stamp?) -> Stamp {
   claim result.at >= @at
   claim if previous is some(earlier) { result.at >= earlier.at }
 
+  // Within one boot no time is lost, and none is made up.
+  claim if previous is some(earlier) and earlier.boot == @boot {
+    by_uptime = earlier.at + (@uptime_micros - earlier.uptime_micros) * 1us
+    result.at >= by_uptime
+      and (result.at == by_uptime or result.at == @at or result.at == earlier.at)
+  }
+
+  claim result.boot == @boot and result.uptime_micros == @uptime_micros
+
   earlier = previous else return self
   micros_since = if @boot == earlier.boot {
     max(@uptime_micros - earlier.uptime_micros, 0)
