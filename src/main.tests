@@ -216,6 +216,72 @@ test "a delivery stops the clock and ends the record, unless it's too late" with
   })
 }
 
+test "a whole cage can be canceled, and a late answer doesn't take it when it's offered again"
+    with scenarios {
+  with_dock(() => {
+    _ = ok(offer_all)
+    expect handover("cancel --as van 1").exit_code == 1
+    expect ok("cancel --as depot 1").ends_with("  a: canceled\n  b: canceled\n  c: canceled\n")
+    expect handover("offer --as van --to lab --cage c1 a").exit_code == 1
+    expect ok(offer_all).starts_with("offer 2: ")
+    expect handover("accept --as van --into cold 1").exit_code == 1
+    expect ok("loading van") == "nothing to load\n"
+  })
+}
+
+test "a history names the keeper at each step, whoever took that step" with scenarios {
+  with_dock(() => {
+    _ = ok(offer_all)
+    _ = ok("decline --as van --reason missing 1 a")
+    _ = ok("found --as lab a")
+    wait(1m)
+    _ = ok("accept --as van --into cold 1 b")
+    printed = ok("history a b")
+    steps = printed.lines().filter(line => line.starts_with("2027"))
+    expect steps.filter_map(line => line.words().get(1)).join(" ")
+      == "depot depot depot depot depot depot van"
+    expect ok("history b --at 2027-03-01T18:00:59+09:00").contains("kept by depot")
+    expect ok("history b --at 2027-03-01T18:01:00+09:00").contains("kept by van")
+  })
+}
+
+test "the reports follow --to and --patience" with scenarios {
+  with_dock(() => {
+    _ = ok("offer --as depot --to van --cage c1 b")
+    expect ok("loading depot --to lab") == "nothing to load\n"
+    expect ok("loading depot --to van").lines()[1..]
+      == ["1      b       10m00s left  cold     van (offer 1)"]
+    wait(14m)
+    expect ok("discrepancies") == "no discrepancies\n"
+    expect ok("discrepancies --patience 14").ends_with("no answer from van to offer 1\n")
+    wait(1m)
+    expect ok("discrepancies").ends_with("no answer from van to offer 1\n")
+  })
+}
+
+test "lost output isn't reported as a refusal, since the change was made" with scenarios {
+  with_dock(() => {
+    sender = start_command("dock {offer_all} --wait 5s", has_piped_output: true)
+    wait(1s)
+    sender.close_output()
+    expect sender.wait_for_exit(5s) == 3
+    expect sender.stderr().contains("output was lost, but any change was recorded")
+    expect ok("history a").ends_with("canceled by depot (offer 1)\n")
+  })
+}
+
+test "each of two waiting senders cancels only its own offer" with scenarios {
+  with_dock(() => {
+    first = start_command("dock offer --as depot --to van --cage c1 a --wait 10s")
+    wait(1s)
+    second = start_command("dock offer --as depot --to van --cage c1 b --wait 1m")
+    expect first.wait_for_exit(10s) == 4
+    expect first.stdout().ends_with("  a: canceled\n")
+    _ = ok("accept --as van --into cold 2")
+    expect second.wait_for_exit(1s) == 0
+  })
+}
+
 test "a waiting sender is woken by the acceptance" with scenarios {
   with_dock(() => {
     sender = start_command("dock {offer_all} --wait 1m")
