@@ -2,8 +2,8 @@
 import io
 import tasks
 import server/scenarios {
-  CommandResult, check_all_or_nothing, check_concurrent, main_host, move_clock, power_loss,
-  read_file, run_command, start_command, wait, write_file,
+  CommandResult, HostProcess, check_all_or_nothing, check_concurrent, main_host, move_clock,
+  power_loss, read_file, run_command, start_command, wait, write_file,
 }
 
 fn handover(words: Str) -> CommandResult { run_command("dock {words}") }
@@ -364,6 +364,48 @@ test "a station's feed has its open offers, its own news, and each warning once"
 
     write_file("dock/journal", "")
     expect feed.wait_for_exit(2s) == 3
+  })
+}
+
+// What a feed has printed, without the times.
+fn news(feed: HostProcess) -> Text {
+  feed.stdout().lines().filter_map(line => line.cut_text("  ").1).join("\n")
+}
+
+test "a restarted feed has only its own current offers, and warns of parcels that it had already"
+    with scenarios {
+  with_dock(() => {
+    _ = ok("intake --as van --allowance 4 --into warm d")
+    _ = ok("offer --as depot --to lab --cage c1 a b")
+    _ = ok("cancel --as depot 1 a")
+    _ = ok("offer --as depot --to van --cage c2 a")
+    feed = start_command("dock watch van")
+    wait(2s)
+    expect news(feed) == """
+      a: offered to van by depot (offer 2)
+      watching van
+      d: WARNING, warm with 4m00s left
+      """
+  })
+}
+
+test "a feed doesn't warn twice, or of a parcel that's cold or has been handed over"
+    with scenarios {
+  with_dock(() => {
+    _ = ok("intake --as van --allowance 1 --into cold chilled")
+    _ = ok("intake --as van --allowance 1 --into warm d")
+    feed = start_command("dock watch van")
+    wait(2s)
+    _ = ok("offer --as van --to depot --cage c1 d")
+    wait(2s)
+    _ = ok("accept --as depot --into warm 1")
+    wait(2m)
+    expect news(feed) == """
+      watching van
+      d: WARNING, warm with 1m00s left
+      d: offered to depot by van (offer 1)
+      d: accepted by depot (offer 1)
+      """
   })
 }
 
