@@ -1,6 +1,10 @@
-// Compares the ledger with a model of the spec that ticks through each second.
+// Compares the ledger and its reports with a model of the spec that ticks through each second.
+import time
+import zone { Zone }
+import ./discrepancies
 import ./helpers { name, offer_to, request, small_dock }
-import ./ledgers { Action }
+import ./ledgers { Action, Ledger }
+import ./loading
 
 type Who = depot | van | lab
 type Label = a | b | c
@@ -25,7 +29,11 @@ data ModelParcel {
   is_delivered: Bool = false,
   warm_seconds: Int = 0,
   offer: (Int, Who)? = none,
+  complaints: List<(Int, Text)> = [],
+  last_fresh_at: Int = 0,
 }
+
+data ModelOffer { made_at: Int, has_acceptance: Bool = false }
 
 fn ModelParcel.allows(self, turn: Turn, actor: Who, number: Int) -> Bool {
   is_fresh = @warm_seconds <= 600
@@ -41,13 +49,15 @@ fn ModelParcel.allows(self, turn: Turn, actor: Who, number: Int) -> Bool {
   }
 }
 
-fn ModelParcel.apply(edit self, turn: Turn, actor: Who, new_offer: Int) {
+fn ModelParcel.apply(edit self, turn: Turn, actor: Who, new_offer: Int, now: Int) {
+  if turn.verb is :accept { @complaints.clear() }
+  if turn.verb is :decline { @complaints.push((now, "declined")) }
   match turn.verb {
     :move => @is_cold = turn.is_cold
     :offer => @offer = (new_offer, turn.other)
     :accept => self = ModelParcel { ..self, keeper: actor, is_cold: turn.is_cold, offer: none }
     :cancel | :decline => @offer = none
-    :found => {}
+    :found => @complaints.push((now, "found"))
     :deliver => @is_delivered = true
   }
 }
@@ -72,10 +82,60 @@ fn Turn.natural_actor(self, parcel: ModelParcel) -> Who {
   }
 }
 
-test "the ledger allows what the model does, and agrees on keepers and warm time" (
+fn check_loading_order(ledger: Ledger, model: Map<Label, ModelParcel>, keeper: Who) {
+  kept = Label.all.filter(label => model[label].keeper == keeper and not model[label].is_delivered)
+  fresh = kept
+    .filter(label => model[label].warm_seconds <= 600)
+    .sorted_by(label => (-model[label].warm_seconds, model[label].is_cold))
+  var expected = List<Text>()
+  for index, label in fresh { expected.push("{index + 1} {label.name}") }
+  for label in kept {
+    if not fresh.has(label) { expected.push("inspect {label.name}") }
+  }
+
+  printed = loading.report(ledger, ledger.station(name(keeper.name)), none)
+  expect rows(printed).map(words => "{words[0]} {words[1]}") == expected
+}
+
+fn check_discrepancies(ledger: Ledger, model: Map<Label, ModelParcel>, offers: [ModelOffer]) {
+  var expected = List<(Int, Text)>()
+  for label, parcel in model {
+    var problems = copy parcel.complaints
+    if parcel.warm_seconds > 600 and parcel.keeper is not :lab {
+      problems.push((parcel.last_fresh_at, "beyond"))
+    }
+
+    if parcel.offer is some((number, _)) {
+      offer = offers[number - 1]
+      if offer.has_acceptance {
+        problems.push((offer.made_at, "left"))
+      } else if ledger.now >= offer.made_at + 120 {
+        problems.push((offer.made_at, "no"))
+      }
+    }
+
+    for (since, first_word) in problems {
+      expected.push((since, "{label.name} {parcel.keeper.name} {first_word}"))
+    }
+  }
+
+  listed = rows(discrepancies.report(ledger, 2, Zone.new_utc())).map(words => {
+    since = time.parse(words[0]) else panic("a row starts with a time")
+    (Int(since.seconds()), words[1..4].join(" "))
+  })
+
+  expect listed == expected.sorted_by(((since, _)) => since)
+}
+
+// The words of each line below a report's heading.
+fn rows(report: Str) -> List<List<Text>> {
+  report.lines()[1..].map(line => line.words().map(word => "{word}"))
+}
+
+test "the ledger allows what the model does, and agrees on keepers, warm time and reports" (
   turns: List<Turn>,
 ) {
-  var ledger = small_dock(), offers = 0, now = 0
+  var ledger = small_dock(), offers = List<ModelOffer>(), now = 0
   var model = Map.of(Label.all, label => (label, ModelParcel {}))
   for turn in turns {
     for _ in 0..turn.pause {
@@ -84,6 +144,8 @@ test "the ledger allows what the model does, and agrees on keepers and warm time
         if not model[label].is_cold and not model[label].is_delivered {
           model[label].warm_seconds += 1
         }
+
+        if model[label].warm_seconds <= 600 { model[label].last_fresh_at = now }
       }
     }
 
@@ -94,8 +156,9 @@ test "the ledger allows what the model does, and agrees on keepers and warm time
     ledger.advance_to(now)
     if labels.all(label => model[label].allows(turn, actor, number)) {
       ledger.apply(asked)
-      if turn.verb is :offer { offers += 1 }
-      for label in labels { model[label].apply(turn, actor, offers) }
+      if turn.verb is :offer { offers.push(ModelOffer { made_at: now }) }
+      if turn.verb is :accept { offers[number - 1].has_acceptance = true }
+      for label in labels { model[label].apply(turn, actor, offers.size, now) }
     } else {
       expect ledger.apply(asked) fails :refused(_)
     }
@@ -105,5 +168,8 @@ test "the ledger allows what the model does, and agrees on keepers and warm time
       expect parcel.latest().keeper.name == name(expected.keeper.name)
       expect parcel.seconds_left(now) == 600 - expected.warm_seconds
     }
+
+    for keeper in Who.all { check_loading_order(ledger, model, keeper) }
+    check_discrepancies(ledger, model, offers)
   }
 }
