@@ -29,6 +29,13 @@ test "an entry reads back as it was, to the microsecond" (stamp: Stamp) {
   expect json.decode_saved<Entry>(json.encode(entry)) == entry
 }
 
+// `==` ignores a Set's order, which the loading order's last tie depends on.
+test "a replay takes parcels in, in the order in which they were named" {
+  var dock = with_depot()
+  _ = dock.submit(_ => request("depot", :intake(10, :cold), "m z k"))
+  expect snapshot("dock").parcels.keys() == [name("m"), name("z"), name("k")]
+}
+
 test "a line that's unreadable, out of order or against the rules stops the replay" {
   var dock = with_depot()
   stamp = Stamp.read()

@@ -64,6 +64,17 @@ pub fn Journal.append(edit self, edit turn: io.Appender, record: [u8]) {
   // It only succeeds once all that it wrote is on the disk.
   claim if succeeds { turn.synced_size == turn.size }
 
+  // It keeps all that has been read, and puts just one whole line after that.
+  claim every found: List<u8> {
+    if succeeds
+        and (old turn.added).is_empty()
+        and found.size == old turn.size
+        and old @position.offset <= found.size {
+      turn.contents(found)
+        == found[..old @position.offset] + record + @position.suffix().bytes + ['\n']
+    }
+  }
+
   next = @position.after(record)
   turn.cut_to(@position.offset)
   turn.add(concat([record, next.suffix()]))

@@ -122,6 +122,14 @@ test "each kind of failure has its exit code, and writes nothing" with scenarios
   })
 }
 
+test "a line with a good checksum that can't be replayed counts as a failure of the journal"
+    with scenarios {
+  with_dock(() => {
+    write_file("dock/journal", "123456789 cbf43926\n")
+    expect handover("history a") == failure(3, "line 1 of the journal can't be replayed")
+  })
+}
+
 const offer_all = "offer --as depot --to van --cage c1 a b c"
 
 test "a whole cage is handed over, and its warm time goes with it" with scenarios {
