@@ -5,6 +5,8 @@
 - **Can inspection clear a parcel?** Here it can't. An allowance never changes, so a parcel beyond it stays with an inspection station.
 - **Do stations trust each other?** Here they do. Whoever can write to the shared folder can act as any station.
 - **Is the folder shared between machines?** It's taken to be on one machine, whose locks and clocks every station uses. Network file systems are untested.
+- **Does a delivery settle a complaint?** Here it doesn't, since the keeper records it alone. So a parcel that's declined or found elsewhere, and then delivered with no handover, stays a discrepancy for good.
+- **What should happen after a restart with a slow date?** Here work goes on, and warm time is lost, against rule 4. Commands warn only while the date is behind the journal's. Refusing them would stop the dock. Counting the new boot's uptime would recover part of the time, but would spoil every warm parcel if the folder were moved to a machine that has been up for long.
 
 ## Rules that must always hold
 1. Every parcel has exactly one keeper, and no parcel ever drops out of the record.
@@ -18,6 +20,7 @@
 ## Other rules
 - Time is counted in whole seconds. A parcel that has used exactly its allowance is still within it.
 - The allowance is checked at the offer and again at the acceptance. A parcel that runs out in between stays on offer until it's canceled or declined, and `offer --wait` stops waiting for it.
+- A change is timed when it gets the journal's lock. A report is as of when it began, or of the latest record if that's later.
 - A command that names parcels happens to all of them or none. A name that's given twice counts once.
 - A parcel is on one offer at a time. Its sender can still move it, but can't deliver it.
 - Accepting part of an offer leaves the rest open. A cage's label can be used again, but an offer's number and a parcel's name can't.
@@ -28,6 +31,6 @@
 - In the loading order, a tie goes to a warm parcel before a cold one, and then to the earlier intake.
 - `watch` warns when a warm parcel has five minutes left, and again when it's beyond its allowance.
 - If the date is set back, time goes on by the machine's uptime, so printed times stay ahead of the date. A date that's set forward counts as time that passed.
-- After a restart with the date behind the journal's, the time until the next record can't be measured and isn't counted. Every command warns of that.
+- After a restart with the date behind the journal's, the time until the next record isn't counted. Every command warns of that.
 - A command gives up on the journal's lock after 10 seconds. `watch` keeps trying, and so does a waiting sender once it has made its offer. A signal that comes while the sender is trying to cancel makes that try its last, and if it fails, the offer stays open.
 - A damaged line in the journal stops every command. Nothing is skipped or repaired.
