@@ -278,6 +278,20 @@ test "lost output isn't reported as a refusal, since the change was made" with s
   })
 }
 
+test "a sender that can't print its offer still waits for the answer, and cancels the rest"
+    with scenarios {
+  with_dock(() => {
+    sender = start_command("dock {offer_all} --wait 5s", has_piped_output: true)
+    sender.close_output()
+    wait(2s)
+    _ = ok("accept --as van --into cold 1 a")
+    expect sender.wait_for_exit(5s) == 3
+    expect sender.stdout() == ""
+    expect handover("accept --as van --into cold 1 b")
+      == failure(1, "b was already canceled by depot (offer 1)")
+  })
+}
+
 test "each of two waiting senders cancels only its own offer" with scenarios {
   with_dock(() => {
     first = start_command("dock offer --as depot --to van --cage c1 a --wait 10s")

@@ -2,9 +2,11 @@
 """Runs the built program, $PROGRAM, as real stations that race, wait and get killed."""
 import fcntl
 import os
+import pty
 import random
 import signal
 import subprocess
+import termios
 import time
 
 signal.signal(signal.SIGALRM, lambda *_: exit("the test took too long"))
@@ -12,11 +14,9 @@ signal.alarm(240)
 started = []
 
 
-def start(words):
+def start(words, stdout=subprocess.PIPE):
     command = [os.environ["PROGRAM"], "dock", *words.split()]
-    started.append(
-        subprocess.Popen(command, stdout=subprocess.PIPE, stderr=subprocess.PIPE, text=True)
-    )
+    started.append(subprocess.Popen(command, stdout=stdout, stderr=subprocess.PIPE, text=True))
     return started[-1]
 
 
@@ -43,6 +43,13 @@ def take_in(parcels):
 def offer_new(parcels):
     take_in(parcels)
     return ok(f"offer --as depot --to van --cage c {parcels}").split()[1].rstrip(":")
+
+
+def await_history(parcel, event):
+    deadline = time.monotonic() + 20
+    while event not in ok(f"history {parcel}"):
+        assert time.monotonic() < deadline, f"{parcel} was never {event}"
+        time.sleep(0.05)
 
 
 def exactly_one_side_wins_a_race():
@@ -83,6 +90,41 @@ def an_interrupted_sender_cancels_and_the_feed_shows_it():
     feed.terminate()
 
 
+def a_sender_cancels_while_its_terminal_is_paused():
+    take_in("t1 t2")
+    screen, terminal = pty.openpty()
+    termios.tcflow(terminal, termios.TCOOFF)  # This is what Ctrl-S does.
+    late = start("offer --as depot --to van --cage c --wait 200ms t1", stdout=terminal)
+    stopped = start("offer --as depot --to van --cage c --wait 2m t2", stdout=terminal)
+    await_history("t1", "canceled")
+    await_history("t2", "offered")
+    stopped.terminate()
+    await_history("t2", "canceled")
+
+    # With its offer settled, a sender can be ended like any other command.
+    while stopped.poll() is None:
+        stopped.terminate()
+        time.sleep(0.05)
+    assert finish(stopped) == -signal.SIGTERM
+
+    termios.tcflow(terminal, termios.TCOON)
+    assert finish(late) == 4
+    shown = b""
+    while b"t1: canceled" not in shown:
+        shown += os.read(screen, 4096)
+    assert b"t1: open" in shown
+
+
+def a_sender_cancels_if_its_folder_is_moved():
+    take_in("m")
+    sender = start("offer --as depot --to van --cage c --wait 2m m")
+    sender.stdout.readline()
+    os.rename("dock", "moved")
+    assert finish(sender) == 3
+    os.rename("moved", "dock")
+    assert "canceled" in ok("history m")
+
+
 def a_stuck_lock_is_reported():
     take_in("x")
     with open("dock/journal") as journal:
@@ -97,6 +139,8 @@ try:
     exactly_one_side_wins_a_race()
     a_killed_acceptance_is_whole_or_absent()
     an_interrupted_sender_cancels_and_the_feed_shows_it()
+    a_sender_cancels_while_its_terminal_is_paused()
+    a_sender_cancels_if_its_folder_is_moved()
     a_stuck_lock_is_reported()
 finally:
     for process in started:
