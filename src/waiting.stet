@@ -10,6 +10,9 @@ import ./output { print }
 import ./parcels { OfferNumber }
 
 pub fn offer_and_wait(folder: Path, request: Request, limit: Duration) -> Acceptance {
+  // Once the offer is made, no failure keeps the sender from trying to cancel what's left of it.
+  claim not Dock.submit returned _ or cancel_rest called
+
   // Signals are queued from before the offer is made, so that none of these can leave it open.
   sockets.receive_signals([:int, :term, :hup], signals => {
     var bell = Bell.new(folder), dock = Dock.open(folder)
