@@ -33,4 +33,5 @@
 - If the date is set back, time goes on by the machine's uptime, so printed times stay ahead of the date. A date that's set forward counts as time that passed.
 - After a restart with the date behind the journal's, the time until the next record isn't counted. Every command warns of that.
 - A command gives up on the journal's lock after 10 seconds. `watch` keeps trying, and so does a waiting sender once it has made its offer. A signal that comes while the sender is trying to cancel makes that try its last, and if it fails, the offer stays open.
+- A waiting sender goes on waiting if its output is held up or lost. If the wait itself fails, as it does when the folder is moved, it cancels at once and exits with 3.
 - A damaged line in the journal stops every command. Nothing is skipped or repaired.

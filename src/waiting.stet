@@ -6,25 +6,46 @@ import ./bells { Bell }
 import ./docks { Dock }
 import ./ledgers { Rejection, Request }
 import ./offers { Acceptance }
-import ./output { print }
+import ./output
 import ./parcels { OfferNumber }
 
 pub fn offer_and_wait(folder: Path, request: Request, limit: Duration) -> Acceptance {
+  output.in_background(say => {
+    // Signals are queued from before the offer is made, so that none of these can leave it open.
+    sockets.receive_signals(
+      [:int, :term, :hup],
+      signals => see_offer_through(folder, request, limit, signals, say),
+    )
+  })
+}
+
+fn see_offer_through(
+  folder: Path,
+  request: Request,
+  limit: Duration,
+  signals: SignalQueue,
+  say: fn(take Text),
+) -> Acceptance {
   // Once the offer is made, no failure keeps the sender from trying to cancel what's left of it.
   claim not Dock.submit returned _ or cancel_rest called
 
-  // Signals are queued from before the offer is made, so that none of these can leave it open.
-  sockets.receive_signals([:int, :term, :hup], signals => {
-    var bell = Bell.new(folder), dock = Dock.open(folder)
-    _ = dock.submit(_ => request)
-    number = dock.ledger().latest_offer()
-    print(offers.report(dock.ledger(), number))
+  // It prints only by `say`, which doesn't wait for the reader.
+  claim never uses output.print except [say]
 
+  var bell = Bell.new(folder), dock = Dock.open(folder)
+  _ = dock.submit(_ => request)
+  number = dock.ledger().latest_offer()
+  {
+    say(offers.report(dock.ledger(), number))
     wait_for_answers(edit dock, edit bell, signals, number, limit)
+  } catch failure {
     keep_trying_to_cancel(edit dock, folder, signals, number)
-    print(offers.report(dock.ledger(), number))
-    offers.acceptance(dock.ledger(), number)
-  })
+    fail failure
+  }
+
+  keep_trying_to_cancel(edit dock, folder, signals, number)
+  say(offers.report(dock.ledger(), number))
+  offers.acceptance(dock.ledger(), number)
 }
 
 fn wait_for_answers(
