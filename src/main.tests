@@ -530,6 +530,31 @@ test "a signal makes that sender give up, and it's still the keeper" with scenar
   })
 }
 
+test "a sender doesn't cancel another station's offer in a journal that has replaced its own"
+    with scenarios {
+  with_dock(() => {
+    backup = read_file("dock/journal") else panic("it has been made")
+    _ = ok("intake --as van --allowance 10 --into cold z")
+    _ = ok("offer --as van --to lab --cage other z")
+    replacement = read_file("dock/journal") else panic("it has been made")
+    write_file("dock/journal", backup)
+
+    sender = start_command("dock {offer_all} --wait 5s")
+    wait(1s)
+    _ = tasks.all(
+      () => hold_lock(20s, is_reader: true),
+      () => {
+        _ = tasks.sleep(10s)
+        main_host().edit_disk(disk => { disk.files["dock/journal"] = copy replacement.bytes })
+      },
+    )
+
+    exit_code = sender.wait_for_exit(10s)
+    expect read_file("dock/journal") == replacement
+    expect exit_code == 3 and sender.stderr().ends_with("the journal was replaced or cut short\n")
+  })
+}
+
 test "a feed that starts while the lock is stuck begins once it's free" with scenarios {
   with_dock(() => {
     (_, feed) = tasks.all(
