@@ -20,6 +20,9 @@ import ./watching
 pub type Outcome = complete | partial
 
 pub fn run(folder: Path, command: Command) -> Outcome {
+  // A command stays with one journal. In another, its offer's number could be someone else's.
+  claim journals.Journal.open.calls.size <= 1
+
   match command {
     :register(options) => register(folder, options)
     :intake(options) => take_in(folder, options)
