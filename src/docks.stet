@@ -64,8 +64,8 @@ pub fn Dock.catch_up(edit self, observe: fn(Ledger, Request) = ignore) -> Time {
 pub fn ignore(_ledger: Ledger, _request: Request) {}
 
 // Records the request that `decide` makes. No other process can write between the ledger that it
-// sees and that record. After a failure, don't catch up or submit again, since the ledger may be
-// ahead of the journal. After a Rejection, only its time is.
+// sees and that record. After any failure but Locked, don't catch up or submit again, since the
+// ledger may be ahead of the journal. After a Rejection, only its time is.
 pub fn Dock.submit(edit self, decide: pure fn(Ledger) -> Request fails Rejection) -> Request {
   // Nothing is written unless the rules have allowed it.
   claim before Journal.append(_, _, record) {

@@ -13,6 +13,15 @@ const lock_wait = 10s
 
 pub type Damage = bad_checksum(line: Int) | rewritten
 
+// The wait for the lock ran out. Nothing was read or written, so it's safe to try again.
+pub data Locked { cause: io.Error }
+
+fn lock_or_fail<R: Owned>(lock: fn() -> R fails io.Error) -> R {
+  lock() catch cause {
+    if cause.reason is :busy { fail Locked { cause } } else { fail cause }
+  }
+}
+
 // How far this process has read.
 type Position { offset: Size = 0, lines: Size = 0, checksum: u32 = 0 }
 
@@ -46,14 +55,14 @@ pub fn Journal.read_new<E>(edit self, visit: fn([u8], Int) fails E) {
 // The lock is released before any record is parsed, so that a long replay holds nobody up.
 fn Journal.fetch_between_turns(self) -> List<u8> {
   file = @folder.open(file_name)
-  file.lock(lock_wait, shared: true)
+  lock_or_fail(() => file.lock(lock_wait, shared: true))
   @fetch(file)
 }
 
 // Like `read_new`, but every other process then waits until the result is dropped. The kernel
 // releases the lock however this process ends.
 pub fn Journal.take_turn<E>(edit self, visit: fn([u8], Int) fails E) -> io.Appender {
-  turn = @folder.open_appender(file_name, wait: lock_wait)
+  turn = lock_or_fail(() => @folder.open_appender(file_name, wait: lock_wait))
   @scan(@fetch(turn.file), visit)
   turn
 }

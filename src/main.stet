@@ -50,6 +50,7 @@ fn main() -> u8 {
         complain(broken, ["line {entry.line} of the journal can't be replayed"])
       output.Lost(lost) =>
         complain(broken, ["output was lost, but any change was recorded: {lost.cause}"])
+      journals.Locked(locked) => complain(broken, ["{locked.cause.unquoted()}"])
       io.Error(e) => complain(broken, ["{e.unquoted()}"])
     }
   }

@@ -4,6 +4,7 @@ import sockets { SignalQueue }
 import tasks
 import ./bells { Bell }
 import ./docks { Dock }
+import ./journals { Locked }
 import ./ledgers { Rejection, Request }
 import ./offers { Acceptance }
 import ./output
@@ -39,11 +40,11 @@ fn see_offer_through(
     say(offers.report(dock.ledger(), number))
     wait_for_answers(edit dock, edit bell, signals, number, limit)
   } catch failure {
-    keep_trying_to_cancel(edit dock, folder, signals, number)
+    keep_trying_to_cancel(edit dock, signals, number)
     fail failure
   }
 
-  keep_trying_to_cancel(edit dock, folder, signals, number)
+  keep_trying_to_cancel(edit dock, signals, number)
   say(offers.report(dock.ledger(), number))
   offers.acceptance(dock.ledger(), number)
 }
@@ -62,7 +63,7 @@ fn wait_for_answers(
     if signal is not none { return }
     if failure is some(error) { fail error }
 
-    now = dock.catch_up() catch io.Error { reason: :busy, .. } { continue }
+    now = dock.catch_up() catch Locked(_) { continue }
     if not offers.can_be_accepted(dock.ledger(), number, now) { return }
   }
 }
@@ -74,12 +75,11 @@ fn failure_of_wait(edit bell: Bell) -> io.Error? {
 }
 
 // Giving up on a stuck lock leaves the offer open, so it takes a signal.
-fn keep_trying_to_cancel(edit dock: Dock, folder: Path, signals: SignalQueue, number: OfferNumber) {
+fn keep_trying_to_cancel(edit dock: Dock, signals: SignalQueue, number: OfferNumber) {
   loop {
-    cancel_rest(edit dock, number) catch io.Error(error) {
-      if error.reason is not :busy or signals.next(wait: 0s) is not none { fail error }
+    cancel_rest(edit dock, number) catch Locked(locked) {
+      if signals.next(wait: 0s) is not none { fail locked }
       io.print_error("handover: the journal is locked, so offer {number} can't be canceled yet")
-      dock = Dock.open(folder)  // One whose `submit` has failed can't be used again.
       continue
     }
 

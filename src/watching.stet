@@ -3,6 +3,7 @@ import io
 import zone { Zone }
 import ./bells { Bell }
 import ./docks { Dock }
+import ./journals { Locked }
 import ./ledgers { Ledger }
 import ./names { Name }
 import ./output { print }
@@ -81,7 +82,7 @@ fn report_stuck_lock() {
 
 fn first_catch_up(edit dock: Dock) -> Time {
   loop {
-    return dock.catch_up() catch io.Error { reason: :busy, .. } {
+    return dock.catch_up() catch Locked(_) {
       report_stuck_lock()
       continue
     }
@@ -102,7 +103,7 @@ pub fn watch(folder: Path, station: Name, local: Zone) {
     bell.wait()
     now = dock.catch_up((ledger, request) => {
       for name in request.parcels { feed.note_step(name, ledger.parcels[name]) }
-    }) catch io.Error { reason: :busy, .. } {
+    }) catch Locked(_) {
       report_stuck_lock()
       continue
     }
