@@ -25,7 +25,7 @@ fn with_dock(scene: fn()) {
     main,
     autostart: false,
     settings: ["TZ=JST-9"],
-    files: [("/proc/sys/kernel/random/boot_id", "first\n")],
+    files: [("/proc/sys/kernel/random/boot_id", "first\n"), ("/etc/machine-id", "ours\n")],
     () => {
       _ = ok("register depot --kind depot")
       _ = ok("register van --kind van")
@@ -82,7 +82,26 @@ test "a restart with the date set back is warned of, until the next record" with
   })
 }
 
-test "a feed warns of that only once" with scenarios {
+test "a parcel runs out after a restart with a slow date, even once that has passed the journal's"
+    with scenarios {
+  with_dock(() => {
+    _ = ok("move --as depot --into warm a")
+    _ = ok(offer_all)
+    write_file("/proc/sys/kernel/random/boot_id", "second\n")
+    move_clock(each(-5m, -1h))
+    wait(11m)
+    expect handover("accept --as van --into cold 1 a") == CommandResult {
+      exit_code: 1,
+      stderr: """
+        handover: warning: the date is behind the journal's, so warm time may be short
+        handover: a is beyond its allowance, and can only go to inspection
+
+        """,
+    }
+  })
+}
+
+test "a feed warns of a slow date only once" with scenarios {
   with_dock(() => {
     write_file("/proc/sys/kernel/random/boot_id", "second\n")
     move_clock(-1h)
