@@ -1,13 +1,18 @@
+import clock { FakeClock }
+import sim
 import system { FakeDisk }
+import tasks
 import unix { FakeProcess, Process }
 import ./helpers { name, request }
 
 fn booted_disk() -> FakeDisk {
   var disk = FakeDisk.new()
   disk.files["/proc/sys/kernel/random/boot_id"] = copy "first\n".bytes
+  disk.files["/etc/machine-id"] = copy "ours\n".bytes
   disk
 }
 
+with Clock = FakeClock.new()
 with Fs, Disk, FileInfo, FileControl = booted_disk(), Process = FakeProcess.new()
 
 fn with_depot() -> Dock {
@@ -60,4 +65,58 @@ test "a parcel goes on warming while the machine sleeps, even if the date doesn'
   Process.time_asleep = 11m
   ledger = snapshot("dock")
   expect ledger.parcel(name("a")).seconds_left(ledger.now) == -60
+}
+
+type Seconds = Int where 0 <= it <= 4000
+
+type Happening =
+  | pass(Seconds)
+  | record
+  | set_date_back(Seconds)
+  | set_date_right
+  | restart(off_for: Seconds)
+
+fn boot(id: Str, uptime: Duration) {
+  Fs.files["/proc/sys/kernel/random/boot_id"] = copy id.bytes
+  Process.time_asleep += uptime - Stamp.read().uptime_micros * 1us
+}
+
+test "a slow date makes up no warm time, and loses none that a clock can vouch for" (
+  story: List<Happening>,
+) {
+  sim.set_max_delay(0ms)  // The model counts whole seconds, so the fake disk must take no time.
+  var dock = with_depot()
+  _ = dock.submit(_ => request("depot", :intake(0, :warm), "a"))
+
+  // A restart leaves no trace of the time since the latest record, unless the date is right.
+  var real = 0, recorded = 0, since_record = 0, slow_by = 0
+  for index, happening in story {
+    match happening {
+      :pass(seconds) => {
+        _ = tasks.sleep(seconds * 1s)
+        (real, since_record) = (real + seconds, since_record + seconds)
+      }
+      :record => {
+        _ = dock.submit(_ => request("depot", :move(:warm), "a"))
+        (recorded, since_record) = (max(recorded + since_record, real - slow_by), 0)
+      }
+      :set_date_back(seconds) => {
+        Clock.ms -= seconds * 1000
+        slow_by += seconds
+      }
+      :set_date_right => {
+        Clock.ms += slow_by * 1000
+        slow_by = 0
+      }
+      :restart(off_for) => {
+        _ = tasks.sleep(off_for * 1s)
+        boot("boot {index}", 0s)
+        (real, since_record) = (real + off_for, 0)
+      }
+    }
+
+    ledger = snapshot("dock")
+    counted = -ledger.parcel(name("a")).seconds_left(ledger.now)
+    expect max(recorded + since_record, real - slow_by) <= counted <= real
+  }
 }
