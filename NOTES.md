@@ -4,9 +4,9 @@
 - **How does a parcel leave the service?** The spec has no end to a parcel's life. Here its keeper records a delivery, which stands for the customer's acceptance and stops the warm clock. A parcel beyond its allowance can't be delivered.
 - **Can inspection clear a parcel?** Here it can't. An allowance never changes, so a parcel beyond it stays with an inspection station.
 - **Do stations trust each other?** Here they do. Whoever can write to the shared folder can act as any station.
-- **Is the folder shared between machines?** It's taken to be on one machine, whose locks and clocks every station uses. Network file systems are untested.
+- **Is the folder shared between machines?** It's taken to be on one machine, whose locks and clocks every station uses. Network file systems are untested, and two machines that have the same /etc/machine-id would add up far too much warm time.
 - **Does a delivery settle a complaint?** Here it doesn't, since the keeper records it alone. So a parcel that's declined or found elsewhere, and then delivered with no handover, stays a discrepancy for good.
-- **What should happen after a restart with a slow date?** Here work goes on, and warm time is lost, against rule 4. Commands warn only while the date is behind the journal's. Refusing them would stop the dock. Counting the new boot's uptime would recover part of the time, but would spoil every warm parcel if the folder were moved to a machine that has been up for long.
+- **Should a restart with a slow date stop the dock?** Here work goes on, and the new boot's uptime is counted. But no clock knows the time between the last record and that boot, so some or all of it is lost, against rule 4. The safer choices are to refuse commands until the date is right, or to send every parcel that was warm to inspection.
 
 ## Rules that must always hold
 1. Every parcel has exactly one keeper, and no parcel ever drops out of the record.
@@ -31,7 +31,7 @@
 - In the loading order, a tie goes to a warm parcel before a cold one, and then to the earlier intake.
 - `watch` warns when a warm parcel has five minutes left, and again when it's beyond its allowance.
 - If the date is set back, time goes on by the machine's uptime, so printed times stay ahead of the date. A date that's set forward counts as time that passed.
-- After a restart with the date behind the journal's, the time until the next record isn't counted. Every command warns of that.
+- After a restart, the time is at least the last record's plus the new uptime. Until the next record, every command warns if the date is behind that. A restart is known by an unchanged /etc/machine-id, so a cloned machine needs its own. On another machine, or with no id, only the date counts.
 - A command gives up on the journal's lock after 10 seconds. `watch` keeps trying, and so does a waiting sender once it has made its offer. A signal that comes while the sender is trying to cancel makes that try its last, and if it fails, the offer stays open.
 - A waiting sender goes on waiting if its output is held up or lost. If the wait itself fails, as it does when the folder is moved, it cancels at once and exits with 3.
 - A damaged line in the journal stops every command. Nothing is skipped or repaired.

@@ -81,6 +81,17 @@ fn boot(id: Str, uptime: Duration) {
   Process.time_asleep += uptime - Stamp.read().uptime_micros * 1us
 }
 
+test "a folder that's moved to a machine that has long been up goes by the date" {
+  var dock = with_depot()
+  _ = dock.submit(_ => request("depot", :intake(10, :warm), "a"))
+  _ = tasks.sleep(1m)
+  boot("other", 2400h)
+  io.save("/etc/machine-id", each("theirs\n", ""))
+  if each(true, false) { io.remove("/etc/machine-id") }
+  ledger = snapshot("dock")
+  expect ledger.parcel(name("a")).seconds_left(ledger.now) == 540
+}
+
 test "a slow date makes up no warm time, and loses none that a clock can vouch for" (
   story: List<Happening>,
 ) {

@@ -1,18 +1,28 @@
 // The time that the journal goes by. It follows the date, except that setting the date back neither
 // turns it back nor stops it, since parcels go on warming meanwhile.
+import crc
 import io
 import unix
 
-// One reading of the machine's clocks. Two uptimes can be compared only if they're of one boot.
-pub data Stamp { at: Moment, boot: Text, uptime_micros: Size }
+// One reading of the machine's clocks. `machine` tells a restart from a folder that was moved.
+pub data Stamp { at: Moment, boot: Text, uptime_micros: Size, machine: u32? = none }
 
 pub fn Stamp.read() -> Stamp {
   boot = io.read_text("/proc/sys/kernel/random/boot_id")
+  machine = read_machine()
   Stamp {
     at: Clock.now(),
     boot: boot.trim(),
     uptime_micros: unix.Process.read_clock(:since_boot) / 1000,
+    machine,
   }
+}
+
+// The id is meant to stay on its machine, so the journal gets a checksum. A container may have
+// none.
+fn read_machine() -> u32? {
+  id = io.read("/etc/machine-id") catch io.Error { reason: :missing | :denied, .. } { return none }
+  if id.trim().is_empty() { none } else { crc.crc32(0, id.trim()) }
 }
 
 // Moves this reading forward, if that's needed for it to follow the previous one.
@@ -27,19 +37,35 @@ pub fn Stamp.following(self, previous: Stamp?) -> Stamp {
       and (result.at == by_uptime or result.at == @at or result.at == earlier.at)
   }
 
-  claim result.boot == @boot and result.uptime_micros == @uptime_micros
+  // A restart came after the previous reading, so all of the new uptime has passed since. Another
+  // machine's uptime says nothing.
+  claim if previous is some(earlier) and earlier.boot != @boot {
+    is_restart = @machine is not none and @machine == earlier.machine
+    earliest = if is_restart { earlier.at + @uptime_micros * 1us } else { earlier.at }
+    result.at >= earliest and (result.at == earliest or result.at == @at)
+  }
+
+  claim if previous is none { result.at == @at }
+  claim result == Stamp { ..self, at: result.at }
 
   earlier = previous else return self
+  Stamp { ..self, at: max(@at, @earliest_after(earlier)) }
+}
+
+// After a restart only the date can say how long the machine was off, so it mustn't be behind.
+pub fn Stamp.has_lost_track_of(self, previous: Stamp?) -> Bool {
+  previous is some(earlier) and @boot != earlier.boot and @at < @earliest_after(earlier)
+}
+
+// The earliest that this reading can have been taken, whatever its date says.
+fn Stamp.earliest_after(self, earlier: Stamp) -> Moment {
   micros_since = if @boot == earlier.boot {
     max(@uptime_micros - earlier.uptime_micros, 0)
+  } else if @machine is not none and @machine == earlier.machine {
+    @uptime_micros
   } else {
     0
   }
 
-  Stamp { ..self, at: max(@at, earlier.at + micros_since * 1us) }
-}
-
-// After a restart only the date can say how much time has passed, so it mustn't be behind.
-pub fn Stamp.has_lost_track_of(self, previous: Stamp?) -> Bool {
-  previous is some(earlier) and @boot != earlier.boot and @at < earlier.at
+  earlier.at + micros_since * 1us
 }

@@ -12,7 +12,13 @@ test "time goes on passing when the date is set back" {
   expect stamp(500, "a", 70s).following(stamp(1000, "a", 10s)) == stamp(1060, "a", 70s)
 }
 
-test "another boot's uptime says nothing" {
+test "after a restart, the new uptime has passed" {
+  earlier = Stamp { ..stamp(1000, "a", 10s), machine: 7 }
+  reading = Stamp { ..stamp(each(500, 1069), "b", 70s), machine: 7 }
+  expect reading.following(earlier).at.seconds() == 1070 and reading.has_lost_track_of(earlier)
+}
+
+test "another boot's uptime says nothing if the machine is unknown" {
   expect stamp(500, "b", each(1s, 70s)).following(stamp(1000, "a", 10s)).at.seconds() == 1000
 }
 
