@@ -9,6 +9,7 @@ import zlib
 
 PARCELS = int(sys.argv[1]) if len(sys.argv) > 1 else 100_000
 CAGE_SIZE = 50
+RETRIES = 30_000
 HUGE_CAGE = " ".join(f"h{n}" for n in range(50_000))
 
 
@@ -23,12 +24,24 @@ def requests():
         yield "van", {"accept": [number, "cold"]}, cage
 
 
-def write_journal():
+def retries():
+    """A sender has offered one cage again and again, to a van that never came."""
+    cage = [f"p{n}" for n in range(5)]
+    yield "depot", {"register": "depot"}, []
+    yield "van", {"register": "van"}, []
+    yield "depot", {"intake": [30, "cold"]}, cage
+    for number in range(1, RETRIES + 1):
+        yield "depot", {"offer": ["cage", "van"]}, cage
+        yield "depot", {"cancel": number}, cage
+    yield "depot", {"offer": ["cage", "van"]}, cage
+
+
+def write_journal(entries):
     stamp = {"at": "2020-01-01T00:00:00.000Z", "boot": "old", "uptime_micros": 0}
     checksum = 0
-    os.mkdir("dock")
+    os.makedirs("dock", exist_ok=True)
     with open("dock/journal", "w") as journal:
-        for station, action, parcels in requests():
+        for station, action, parcels in entries:
             request = {"station": station, "action": action, "parcels": parcels}
             record = json.dumps({"stamp": stamp, "request": request})
             checksum = zlib.crc32(record.encode(), checksum)
@@ -38,11 +51,13 @@ def write_journal():
 def expect_lines(count, words, exit_code=0):
     began = time.monotonic()
     done = subprocess.run([os.environ["PROGRAM"], "dock", *words.split()], capture_output=True)
-    print(f"{time.monotonic() - began:6.2f}s  {words[:40]}")
+    seconds = time.monotonic() - began
+    print(f"{seconds:6.2f}s  {words[:40]}")
     assert (done.returncode, done.stdout.count(b"\n")) == (exit_code, count), done.stderr[:200]
+    return seconds
 
 
-write_journal()
+write_journal(requests())
 offers = PARCELS // CAGE_SIZE
 expect_lines(6, "history p0")
 expect_lines(1, "move --as van --into warm p0")
@@ -58,3 +73,8 @@ expect_lines(50_001, f"cancel --as depot {offers + 3}")
 expect_lines(50_001, f"offer --as depot --to van --cage c {HUGE_CAGE}")
 expect_lines(50_001, f"accept --as van --into cold {offers + 4}")
 expect_lines(50_000, f"deliver --as van {HUGE_CAGE}")
+
+# No command may take much longer than the replay, which is all that this one does.
+write_journal(retries())
+limit = 2 + 10 * expect_lines(1, "loading van")
+assert expect_lines(6, "discrepancies") < limit
