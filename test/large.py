@@ -77,4 +77,18 @@ expect_lines(50_000, f"deliver --as van {HUGE_CAGE}")
 # No command may take much longer than the replay, which is all that this one does.
 write_journal(retries())
 limit = 2 + 10 * expect_lines(1, "loading van")
-assert expect_lines(6, "discrepancies") < limit
+for count, words, exit_code in [
+    (6, "discrepancies", 0),
+    (2 * RETRIES + 4, "history p0", 0),
+    (6, "loading depot --to van", 0),
+    (1, "move --as depot --into warm p0", 0),
+    (1, "found --as van p0", 0),
+    (0, f"accept --as van --into cold {RETRIES}", 1),
+    (1, f"decline --as van --reason missing {RETRIES + 1} p0", 0),
+    (1, f"accept --as van --into cold {RETRIES + 1} p1", 0),
+    (6, "discrepancies", 0),
+    (6, f"cancel --as depot {RETRIES + 1}", 4),
+    (4, "offer --as depot --to van --cage c --wait 0s p0", 4),
+    (1, "deliver --as van p1", 0),
+]:
+    assert expect_lines(count, words, exit_code) < limit, words
