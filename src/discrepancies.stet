@@ -4,7 +4,7 @@ import zone { Zone }
 import ./ledgers { Cage, Ledger }
 import ./names { Name }
 import ./offers { Acceptance }
-import ./parcels { Minutes, Parcel, Step, Time }
+import ./parcels { Minutes, OfferNumber, Parcel, Step, Time }
 import ./wording
 
 data Discrepancy { since: Time, parcel: Name, keeper: Name, problem: Text }
@@ -23,8 +23,8 @@ pub fn report(ledger: Ledger, patience: Minutes, local: Zone) -> Text {
 }
 
 fn find_all(ledger: Ledger, patience: Minutes) -> List<Discrepancy> {
-  acceptances =
-    Map.of(ledger.cages, cage => (cage.offer.number, offers.acceptance(ledger, cage.offer.number)))
+  // Each of these searches a cage's histories, so it's only worked out for open offers, and once.
+  var acceptances = Map<OfferNumber, Acceptance>()
   var found = List<Discrepancy>()
   for name, parcel in ledger.parcels {
     keeper = parcel.latest().keeper
@@ -35,7 +35,9 @@ fn find_all(ledger: Ledger, patience: Minutes) -> List<Discrepancy> {
 
     if parcel.latest().open_offer is some(offer) {
       cage = ledger.cage(offer.number)
-      if delay(cage, acceptances[offer.number], ledger.now, patience) is some(problem) {
+      acceptance =
+        acceptances.get_or_insert_by(offer.number, () => offers.acceptance(ledger, offer.number))
+      if delay(cage, acceptance, ledger.now, patience) is some(problem) {
         problems.push((cage.offered_at, problem))
       }
     }
