@@ -92,6 +92,16 @@ test "a folder that's moved to a machine that has long been up goes by the date"
   expect ledger.parcel(name("a")).seconds_left(ledger.now) == 540
 }
 
+test "a machine whose id is blank or unreadable is unknown" {
+  if each(true, false) {
+    Fs.denied.push("/etc/machine-id")
+  } else {
+    io.save("/etc/machine-id", "\n")
+  }
+
+  expect Stamp.read().machine is none
+}
+
 test "a slow date makes up no warm time, and loses none that a clock can vouch for" (
   story: List<Happening>,
 ) {

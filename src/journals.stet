@@ -44,6 +44,9 @@ pub fn Journal.open(folder: Path) -> Journal { Journal { folder: io.Folder.open_
 
 // Makes the folder and an empty journal, unless they exist.
 pub fn create(folder: Path) {
+  // The journal's name is on the disk before anything is recorded under it.
+  claim if succeeds { io.Folder.open_to_write(durable: true) returned _ }
+
   _ = io.Folder.open_or_create(folder).open_to_write(file_name)
 }
 

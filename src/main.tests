@@ -3,7 +3,7 @@ import io
 import tasks
 import server/scenarios {
   CommandResult, HostProcess, check_all_or_nothing, check_concurrent, main_host, move_clock,
-  power_loss, read_file, run_command, start_command, wait, write_file,
+  power_loss, read_file, run_command, set_disk_fault, start_command, wait, write_file,
 }
 
 fn handover(words: Str) -> CommandResult { run_command("dock {words}") }
@@ -210,6 +210,50 @@ test "a parcel that runs out while it's on offer stays behind, and goes to inspe
   })
 }
 
+test "ending a whole offer frees a parcel that has run out, along with the rest" with scenarios {
+  with_dock(() => {
+    _ = ok("move --as depot --into warm b")
+    sender = start_command("dock {offer_all} --wait 12m")
+    wait(11m)
+    match each("cancel", "decline", "deadline") {
+      "cancel" => { _ = ok("cancel --as depot 1") }
+      "decline" => { _ = ok("decline --as van --reason unwanted 1") }
+      else => wait(1m)
+    }
+
+    expect sender.wait_for_exit(2s) == 4
+    _ = ok("offer --as depot --to lab --cage c2 a b c")
+  })
+}
+
+test "no other station can answer a whole offer" with scenarios {
+  with_dock(() => {
+    _ = ok(offer_all)
+    journal = read_file("dock/journal")
+    command = each(
+      "accept --into cold --as {each("depot", "lab")}",
+      "decline --reason missing --as {each("depot", "lab")}",
+      "cancel --as {each("van", "lab")}",
+    )
+
+    expect handover("{command} 1").exit_code == 1
+    expect read_file("dock/journal") == journal
+  })
+}
+
+test "a sender waits for inspection to take a parcel that's beyond its allowance" with scenarios {
+  with_dock(() => {
+    _ = ok("move --as depot --into warm a")
+    wait(11m)
+    sender = start_command("dock offer --as depot --to lab --cage c1 a --wait 1m")
+    expect sender.wait_for_exit(30s) is none
+    _ = ok("accept --as lab --into cold 1")
+    expect sender.wait_for_exit(1s) == 0
+    expect sender.stdout().lines().filter(line => line.starts_with(" ")).join(",")
+      == "  a: open,  a: accepted"
+  })
+}
+
 test "a parcel that's declined, or found elsewhere, stays with its keeper" with scenarios {
   with_dock(() => {
     _ = ok(offer_all)
@@ -294,6 +338,15 @@ test "lost output isn't reported as a refusal, since the change was made" with s
     expect sender.wait_for_exit(5s) == 3
     expect sender.stderr().contains("output was lost, but any change was recorded")
     expect ok("history a").ends_with("canceled by depot (offer 1)\n")
+  })
+}
+
+test "a disk that fails isn't reported as a refusal either" with scenarios {
+  with_dock(() => {
+    set_disk_fault(each(:full, :error))
+    expect handover("move --as depot --into warm a").exit_code == 3
+    set_disk_fault(:ok)
+    expect ok("history a").contains("kept by depot, cold")
   })
 }
 
@@ -450,6 +503,20 @@ test "a feed doesn't warn twice, or of a parcel that's cold or has been handed o
   })
 }
 
+test "a feed warns again when a parcel that was chilled is taken out again" with scenarios {
+  with_dock(() => {
+    _ = ok("intake --as van --allowance 4 --into warm d")
+    feed = start_command("dock watch van")
+    for storage in ["cold", "warm"] {
+      wait(2s)
+      _ = ok("move --as van --into {storage} d")
+    }
+
+    wait(2s)
+    expect news(feed).count("WARNING") == 2
+  })
+}
+
 // Acts as a station that's slow to finish reading or writing.
 fn hold_lock(time: Duration, is_reader: Bool = false) {
   main_host().run_function(() => {
@@ -498,6 +565,22 @@ test "the rest of its cage is still accepted, and the wait counts as warm time" 
     expect accepted.exit_code == 4
     expect accepted.stdout.contains("  a: open, but beyond its allowance\n  b: accepted\n")
     expect ok("history b").contains("kept by van, cold, 9m53s left")
+  })
+}
+
+test "a command or a report waits ten seconds for the lock, and no longer" with scenarios {
+  with_dock(() => {
+    command = each("history a", "move --as depot --into warm a")
+    (time, exit_code) = each((10_700ms, 0), (11_300ms, 3))
+    (_, outcome) = tasks.all(
+      () => hold_lock(time),
+      () => {
+        _ = tasks.sleep(1s)
+        handover(command)
+      },
+    )
+
+    expect outcome.exit_code == exit_code
   })
 }
 
