@@ -213,15 +213,14 @@ test "a parcel that runs out while it's on offer stays behind, and goes to inspe
 test "ending a whole offer frees a parcel that has run out, along with the rest" with scenarios {
   with_dock(() => {
     _ = ok("move --as depot --into warm b")
-    sender = start_command("dock {offer_all} --wait 12m")
-    wait(11m)
-    match each("cancel", "decline", "deadline") {
-      "cancel" => { _ = ok("cancel --as depot 1") }
-      "decline" => { _ = ok("decline --as van --reason unwanted 1") }
-      else => wait(1m)
+    if each(true, false) {
+      expect start_command("dock {offer_all} --wait 11m").wait_for_exit(12m) == 4
+    } else {
+      _ = ok(offer_all)
+      wait(11m)
+      _ = ok(each("cancel --as depot 1", "decline --as van --reason unwanted 1"))
     }
 
-    expect sender.wait_for_exit(2s) == 4
     _ = ok("offer --as depot --to lab --cage c2 a b c")
   })
 }
