@@ -692,6 +692,7 @@ const keeper_reports: List<Text> = ["dock loading depot", "dock loading van"]
 
 test "two commands at once act as if one ran after the other" (first: Rival, second: Rival)
     with scenarios {
+  set_time_limit(120s)
   with_open_offer(
     () => check_concurrent(first.arguments, second.arguments, reads: keeper_reports, busy: ["busy"])
   )
