@@ -269,6 +269,47 @@ test "a parcel that's declined, or found elsewhere, stays with its keeper" with 
   })
 }
 
+test "a cold parcel that's found on an open dock runs out there" with scenarios {
+  with_dock(() => {
+    _ = ok("intake --as depot --allowance 30 --into cold P1")
+    _ = ok("offer --as depot --to van --cage c1 P1")
+    wait(5m)
+    expect ok("found --as lab --into warm P1") == "P1: found at lab, warm, 30m00s left\n"
+    wait(1h)
+    expect handover("accept --as van --into cold 1")
+      == failure(1, "P1 is beyond its allowance, and can only go to inspection")
+    expect ok("history P1").contains("kept by depot, warm, 30m00s over\n")
+    expect ok("loading depot --to van").lines()[1..]
+      == ["inspect  P1      30m00s over  warm     van (offer 1)"]
+    expect ok("discrepancies")
+      .ends_with("18:35:00+09:00  P1      depot   beyond its allowance, and not at inspection\n")
+  })
+}
+
+test "a warm parcel that's found in a fridge stops warming, and gets no time back" with scenarios {
+  with_dock(() => {
+    _ = ok("intake --as lab --allowance 30 --into warm P2")
+    (lost_for, left, row) = each(
+      (5m, "25m00s left", "1      P2      25m00s left  cold     -"),
+      (33m, "3m00s over", "inspect  P2      3m00s over  cold     -"),
+    )
+
+    wait(lost_for)
+    expect ok("found --as van --into cold P2") == "P2: found at van, cold, {left}\n"
+    wait(1h)
+    expect ok("loading lab").lines()[1..] == [row]
+  })
+}
+
+test "a finder has to say how it stores the parcel" with scenarios {
+  with_dock(() => {
+    journal = read_file("dock/journal")
+    found = handover("found --as lab a")
+    expect (found.exit_code, found.stdout) == (2, "") and found.stderr.contains("--into")
+    expect read_file("dock/journal") == journal
+  })
+}
+
 test "a delivery stops the clock and ends the record, unless it's too late" with scenarios {
   with_dock(() => {
     _ = ok(offer_all)
