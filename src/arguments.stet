@@ -17,8 +17,8 @@ pub type Command =
   | accept(Accept)                // become the keeper of some or all of an offer's parcels
   | cancel(Cancel)                // withdraw some or all of an offer's parcels
   | decline(Decline)              // turn down some or all of an offer's parcels
-  | found(Scan)                   // report that another station's parcels have turned up here
-  | deliver(Scan)                 // record that customers have taken parcels
+  | found(Found)                  // report that another station's parcels have turned up here
+  | deliver(Deliver)              // record that customers have taken parcels
   | history(History)              // print who has kept parcels, and how long they were warm
   | loading(Loading)              // print a station's parcels, with the least warm time left first
   | discrepancies(Discrepancies)  // print the parcels that need attention
@@ -92,9 +92,19 @@ pub Decline is Cli {
   parcels as "PARCEL"
 }
 
-pub data Scan { station: Name, parcels: Parcels }
+pub data Found {
+  station: Name,
+  storage: Storage,  // how the parcels are stored from now on
+  parcels: Parcels,
+}
 
-pub Scan is Cli { station as "--as STATION", parcels as "PARCEL" }
+pub Found is Cli {
+  station as "--as STATION", storage as "--into", parcels as "PARCEL"
+}
+
+pub data Deliver { station: Name, parcels: Parcels }
+
+pub Deliver is Cli { station as "--as STATION", parcels as "PARCEL" }
 
 pub data History {
   at: Moment?,  // stop at this time, such as 2027-01-08T06:30:00+09:00

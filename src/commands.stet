@@ -2,7 +2,8 @@
 import system
 import zone
 import ./arguments {
-  Accept, Cancel, Command, Decline, Discrepancies, History, Intake, Loading, Move, Offer, Register,
+  Accept, Cancel, Command, Decline, Discrepancies, Found, History, Intake, Loading, Move, Offer,
+  Register,
 }
 import ./discrepancies
 import ./docks { Dock }
@@ -31,7 +32,7 @@ pub fn run(folder: Path, command: Command) -> Outcome {
     :accept(options) => return accept(folder, options)
     :cancel(options) => return cancel(folder, options)
     :decline(options) => decline(folder, options)
-    :found(options) => record(folder, options.station, :report_found, options.parcels)
+    :found(options) => report_found(folder, options)
     :deliver(options) => record(folder, options.station, :deliver, options.parcels)
     :history(options) => print_histories(folder, options)
     :loading(options) => print_loading_order(folder, options)
@@ -55,6 +56,10 @@ fn take_in(folder: Path, options: Intake) {
 
 fn move(folder: Path, options: Move) {
   record(folder, options.station, :move(options.storage), options.parcels)
+}
+
+fn report_found(folder: Path, options: Found) {
+  record(folder, options.station, :report_found_in(options.storage), options.parcels)
 }
 
 fn record(folder: Path, station: Name, action: Action, parcels: [Name]) {

@@ -19,7 +19,7 @@ test "discrepancies are listed oldest first, until an acceptance settles them" {
   ledger.apply(request("van", :accept(1, :cold), "a"))
   ledger.apply(request("van", :decline(1, :missing), "b"))
   ledger.advance_to(120)
-  ledger.apply(request("lab", :report_found, "b"))
+  ledger.apply(request("lab", :report_found_in(:cold), "b"))
   ledger.apply(request("van", :move(:warm), "a"))
   ledger.advance_to(900)
   ledger.apply(request("van", :move(:cold), "a"))
@@ -43,7 +43,7 @@ test "discrepancies are listed oldest first, until an acceptance settles them" {
 test "each handover settles the complaints before it, and none after it" {
   var ledger = small_dock()
   for index, (sender, receiver) in [("depot", "van"), ("van", "depot"), ("depot", "van")] {
-    ledger.apply(request("lab", :report_found, "a"))
+    ledger.apply(request("lab", :report_found_in(:warm), "a"))
     ledger.apply(request(sender, offer_to(receiver), "a"))
     expect find_all(ledger, 5).map(item => "{item.keeper}: {item.problem}")
       == ["{sender}: found at lab"]
@@ -54,7 +54,7 @@ test "each handover settles the complaints before it, and none after it" {
 
 test "nothing that the keeper does alone settles a complaint" {
   var ledger = small_dock()
-  ledger.apply(request("lab", :report_found, "a"))
+  ledger.apply(request("lab", :report_found_in(:warm), "a"))
   for action in [offer_to("van"), :cancel(1), :move(:cold), :deliver] {
     ledger.apply(request("depot", action, "a"))
     expect find_all(ledger, 5).map(item => item.problem) == ["found at lab"]

@@ -13,7 +13,8 @@ pub type Action =
   | accept(OfferNumber, Storage)
   | cancel(OfferNumber)
   | decline(OfferNumber, Reason)
-  | report_found
+  | report_found  // Only older journals have this, from when a finder didn't give the storage.
+  | report_found_in(Storage)
   | deliver
 
 // What a station asks for. It happens to all of the parcels, or to none.
@@ -144,7 +145,8 @@ pub fn Ledger.apply(edit self, request: Request) {
     :accept(number, storage) => :accepted(number, storage)
     :cancel(number) => :canceled(number)
     :decline(number, reason) => :declined(number, reason)
-    :report_found => :found
+    :report_found => :found(none)
+    :report_found_in(storage) => :found(storage)
     :deliver => :delivered
   }
 
@@ -191,7 +193,8 @@ spec fn event_for(action: Action, ledger: Ledger) -> Event? {
     :accept(number, storage) => :accepted(number, storage)
     :cancel(number) => :canceled(number)
     :decline(number, reason) => :declined(number, reason)
-    :report_found => :found
+    :report_found => :found(none)
+    :report_found_in(storage) => :found(storage)
     :deliver => :delivered
   }
 }
@@ -208,7 +211,8 @@ spec fn carries_out(parcel: Parcel, request: Request, now: Time) -> Bool {
     :accept(number, storage) => step.event == :accepted(number, storage)
     :cancel(number) => step.event == :canceled(number)
     :decline(number, reason) => step.event == :declined(number, reason)
-    :report_found => step.event == :found
+    :report_found => step.event == :found(none)
+    :report_found_in(storage) => step.event == :found(storage)
     :deliver => step.event == :delivered
   }
 }

@@ -261,11 +261,12 @@ test "a parcel that's declined, or found elsewhere, stays with its keeper" with 
     _ = ok("decline --as van --reason damaged 1 b")
     expect ok("decline --as van --reason missing 1")
       .ends_with("  a: accepted\n  b: declined as damaged\n  c: declined as missing\n")
-    expect ok("found --as lab c") == "c: found at lab, cold, 10m00s left\n"
+    expect ok("found --as lab --into cold c") == "c: found at lab, cold, 10m00s left\n"
     expect ok("history c").contains("kept by depot")
     expect ok("discrepancies")
       .ends_with("2027-03-01T18:00:00+09:00  c       depot   found at lab\n")
-    expect handover("found --as depot c") == failure(1, "c is already kept by this station")
+    expect handover("found --as depot --into warm c")
+      == failure(1, "c is already kept by this station")
   })
 }
 
@@ -321,6 +322,7 @@ test "a delivery stops the clock and ends the record, unless it's too late" with
     wait(1h)
     expect ok("history a").contains(": delivered by van, warm, 6m00s left\n")
     expect handover("move --as van --into cold a") == failure(1, "a has already been delivered")
+    expect handover("found --as lab --into cold a") == failure(1, "a has already been delivered")
     expect handover("deliver --as van c")
       == failure(1, "c is beyond its allowance, and can only go to inspection")
     expect ok("loading van").lines()[1..] == ["inspect  c       54m00s over  warm     -"]
@@ -344,7 +346,7 @@ test "a history names the keeper at each step, whoever took that step" with scen
   with_dock(() => {
     _ = ok(offer_all)
     _ = ok("decline --as van --reason missing 1 a")
-    _ = ok("found --as lab a")
+    _ = ok("found --as lab --into cold a")
     wait(1m)
     _ = ok("accept --as van --into cold 1 b")
     printed = ok("history a b")

@@ -9,7 +9,9 @@ import ./loading
 type Who = depot | van | lab
 type Label = a | b | c
 type Pause = Int where 0 <= it <= 400
-type Verb = move | offer | accept | cancel | decline | found | deliver
+
+// `old_found` is a finding in an older journal, which has no storage.
+type Verb = move | offer | accept | cancel | decline | found | old_found | deliver
 
 // Without an `impostor`, the station whose part it is acts, so that stories get somewhere.
 data Turn {
@@ -44,7 +46,7 @@ fn ModelParcel.allows(self, turn: Turn, actor: Who, number: Int) -> Bool {
     :accept => @offer == (number, actor) and (is_fresh or actor is :lab)
     :cancel => @keeper == actor and @offer is some((open, _)) and open == number
     :decline => @offer == (number, actor)
-    :found => @keeper != actor
+    :found | :old_found => @keeper != actor
     :deliver => is_free_to_send and is_fresh
   }
 }
@@ -52,12 +54,13 @@ fn ModelParcel.allows(self, turn: Turn, actor: Who, number: Int) -> Bool {
 fn ModelParcel.apply(edit self, turn: Turn, actor: Who, new_offer: Int, now: Int) {
   if turn.verb is :accept { @complaints.clear() }
   if turn.verb is :decline { @complaints.push((now, "declined")) }
+  if turn.verb is :found | :old_found { @complaints.push((now, "found")) }
   match turn.verb {
-    :move => @is_cold = turn.is_cold
+    :move | :found => @is_cold = turn.is_cold
     :offer => @offer = (new_offer, turn.other)
     :accept => self = ModelParcel { ..self, keeper: actor, is_cold: turn.is_cold, offer: none }
     :cancel | :decline => @offer = none
-    :found => @complaints.push((now, "found"))
+    :old_found => {}
     :deliver => @is_delivered = true
   }
 }
@@ -69,13 +72,14 @@ fn Turn.action(self, number: Int) -> Action {
     :accept => :accept(number, if @is_cold { :cold } else { :warm })
     :cancel => :cancel(number)
     :decline => :decline(number, :missing)
-    :found => :report_found
+    :found => :report_found_in(if @is_cold { :cold } else { :warm })
+    :old_found => :report_found
     :deliver => :deliver
   }
 }
 
 fn Turn.natural_actor(self, parcel: ModelParcel) -> Who {
-  if @verb is :accept | :decline | :found and parcel.offer is some((_, receiver)) {
+  if @verb is :accept | :decline | :found | :old_found and parcel.offer is some((_, receiver)) {
     receiver
   } else {
     parcel.keeper

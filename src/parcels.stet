@@ -21,7 +21,7 @@ pub type Event =
   | accepted(OfferNumber, Storage)
   | canceled(OfferNumber)
   | declined(OfferNumber, Reason)
-  | found  // It turned up at a station that isn't its keeper.
+  | found(Storage?)  // It turned up away from its keeper. Older journals don't give the storage.
   | delivered
 
 // What a station did, and how the parcel stood from then until the next step.
@@ -56,7 +56,7 @@ pub type Parcel { pub readonly allowance: Minutes, pub readonly steps: List<Step
   claim every i in 1..@steps.size { respects_allowance(@steps[i - 1], @steps[i], @allowance) }
   claim every i in 1..@steps.size { ends_with_keepers_delivery(@steps[i - 1], @steps[i]) }
   claim every i in 1..@steps.size { is_by_the_right_station(@steps[i - 1], @steps[i]) }
-  claim every i in 1..@steps.size { changes_storage_only_by_keeper(@steps[i - 1], @steps[i]) }
+  claim every i in 1..@steps.size { is_stored_as_last_reported(@steps[i - 1], @steps[i]) }
   // An offer has one answer at most, so it's never both accepted and canceled.
   claim every j in 0..@steps.size {
     every i in 0..j { stays_answered(@steps[i], @steps[j]) }
@@ -76,7 +76,7 @@ spec fn is_offered_only_by_keeper(before: Step, after: Step) -> Bool {
       after.station == before.keeper and before.open_offer is none and after.open_offer == offer
     :accepted(number, _) | :canceled(number) | :declined(number, _) =>
       before.open_offer?.number == number and after.open_offer is none
-    :taken_in | :moved(_) | :found | :delivered => after.open_offer == before.open_offer
+    :taken_in | :moved(_) | :found(_) | :delivered => after.open_offer == before.open_offer
   }
 }
 
@@ -107,14 +107,20 @@ spec fn is_by_the_right_station(before: Step, after: Step) -> Bool {
   match after.event {
     :moved(_) | :offered(_) | :canceled(_) | :delivered => after.station == before.keeper
     :accepted(_, _) | :declined(_, _) => before.open_offer?.receiver == after.station
-    :found => after.station != before.keeper
+    :found(_) => after.station != before.keeper
     :taken_in => false
   }
 }
 
-// Nobody else can start or stop a parcel's warm clock.
-spec fn changes_storage_only_by_keeper(before: Step, after: Step) -> Bool {
-  after.storage == before.storage or after.station == after.keeper
+// Whoever has the parcel in hand says how it's stored, and nothing else starts or stops its clock.
+spec fn is_stored_as_last_reported(before: Step, after: Step) -> Bool {
+  match after.event {
+    :moved(storage) | :accepted(_, storage) =>
+      after.storage == storage and after.station == after.keeper
+    :found(some(storage)) => after.storage == storage
+    :found(none) | :taken_in | :offered(_) | :canceled(_) | :declined(_, _) | :delivered =>
+      after.storage == before.storage
+  }
 }
 
 spec fn carries_warm_time(before: Step, after: Step) -> Bool {
@@ -236,7 +242,7 @@ pub fn Parcel.refusal(self, station: Station, event: Event, now: Time) -> Refusa
   }
 
   claim if event is :moved(_) { (result is none) == @is_at(station) }
-  claim if event is :found { (result is none) == not (@is_delivered() or @is_at(station)) }
+  claim if event is :found(_) { (result is none) == not (@is_delivered() or @is_at(station)) }
   claim if event is :delivered {
     (result is none) == (is_free_to_go and @seconds_left(now) >= 0)
   }
@@ -257,7 +263,7 @@ pub fn Parcel.refusal(self, station: Station, event: Event, now: Time) -> Refusa
       @unless_open(number) else latest.unless_offered_to(station) else @unless_fit_for(station, now)
     :canceled(number) => @unless_open(number) else latest.unless_kept_by(station)
     :declined(number, _) => @unless_open(number) else latest.unless_offered_to(station)
-    :found => if latest.keeper == station { :found_by_keeper } else { none }
+    :found(_) => if latest.keeper == station { :found_by_keeper } else { none }
     :delivered if @is_beyond_allowance(now) => :beyond_allowance
     :delivered => latest.unless_kept_by(station) else latest.unless_free()
   }
@@ -280,7 +286,7 @@ pub fn Parcel.answer_to(self, number: OfferNumber) -> read Step? {
 pub fn Event.answered_offer(self) -> OfferNumber? {
   match self {
     :accepted(number, _) | :canceled(number) | :declined(number, _) => number
-    :taken_in | :moved(_) | :offered(_) | :found | :delivered => none
+    :taken_in | :moved(_) | :offered(_) | :found(_) | :delivered => none
   }
 }
 
@@ -318,7 +324,7 @@ pub fn Parcel.record(edit self, station: Station, event: Event, now: Time) {
   claim @continues(old self) and @steps.size == old @steps.size + 1
   claim @latest().at == now and @latest().station == station and @latest().event == event
   claim @latest().storage == match event {
-    :moved(storage) | :accepted(_, storage) => storage
+    :moved(storage) | :accepted(_, storage) | :found(some(storage)) => storage
     else => (old self).latest().storage
   }
 
@@ -340,7 +346,7 @@ fn Step.followed_by(self, station: Station, event: Event, now: Time) -> Step {
 
   var next = Step { ..self, at: now, station, event, warm_seconds: @warm_seconds_at(now) }
   match event {
-    :taken_in | :found | :delivered => {}
+    :taken_in | :found(_) | :delivered => {}
     :moved(storage) => next.storage = storage
     :offered(offer) => next.open_offer = offer
     :accepted(_, storage) => next = Step { ..next, keeper: station, storage, open_offer: none }

@@ -66,7 +66,7 @@ expect_lines(50_000, f"intake --as depot --allowance 30 --into cold {HUGE_CAGE}"
 expect_lines(100_002, f"offer --as depot --to van --cage c --wait 1s {HUGE_CAGE}", exit_code=4)
 expect_lines(50_001, f"offer --as depot --to van --cage c {HUGE_CAGE}")
 expect_lines(50_001, f"decline --as van --reason missing {offers + 2}")
-expect_lines(50_000, f"found --as van {HUGE_CAGE}")
+expect_lines(50_000, f"found --as van --into warm {HUGE_CAGE}")
 expect_lines(100_001, "discrepancies")
 expect_lines(50_001, f"offer --as depot --to van --cage c {HUGE_CAGE}")
 expect_lines(50_001, f"cancel --as depot {offers + 3}")
@@ -82,7 +82,7 @@ for count, words, exit_code in [
     (2 * RETRIES + 4, "history p0", 0),
     (6, "loading depot --to van", 0),
     (1, "move --as depot --into warm p0", 0),
-    (1, "found --as van p0", 0),
+    (1, "found --as van --into warm p0", 0),
     (0, f"accept --as van --into cold {RETRIES}", 1),
     (1, f"decline --as van --reason missing {RETRIES + 1} p0", 0),
     (1, f"accept --as van --into cold {RETRIES + 1} p1", 0),
