@@ -3,16 +3,17 @@
 ## Open questions
 - **What should happen after a date that was fast is put right?** Here one record under the fast date keeps that folder's times ahead for good, with no warning. Warm time adds up rightly from then on, but `history --at` with a real time looks at the wrong moment. The alternative is to record the date beside the running time, and print and search by the date.
 - **Are P1② and P12 the same parcel?** Here they are, since names are compared by NFKC, which folds circled and raised digits as well as widths. An intake that names both takes in one. The alternative is to fold widths alone, or to refuse such characters.
-- **What does finding a parcel prove?** Here a parcel that's found on a warm dock stays cold in the record until its keeper says otherwise. The alternative is to let the finder start the warm clock.
 
 ## Rules that must always hold
 1. Every parcel has exactly one keeper, and no parcel ever drops out of the record.
 2. I stay responsible for a parcel until the station that I offered it to accepts it, and I never become responsible for one that I didn't accept or take in.
 3. If I cancel while the receiver accepts, each parcel goes one way or the other, and we both get the same answer.
-4. A parcel's warm time is all the time that it has spent out of cold storage, whoever kept it. None is counted twice, and none is lost, except between the last record and a restart with a slow date.
+4. A parcel's warm time is all the time that it was reported to be out of cold storage, whoever kept it. None is counted twice, and none is lost, except between the last record and a restart with a slow date.
 5. A parcel beyond its allowance goes nowhere but inspection.
 6. What I was told is recorded stays recorded after a crash or a power cut, and nothing is ever half recorded.
 7. The loading order leaves out none of my parcels, and the one with the least warm time left comes first.
+8. From the moment that a parcel is reported found, its warm time follows where the finder says it is, and it's still its keeper's responsibility.
+9. A journal that an earlier version wrote gives the same keepers and warm times.
 
 ## Other rules
 - Time is counted in whole seconds. A parcel that has used exactly its allowance is still within it.
@@ -23,7 +24,7 @@
 - Accepting part of an offer leaves the rest open. A cage's label can be used again, but an offer's number and a parcel's name can't.
 - A name is one word of visible characters. Spellings that NFKC makes equal, such as full-width and half-width ones, are the same name, but upper and lower case aren't.
 - A station's kind never changes.
-- Declining a parcel or reporting it found changes neither its keeper nor its storage.
+- Declining a parcel changes neither its keeper nor its storage.
 - The keeper records a delivery alone, which stops the warm clock. It's final, so nothing can be recorded after it, not even a finding, and it settles no complaint.
 - Inspection never returns a parcel that's beyond its allowance to service.
 - Stations trust each other, and the folder is on one machine.

@@ -311,6 +311,22 @@ test "a finder has to say how it stores the parcel" with scenarios {
   })
 }
 
+// P1 was cold and P2 warm when both were found, 15 minutes before this journal's last record.
+const old_findings: [u8] = embed "golden/old_findings.journal"
+
+test "a finding in an older journal changes no storage" with scenarios {
+  with_dock(() => {
+    write_file("dock/journal", old_findings)
+    loading = handover("loading shinagawa")
+    expect loading.exit_code == 0 and loading.stdout == """
+      ORDER  PARCEL    WARM TIME  STORAGE  OFFERED TO
+      1      P2      10m00s left  warm     -
+      2      P1      30m00s left  cold     -
+
+      """
+  })
+}
+
 test "a delivery stops the clock and ends the record, unless it's too late" with scenarios {
   with_dock(() => {
     _ = ok(offer_all)
@@ -556,6 +572,37 @@ test "a feed warns again when a parcel that was chilled is taken out again" with
 
     wait(2s)
     expect news(feed).count("WARNING") == 2
+  })
+}
+
+test "the keeper's feed goes by each finding, until the keeper moves the parcel" with scenarios {
+  with_dock(() => {
+    feed = start_command("dock watch depot")
+    for (command, time) in [
+      ("found --as lab --into warm a b", 6m),
+      ("found --as lab --into cold a b", 10m),
+      ("found --as van --into warm a b", 1m),
+      ("move --as depot --into cold b", 4m),
+    ] {
+      _ = ok(command)
+      wait(time, jumps: 600)
+    }
+
+    expect news(feed) == """
+      watching depot
+      a: found at lab
+      b: found at lab
+      a: WARNING, warm with 5m00s left
+      b: WARNING, warm with 5m00s left
+      a: found at lab
+      b: found at lab
+      a: found at van
+      b: found at van
+      a: WARNING, warm with 4m00s left
+      b: WARNING, warm with 4m00s left
+      b: moved into cold storage by depot
+      a: BEYOND ITS ALLOWANCE, inspection only
+      """
   })
 }
 

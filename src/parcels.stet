@@ -346,8 +346,8 @@ fn Step.followed_by(self, station: Station, event: Event, now: Time) -> Step {
 
   var next = Step { ..self, at: now, station, event, warm_seconds: @warm_seconds_at(now) }
   match event {
-    :taken_in | :found(_) | :delivered => {}
-    :moved(storage) => next.storage = storage
+    :taken_in | :found(none) | :delivered => {}
+    :moved(storage) | :found(some(storage)) => next.storage = storage
     :offered(offer) => next.open_offer = offer
     :accepted(_, storage) => next = Step { ..next, keeper: station, storage, open_offer: none }
     :canceled(_) | :declined(_, _) => next.open_offer = none
