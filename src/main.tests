@@ -149,6 +149,21 @@ test "a line with a good checksum that can't be replayed counts as a failure of 
   })
 }
 
+test "P1② isn't taken for P12, though its full-width spelling is" with scenarios {
+  with_dock(() => {
+    intake = "intake --as depot --allowance 30 --into cold"
+    both = handover("{intake} P1② P12")
+    expect (both.exit_code, both.stdout) == (2, "")
+    expect ok("{intake} Ｐ１２ P12 ｶｺﾞ カゴ") == """
+      P12: taken in by depot, cold, 30m00s left
+      カゴ: taken in by depot, cold, 30m00s left
+
+      """
+    expect handover("deliver --as depot P1②").exit_code == 2
+    expect ok("history P12").contains("kept by depot")
+  })
+}
+
 const offer_all = "offer --as depot --to van --cage c1 a b c"
 
 test "a whole cage is handed over, and its warm time goes with it" with scenarios {
