@@ -164,6 +164,35 @@ test "P1② isn't taken for P12, though its full-width spelling is" with scenari
   })
 }
 
+test "every command refuses a look-alike for a station, a cage or a parcel" with scenarios {
+  with_dock(() => {
+    journal = read_file("dock/journal")
+    for command in [
+      "register NAME --kind van",
+      "intake --as NAME --allowance 1 --into cold NAME",
+      "move --as NAME --into warm NAME",
+      "offer --as NAME --to NAME --cage NAME NAME",
+      "accept --as NAME --into cold 1 NAME",
+      "cancel --as NAME 1 NAME",
+      "decline --as NAME --reason missing 1 NAME",
+      "found --as NAME --into cold NAME",
+      "deliver --as NAME NAME",
+      "history NAME",
+      "loading NAME --to NAME",
+      "watch NAME",
+    ] {
+      for place, word in command.words().list() {
+        if word != "NAME" { continue }
+        var words = command.words().list()
+        words[place] = "㈱a"
+        expect handover(words.join(" ")).exit_code == 2
+      }
+    }
+
+    expect read_file("dock/journal") == journal
+  })
+}
+
 const offer_all = "offer --as depot --to van --cage c1 a b c"
 
 test "a whole cage is handed over, and its warm time goes with it" with scenarios {
