@@ -1,8 +1,8 @@
 # Notes
 
 ## Open questions
+- **Should half-width Hangul fold?** Here it's refused, like the ordinary letters that it stands for, such as ㄱ, which NFKC would replace. Folding it would make the two letters ﾡￂ name the same parcel as the syllable 가, against rule 10.
 - **What should happen after a date that was fast is put right?** Here one record under the fast date keeps that folder's times ahead for good, with no warning. Warm time adds up rightly from then on, but `history --at` with a real time looks at the wrong moment. The alternative is to record the date beside the running time, and print and search by the date.
-- **Are P1② and P12 the same parcel?** Here they are, since names are compared by NFKC, which folds circled and raised digits as well as widths. An intake that names both takes in one. The alternative is to fold widths alone, or to refuse such characters.
 
 ## Rules that must always hold
 1. Every parcel has exactly one keeper, and no parcel ever drops out of the record.
@@ -14,6 +14,7 @@
 7. The loading order leaves out none of my parcels, and the one with the least warm time left comes first.
 8. From the moment that a parcel is reported found, its warm time follows where the finder says it is, and it's still its keeper's responsibility.
 9. A journal that an earlier version wrote gives the same keepers and warm times.
+10. Two labels that differ by more than width or NFC spelling never name the same parcel.
 
 ## Other rules
 - Time is counted in whole seconds. A parcel that has used exactly its allowance is still within it.
@@ -22,7 +23,7 @@
 - A command that names parcels happens to all of them or none. A name that's given twice counts once.
 - A parcel is on one offer at a time. Its sender can still move it, but can't deliver it.
 - Accepting part of an offer leaves the rest open. A cage's label can be used again, but an offer's number and a parcel's name can't.
-- A name is one word of visible characters. Spellings that NFKC makes equal, such as full-width and half-width ones, are the same name, but upper and lower case aren't.
+- A name is one word of visible characters. Upper and lower case are different names.
 - A station's kind never changes.
 - Declining a parcel changes neither its keeper nor its storage.
 - The keeper records a delivery alone, which stops the warm clock. It's final, so nothing can be recorded after it, not even a finding, and it settles no complaint.

@@ -11,12 +11,22 @@ pub Name is Shown {
 }
 
 pub Name is FromText {
-  misfit = "has to be one word of visible characters"
+  misfit = "has to be one word of visible characters, with none like ②, ², Ⅱ or ㈱"
 
-  // A Japanese keyboard may type Ｐ１ for P1, or ｶｺﾞ for カゴ. NFKC makes each pair the same.
+  // A Japanese keyboard may type Ｐ１ for P1, or ｶｺﾞ for カゴ. NFKC makes each pair the same. It
+  // would also make P1② into P12, which may be another parcel, so such a name is refused.
   fn read(text: Str) -> Name? {
-    Name.checked(if text.is_ascii() { copy text } else { unicode.nfkc(text) })
+    spelling = if text.is_ascii() { copy text } else { unicode.nfkc(text) }
+    if spelling != text and text.char_list().any(is_look_alike) { return none }
+    Name.checked(spelling)
   }
+}
+
+// Whether NFKC changes more than the character's width or its NFC spelling. Half-width Hangul
+// counts, since NFKC goes on to join those letters into syllables.
+fn is_look_alike(character: Char) -> Bool {
+  is_width_form = character is '\u{ff01}'..='\u{ff9f}' | '\u{ffe0}'..='\u{ffee}'
+  not is_width_form and unicode.nfkc("{character}") != unicode.nfc("{character}")
 }
 
 fn Name.checked(take spelling: Text) -> Name? {
