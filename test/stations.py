@@ -14,9 +14,9 @@ signal.alarm(240)
 started = []
 
 
-def start(words, stdout=subprocess.PIPE):
+def start(words, stdout=subprocess.PIPE, stderr=subprocess.PIPE):
     command = [os.environ["PROGRAM"], "dock", *words.split()]
-    started.append(subprocess.Popen(command, stdout=stdout, stderr=subprocess.PIPE, text=True))
+    started.append(subprocess.Popen(command, stdout=stdout, stderr=stderr, text=True))
     return started[-1]
 
 
@@ -133,6 +133,23 @@ def a_stuck_lock_is_reported():
     assert "kept by depot, cold" in ok("history x")
 
 
+def a_sender_cancels_after_a_stuck_lock_while_its_terminal_is_paused():
+    take_in("y")
+    screen, terminal = pty.openpty()
+    termios.tcflow(terminal, termios.TCOOFF)
+    sender = start("offer --as depot --to van --cage c --wait 2m y", stderr=terminal)
+    sender.stdout.readline()
+    with open("dock/journal") as journal:
+        fcntl.flock(journal, fcntl.LOCK_SH)
+        sender.terminate()
+        time.sleep(12)  # Its first try to cancel runs out, and it says so.
+    await_history("y", "canceled")
+
+    termios.tcflow(terminal, termios.TCOON)
+    assert finish(sender) == 4
+    assert b"the journal is locked" in os.read(screen, 4096)
+
+
 try:
     ok("register depot --kind depot")
     ok("register van --kind van")
@@ -142,6 +159,7 @@ try:
     a_sender_cancels_while_its_terminal_is_paused()
     a_sender_cancels_if_its_folder_is_moved()
     a_stuck_lock_is_reported()
+    a_sender_cancels_after_a_stuck_lock_while_its_terminal_is_paused()
 finally:
     for process in started:
         process.kill()
