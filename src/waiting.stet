@@ -2,6 +2,7 @@
 import io
 import sockets { SignalQueue }
 import tasks
+import unix
 import ./bells { Bell }
 import ./docks { Dock }
 import ./journals { Locked }
@@ -32,6 +33,7 @@ fn see_offer_through(
 
   // It prints only by `say`, which doesn't wait for the reader.
   claim never uses output.print except [say]
+  claim never uses unix.Stderr except [say]
 
   var bell = Bell.new(folder), dock = Dock.open(folder)
   _ = dock.submit(_ => request)
