@@ -36,6 +36,6 @@
 - After a restart, the time is at least the last record's plus the new uptime. Until the next record, every command warns if the date is behind that. A restart is known by an unchanged /etc/machine-id, so a cloned machine needs its own. On another machine, or with no id, only the date counts.
 - A restart with a slow date doesn't stop the dock, though warm time between the last record and the boot may be lost.
 - A command gives up on the journal's lock after 10 seconds. `watch` keeps trying, and so does a waiting sender once it has made its offer. A signal that comes while the sender is trying to cancel makes that try its last, and if it fails, the offer stays open.
-- A waiting sender goes on waiting if its output is held up or lost. If the wait itself fails, as it does when the folder is moved, it cancels at once and exits with 3.
+- A waiting sender goes on waiting if its output or its standard error is held up or lost. If the wait itself fails, as it does when the folder is moved, it cancels at once and exits with 3.
 - A damaged line in the journal stops every command. Nothing is skipped or repaired.
 - A last line with no newline isn't a record, whatever its checksum, and the next writer removes it.

@@ -1,8 +1,8 @@
 // A process's view of the shared folder: the ledger that the journal's entries add up to.
-import io
 import json { Json }
 import ./journals { Journal }
 import ./ledgers { Ledger, Rejection, Request }
+import ./output
 import ./parcels { Time }
 import ./stamps { Stamp }
 
@@ -43,7 +43,11 @@ pub fn Dock.ledger(self) -> read Ledger { @replay.ledger }
 
 // Applies the new entries, and calls `observe` after each. Returns a time at which the ledger was
 // up to date.
-pub fn Dock.catch_up(edit self, observe: fn(Ledger, Request) = ignore) -> Time {
+pub fn Dock.catch_up(
+  edit self,
+  observe: fn(Ledger, Request) = ignore,
+  warn: fn(take Text) = output.warn,
+) -> Time {
   // A later reading could fall after an entry that this process hasn't seen.
   claim before Stamp.read { not Journal.read_new called }
 
@@ -54,7 +58,7 @@ pub fn Dock.catch_up(edit self, observe: fn(Ledger, Request) = ignore) -> Time {
   })
 
   if reading.has_lost_track_of(@replay.latest) and not @has_warned {
-    io.print_error("handover: warning: the date is behind the journal's, so warm time may be short")
+    warn("handover: warning: the date is behind the journal's, so warm time may be short")
     @has_warned = true
   }
 
@@ -66,7 +70,11 @@ pub fn ignore(_ledger: Ledger, _request: Request) {}
 // Records the request that `decide` makes. No other process can write between the ledger that it
 // sees and that record. After any failure but Locked, don't catch up or submit again, since the
 // ledger may be ahead of the journal. After a Rejection, only its time is.
-pub fn Dock.submit(edit self, decide: pure fn(Ledger) -> Request fails Rejection) -> Request {
+pub fn Dock.submit(
+  edit self,
+  decide: pure fn(Ledger) -> Request fails Rejection,
+  warn: fn(take Text) = output.warn,
+) -> Request {
   // Nothing is written unless the rules have allowed it.
   claim before Journal.append(_, _, record) {
     last Replay.apply(_, entry) returned _ and record == json.encode(entry).bytes
@@ -86,7 +94,7 @@ pub fn Dock.submit(edit self, decide: pure fn(Ledger) -> Request fails Rejection
 
   claim if succeeds { Journal.append returned _ }
 
-  _ = @catch_up()  // The long replay comes before the turn, so that it holds nobody up.
+  _ = @catch_up(warn: warn)  // The long replay comes before the turn, so that it holds nobody up.
   var turn = @journal.take_turn((record, line) => { _ = @replay.read(record, line) })
   stamp = Stamp.read().following(@replay.latest)
   @replay.ledger.advance_to(stamp.at.seconds())

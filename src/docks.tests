@@ -1,4 +1,5 @@
 import clock { FakeClock }
+import io
 import sim
 import system { FakeDisk }
 import tasks

@@ -12,11 +12,11 @@ import ./output
 import ./parcels { OfferNumber }
 
 pub fn offer_and_wait(folder: Path, request: Request, limit: Duration) -> Acceptance {
-  output.in_background(say => {
+  output.in_background((say, warn) => {
     // Signals are queued from before the offer is made, so that none of these can leave it open.
     sockets.receive_signals(
       [:int, :term, :hup],
-      signals => see_offer_through(folder, request, limit, signals, say),
+      signals => see_offer_through(folder, request, limit, signals, say, warn),
     )
   })
 }
@@ -27,26 +27,27 @@ fn see_offer_through(
   limit: Duration,
   signals: SignalQueue,
   say: fn(take Text),
+  warn: fn(take Text),
 ) -> Acceptance {
   // Once the offer is made, no failure keeps the sender from trying to cancel what's left of it.
   claim not Dock.submit returned _ or cancel_rest called
 
-  // It prints only by `say`, which doesn't wait for the reader.
-  claim never uses output.print except [say]
-  claim never uses unix.Stderr except [say]
+  // It prints only by `say` and `warn`, which don't wait for the reader.
+  claim never uses output.print except [say, warn]
+  claim never uses unix.Stderr except [say, warn]
 
   var bell = Bell.new(folder), dock = Dock.open(folder)
-  _ = dock.submit(_ => request)
+  _ = dock.submit(_ => request, warn)
   number = dock.ledger().latest_offer()
   {
     say(offers.report(dock.ledger(), number))
-    wait_for_answers(edit dock, edit bell, signals, number, limit)
+    wait_for_answers(edit dock, edit bell, signals, number, limit, warn)
   } catch failure {
-    keep_trying_to_cancel(edit dock, signals, number)
+    keep_trying_to_cancel(edit dock, signals, number, warn)
     fail failure
   }
 
-  keep_trying_to_cancel(edit dock, signals, number)
+  keep_trying_to_cancel(edit dock, signals, number, warn)
   say(offers.report(dock.ledger(), number))
   offers.acceptance(dock.ledger(), number)
 }
@@ -57,6 +58,7 @@ fn wait_for_answers(
   signals: SignalQueue,
   number: OfferNumber,
   limit: Duration,
+  warn: fn(take Text),
 ) {
   deadline = Clock.monotonic() + limit
   while Clock.monotonic() < deadline {
@@ -65,7 +67,7 @@ fn wait_for_answers(
     if signal is not none { return }
     if failure is some(error) { fail error }
 
-    now = dock.catch_up() catch Locked(_) { continue }
+    now = dock.catch_up(warn: warn) catch Locked(_) { continue }
     if not offers.can_be_accepted(dock.ledger(), number, now) { return }
   }
 }
@@ -77,11 +79,16 @@ fn failure_of_wait(edit bell: Bell) -> io.Error? {
 }
 
 // Giving up on a stuck lock leaves the offer open, so it takes a signal.
-fn keep_trying_to_cancel(edit dock: Dock, signals: SignalQueue, number: OfferNumber) {
+fn keep_trying_to_cancel(
+  edit dock: Dock,
+  signals: SignalQueue,
+  number: OfferNumber,
+  warn: fn(take Text),
+) {
   loop {
-    cancel_rest(edit dock, number) catch Locked(locked) {
+    cancel_rest(edit dock, number, warn) catch Locked(locked) {
       if signals.next(wait: 0s) is not none { fail locked }
-      io.print_error("handover: the journal is locked, so offer {number} can't be canceled yet")
+      warn("handover: the journal is locked, so offer {number} can't be canceled yet")
       continue
     }
 
@@ -89,10 +96,13 @@ fn keep_trying_to_cancel(edit dock: Dock, signals: SignalQueue, number: OfferNum
   }
 }
 
-fn cancel_rest(edit dock: Dock, number: OfferNumber) {
-  _ = dock.submit(ledger => Request {
-    station: ledger.cage(number).sender.name,
-    action: :cancel(number),
-    parcels: offers.to_close(ledger, number),
-  }) catch Rejection(:refused(_)) {}  // Every parcel has had its answer, so there's nothing to cancel.
+fn cancel_rest(edit dock: Dock, number: OfferNumber, warn: fn(take Text)) {
+  _ = dock.submit(
+    ledger => Request {
+      station: ledger.cage(number).sender.name,
+      action: :cancel(number),
+      parcels: offers.to_close(ledger, number),
+    },
+    warn,
+  ) catch Rejection(:refused(_)) {}  // Every parcel has had its answer, so there's nothing to cancel.
 }
