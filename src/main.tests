@@ -19,6 +19,10 @@ fn failure(exit_code: Int, message: Str) -> CommandResult {
   CommandResult { exit_code, stderr: "handover: {message}\n" }
 }
 
+fn ahead(gap: Str) -> Text {
+  "handover: warning: the journal's times are {gap} ahead of the date\n"
+}
+
 // A depot, a van and a lab. The depot has a, b and c in cold storage, with ten minutes each.
 fn with_dock(scene: fn()) {
   scenarios.run(
@@ -68,6 +72,23 @@ test "warm time goes on adding up when the date is set back" with scenarios {
     expect ok("move --as depot --into cold a").ends_with("cold, 7m00s left\n")
     move_clock(1h)
     expect ok("history a").contains("cold, 7m00s left\n")
+  })
+}
+
+test "a record under a fast date leaves the times ahead, with a warning" with scenarios {
+  with_dock(() => {
+    move_clock(1h)
+    _ = ok("move --as depot --into warm a")
+    move_clock(-1h)
+    expect handover("intake --as depot --allowance 30 --into cold P1").stderr == ahead("60m00s")
+    wait(2s)
+    expect handover("history P1 --at 2027-03-01T18:00:02+09:00") == CommandResult {
+      exit_code: 0,
+      stdout: "P1 at 2027-03-01T18:00:02+09:00: not yet taken in\n",
+      stderr: ahead("60m00s"),
+    }
+
+    expect run_command("new register depot --kind depot").stderr == ""
   })
 }
 
