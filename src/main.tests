@@ -9,9 +9,9 @@ import server/scenarios {
 fn handover(words: Str) -> CommandResult { run_command("dock {words}") }
 
 // Runs a command that has to succeed, and returns what it printed.
-fn ok(words: Str) -> Text {
+fn ok(words: Str, warning: Str = "") -> Text {
   outcome = handover(words)
-  expect (outcome.exit_code, outcome.stderr) == (0, "")
+  expect (outcome.exit_code, outcome.stderr) == (0, warning)
   outcome.stdout
 }
 
@@ -69,7 +69,7 @@ test "warm time goes on adding up when the date is set back" with scenarios {
     wait(2m)
     move_clock(-1h)
     wait(1m)
-    expect ok("move --as depot --into cold a").ends_with("cold, 7m00s left\n")
+    expect ok("move --as depot --into cold a", ahead("60m00s")).ends_with("cold, 7m00s left\n")
     move_clock(1h)
     expect ok("history a").contains("cold, 7m00s left\n")
   })
@@ -99,7 +99,7 @@ test "a restart with the date set back is warned of, until the next record" with
     moved = handover("move --as depot --into warm a")
     expect moved.exit_code == 0 and moved.stderr.contains("the date is behind")
     wait(1m)
-    expect ok("history a").contains("warm, 9m00s left\n")
+    expect ok("history a", ahead("60m00s")).contains("warm, 9m00s left\n")
   })
 }
 
@@ -823,6 +823,76 @@ test "a feed that starts while the lock is stuck begins once it's free" with sce
 
     expect feed.wait_for_exit(2s) is none
     expect feed.stdout().ends_with("watching van\n")
+  })
+}
+
+test "every command warns once of a gap of a minute or more, and otherwise acts the same"
+    with scenarios {
+  with_dock(() => {
+    (gap, warning) = each((59s, ""), (60s, ahead("1m00s")), (240h + 1s, ahead("14400m01s")))
+    move_clock(-gap)
+    for (command, exit_code) in [
+      ("register ota --kind depot", 0),
+      ("intake --as depot --allowance 1 --into cold d", 0),
+      ("move --as depot --into warm a", 0),
+      ("move --as van --into warm a", 1),
+      (offer_all, 0),
+      ("accept --as van --into cold 1 a", 0),
+      ("decline --as van --reason missing 1 b", 0),
+      ("cancel --as depot 1", 4),
+      ("offer --as depot --to van --cage c2 --wait 3s c", 4),
+      ("offer --as depot --to van --cage c3 --wait 3s a", 1),
+      ("found --as ota --into cold b", 0),
+      ("deliver --as van a", 0),
+      ("history a b", 0),
+      ("history z", 1),
+      ("loading depot", 0),
+      ("discrepancies", 0),
+      ("watch nobody", 1),
+    ] {
+      outcome = handover(command)
+      warnings = outcome.stderr.lines().filter(line => line.contains("warning"))
+      expect (outcome.exit_code, warnings.map(line => "{line}\n").join("")) == (exit_code, warning)
+    }
+  })
+}
+
+test "a feed and a waiting sender warn when the gap first reaches a minute" with scenarios {
+  with_dock(() => {
+    running = ["watch van", "{offer_all} --wait 1m"].map(words => start_command("dock {words}"))
+    for (change, warning) in [
+      (-59s, ""),
+      (-1s, ahead("1m00s")),
+      (1m, ahead("1m00s")),
+      (-1h, ahead("1m00s")),
+    ] {
+      move_clock(change)
+      wait(2s)
+      for process in running { expect process.stderr() == warning }
+    }
+
+    expect running[1].wait_for_exit(1m) == 4 and running[1].stderr() == ahead("1m00s")
+  })
+}
+
+test "the warning goes by the date after the wait for the lock" with scenarios {
+  with_dock(() => {
+    (command, is_reader, at_first, change, warning) = each(
+      ("history a", false, -1h, 1h, ""),
+      ("history a", false, 0s, -1h, ahead("60m00s")),
+      ("move --as depot --into warm a", each(true, false), 0s, -1h, ahead("60m00s")),
+    )
+
+    move_clock(at_first)
+    (outcome, _) = tasks.all(
+      () => behind_lock(command, is_reader),
+      () => {
+        _ = tasks.sleep(3s)
+        move_clock(change)
+      },
+    )
+
+    expect (outcome.exit_code, outcome.stderr) == (0, warning)
   })
 }
 
