@@ -2,7 +2,6 @@
 
 ## Open questions
 - **Should half-width Hangul fold?** Here it's refused, like the ordinary letters that it stands for, such as ㄱ, which NFKC would replace. Folding it would make the two letters ﾡￂ name the same parcel as the syllable 가, against rule 10.
-- **What should happen after a date that was fast is put right?** Here one record under the fast date keeps that folder's times ahead for good, with no warning. Warm time adds up rightly from then on, but `history --at` with a real time looks at the wrong moment. The alternative is to record the date beside the running time, and print and search by the date.
 
 ## Rules that must always hold
 1. Every parcel has exactly one keeper, and no parcel ever drops out of the record.
@@ -33,6 +32,7 @@
 - In the loading order, a tie goes to a warm parcel before a cold one, and then to the earlier intake.
 - `watch` warns when a warm parcel has five minutes left, and again when it's beyond its allowance.
 - If the date is set back, time goes on by the machine's uptime, so printed times stay ahead of the date. A date that's set forward counts as time that passed.
+- The gap between the folder's time and the date is rounded to the nearest second, and then compared with 60. A process warns of it once, even if it changes, or closes and opens again. After a restart with a slow date, a command may give both warnings, with the restart's first.
 - After a restart, the time is at least the last record's plus the new uptime. Until the next record, every command warns if the date is behind that. A restart is known by an unchanged /etc/machine-id, so a cloned machine needs its own. On another machine, or with no id, only the date counts.
 - A restart with a slow date doesn't stop the dock, though warm time between the last record and the boot may be lost.
 - A command gives up on the journal's lock after 10 seconds. `watch` keeps trying, and so does a waiting sender once it has made its offer. A signal that comes while the sender is trying to cancel makes that try its last, and if it fails, the offer stays open.

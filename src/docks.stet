@@ -5,6 +5,9 @@ import ./ledgers { Ledger, Rejection, Request }
 import ./output
 import ./parcels { Time }
 import ./stamps { Stamp }
+import ./wording
+
+const gap_warning_seconds = 60
 
 data Entry { stamp: Stamp, request: Request }
 
@@ -32,7 +35,12 @@ fn Replay.read(edit self, record: [u8], line: Int) -> Request {
   entry.request
 }
 
-pub type Dock { journal: Journal, replay: Replay, has_warned: Bool = false }
+pub type Dock {
+  journal: Journal,
+  replay: Replay,
+  has_warned_of_restart: Bool = false,
+  has_warned_of_gap: Bool = false,
+}
 
 // Nothing is read until the first `catch_up` or `submit`.
 pub fn Dock.open(folder: Path) -> Dock {
@@ -49,7 +57,11 @@ pub fn Dock.catch_up(
   warn: fn(take Text) = output.warn,
 ) -> Time {
   // A later reading could fall after an entry that this process hasn't seen.
-  claim before Stamp.read { not Journal.read_new called }
+  claim before Journal.read_new { Stamp.read returned _ }
+  claim if succeeds {
+    Stamp.read.calls[0].result is some(first)
+      and result == first.following(@replay.latest).at.seconds()
+  }
 
   reading = Stamp.read()
   @journal.read_new((record, line) => {
@@ -57,12 +69,21 @@ pub fn Dock.catch_up(
     observe(@replay.ledger, request)
   })
 
-  if reading.has_lost_track_of(@replay.latest) and not @has_warned {
+  if reading.has_lost_track_of(@replay.latest) and not @has_warned_of_restart {
     warn("handover: warning: the date is behind the journal's, so warm time may be short")
-    @has_warned = true
+    @has_warned_of_restart = true
   }
 
+  // The first reading may be older than the latest entry, which would look like a gap.
+  @warn_of_gap(Stamp.read(), warn)
   reading.following(@replay.latest).at.seconds()
+}
+
+fn Dock.warn_of_gap(edit self, reading: Stamp, warn: fn(take Text)) {
+  gap = reading.seconds_behind(@replay.latest)
+  if gap < gap_warning_seconds or @has_warned_of_gap { return }
+  warn("handover: warning: the journal's times are {wording.duration(gap)} ahead of the date")
+  @has_warned_of_gap = true
 }
 
 pub fn ignore(_ledger: Ledger, _request: Request) {}
@@ -96,12 +117,16 @@ pub fn Dock.submit(
 
   _ = @catch_up(warn: warn)  // The long replay comes before the turn, so that it holds nobody up.
   var turn = @journal.take_turn((record, line) => { _ = @replay.read(record, line) })
-  stamp = Stamp.read().following(@replay.latest)
+  reading = Stamp.read()
+  stamp = reading.following(@replay.latest)
   @replay.ledger.advance_to(stamp.at.seconds())
 
   entry = Entry { stamp, request: decide(@replay.ledger) }
   @replay.apply(entry)
   @journal.append(edit turn, json.encode(entry))
+
+  _ = take turn  // A warning may wait for its reader, so the lock is released first.
+  @warn_of_gap(reading, warn)
   entry.request
 }
 

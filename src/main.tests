@@ -109,12 +109,14 @@ test "a parcel runs out after a restart with a slow date, even once that has pas
     _ = ok("move --as depot --into warm a")
     _ = ok(offer_all)
     write_file("/proc/sys/kernel/random/boot_id", "second\n")
-    move_clock(each(-5m, -1h))
+    minutes = each(5, 60)
+    move_clock(minutes * -1m)
     wait(11m)
     expect handover("accept --as van --into cold 1 a") == CommandResult {
       exit_code: 1,
       stderr: """
         handover: warning: the date is behind the journal's, so warm time may be short
+        handover: warning: the journal's times are {minutes}m00s ahead of the date
         handover: a is beyond its allowance, and can only go to inspection
 
         """,
@@ -383,7 +385,8 @@ test "a finding in an older journal changes no storage" with scenarios {
   with_dock(() => {
     write_file("dock/journal", old_findings)
     loading = handover("loading shinagawa")
-    expect loading.exit_code == 0 and loading.stdout == """
+    expect loading.exit_code == 0 and loading.stderr.count("ahead of the date") == 1
+    expect loading.stdout == """
       ORDER  PARCEL    WARM TIME  STORAGE  OFFERED TO
       1      P2      10m00s left  warm     -
       2      P1      30m00s left  cold     -

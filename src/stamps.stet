@@ -52,6 +52,12 @@ pub fn Stamp.following(self, previous: Stamp?) -> Stamp {
   Stamp { ..self, at: max(@at, @earliest_after(earlier)) }
 }
 
+// How far this reading's date is behind the journal's time. It's rounded, since the two clocks
+// aren't read at the same instant, and an hour would often come out as 59m59s.
+pub fn Stamp.seconds_behind(self, previous: Stamp?) -> Size {
+  (@following(previous).at - @at + 500ms).seconds()
+}
+
 // After a restart only the date can say how long the machine was off, so it mustn't be behind.
 pub fn Stamp.has_lost_track_of(self, previous: Stamp?) -> Bool {
   previous is some(earlier) and @boot != earlier.boot and @at < @earliest_after(earlier)

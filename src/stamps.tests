@@ -25,3 +25,9 @@ test "another boot's uptime says nothing if the machine is unknown" {
 test "a reading that was taken just before the latest record isn't earlier than it" {
   expect stamp(999, "a", 9s).following(stamp(1000, "a", 10s)).at.seconds() == 1000
 }
+
+test "a date that's an hour slow is 3600 seconds behind, whichever clock was read first" {
+  reading = stamp(1060, "a", 70s + each(-3us, 0us, 3us))
+  expect reading.seconds_behind(stamp(4600, "a", 10s)) == 3600
+  expect reading.seconds_behind(stamp(500, "a", 10s)) == 0 and reading.seconds_behind(none) == 0
+}
