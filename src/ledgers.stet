@@ -145,8 +145,8 @@ pub fn Ledger.apply(edit self, request: Request) {
     :accept(number, storage) => :accepted(number, storage)
     :cancel(number) => :canceled(number)
     :decline(number, reason) => :declined(number, reason)
-    :report_found => :found(none)
-    :report_found_in(storage) => :found(storage)
+    :report_found => :found
+    :report_found_in(storage) => :found_in(storage)
     :deliver => :delivered
   }
 
@@ -193,8 +193,8 @@ spec fn event_for(action: Action, ledger: Ledger) -> Event? {
     :accept(number, storage) => :accepted(number, storage)
     :cancel(number) => :canceled(number)
     :decline(number, reason) => :declined(number, reason)
-    :report_found => :found(none)
-    :report_found_in(storage) => :found(storage)
+    :report_found => :found
+    :report_found_in(storage) => :found_in(storage)
     :deliver => :delivered
   }
 }
@@ -211,8 +211,8 @@ spec fn carries_out(parcel: Parcel, request: Request, now: Time) -> Bool {
     :accept(number, storage) => step.event == :accepted(number, storage)
     :cancel(number) => step.event == :canceled(number)
     :decline(number, reason) => step.event == :declined(number, reason)
-    :report_found => step.event == :found(none)
-    :report_found_in(storage) => step.event == :found(storage)
+    :report_found => step.event == :found
+    :report_found_in(storage) => step.event == :found_in(storage)
     :deliver => step.event == :delivered
   }
 }

@@ -21,7 +21,8 @@ pub type Event =
   | accepted(OfferNumber, Storage)
   | canceled(OfferNumber)
   | declined(OfferNumber, Reason)
-  | found(Storage?)  // It turned up away from its keeper. Older journals don't give the storage.
+  | found_in(Storage)  // It turned up at a station that isn't its keeper.
+  | found              // The same in an older journal, which doesn't give the storage.
   | delivered
 
 // What a station did, and how the parcel stood from then until the next step.
@@ -76,7 +77,8 @@ spec fn is_offered_only_by_keeper(before: Step, after: Step) -> Bool {
       after.station == before.keeper and before.open_offer is none and after.open_offer == offer
     :accepted(number, _) | :canceled(number) | :declined(number, _) =>
       before.open_offer?.number == number and after.open_offer is none
-    :taken_in | :moved(_) | :found(_) | :delivered => after.open_offer == before.open_offer
+    :taken_in | :moved(_) | :found | :found_in(_) | :delivered =>
+      after.open_offer == before.open_offer
   }
 }
 
@@ -107,7 +109,7 @@ spec fn is_by_the_right_station(before: Step, after: Step) -> Bool {
   match after.event {
     :moved(_) | :offered(_) | :canceled(_) | :delivered => after.station == before.keeper
     :accepted(_, _) | :declined(_, _) => before.open_offer?.receiver == after.station
-    :found(_) => after.station != before.keeper
+    :found | :found_in(_) => after.station != before.keeper
     :taken_in => false
   }
 }
@@ -117,8 +119,8 @@ spec fn is_stored_as_last_reported(before: Step, after: Step) -> Bool {
   match after.event {
     :moved(storage) | :accepted(_, storage) =>
       after.storage == storage and after.station == after.keeper
-    :found(some(storage)) => after.storage == storage
-    :found(none) | :taken_in | :offered(_) | :canceled(_) | :declined(_, _) | :delivered =>
+    :found_in(storage) => after.storage == storage
+    :found | :taken_in | :offered(_) | :canceled(_) | :declined(_, _) | :delivered =>
       after.storage == before.storage
   }
 }
@@ -242,7 +244,10 @@ pub fn Parcel.refusal(self, station: Station, event: Event, now: Time) -> Refusa
   }
 
   claim if event is :moved(_) { (result is none) == @is_at(station) }
-  claim if event is :found(_) { (result is none) == not (@is_delivered() or @is_at(station)) }
+  claim if event is :found | :found_in(_) {
+    (result is none) == not (@is_delivered() or @is_at(station))
+  }
+
   claim if event is :delivered {
     (result is none) == (is_free_to_go and @seconds_left(now) >= 0)
   }
@@ -263,7 +268,7 @@ pub fn Parcel.refusal(self, station: Station, event: Event, now: Time) -> Refusa
       @unless_open(number) else latest.unless_offered_to(station) else @unless_fit_for(station, now)
     :canceled(number) => @unless_open(number) else latest.unless_kept_by(station)
     :declined(number, _) => @unless_open(number) else latest.unless_offered_to(station)
-    :found(_) => if latest.keeper == station { :found_by_keeper } else { none }
+    :found | :found_in(_) => if latest.keeper == station { :found_by_keeper } else { none }
     :delivered if @is_beyond_allowance(now) => :beyond_allowance
     :delivered => latest.unless_kept_by(station) else latest.unless_free()
   }
@@ -286,7 +291,7 @@ pub fn Parcel.answer_to(self, number: OfferNumber) -> read Step? {
 pub fn Event.answered_offer(self) -> OfferNumber? {
   match self {
     :accepted(number, _) | :canceled(number) | :declined(number, _) => number
-    :taken_in | :moved(_) | :offered(_) | :found(_) | :delivered => none
+    :taken_in | :moved(_) | :offered(_) | :found | :found_in(_) | :delivered => none
   }
 }
 
@@ -324,7 +329,7 @@ pub fn Parcel.record(edit self, station: Station, event: Event, now: Time) {
   claim @continues(old self) and @steps.size == old @steps.size + 1
   claim @latest().at == now and @latest().station == station and @latest().event == event
   claim @latest().storage == match event {
-    :moved(storage) | :accepted(_, storage) | :found(some(storage)) => storage
+    :moved(storage) | :accepted(_, storage) | :found_in(storage) => storage
     else => (old self).latest().storage
   }
 
@@ -346,8 +351,8 @@ fn Step.followed_by(self, station: Station, event: Event, now: Time) -> Step {
 
   var next = Step { ..self, at: now, station, event, warm_seconds: @warm_seconds_at(now) }
   match event {
-    :taken_in | :found(none) | :delivered => {}
-    :moved(storage) | :found(some(storage)) => next.storage = storage
+    :taken_in | :found | :delivered => {}
+    :moved(storage) | :found_in(storage) => next.storage = storage
     :offered(offer) => next.open_offer = offer
     :accepted(_, storage) => next = Step { ..next, keeper: station, storage, open_offer: none }
     :canceled(_) | :declined(_, _) => next.open_offer = none

@@ -23,7 +23,7 @@ pub fn event(step: Step) -> Text {
     :accepted(number, _) => "accepted by {station} (offer {number})"
     :canceled(number) => "canceled by {station} (offer {number})"
     :declined(number, reason) => "declined by {station} as {reason.name} (offer {number})"
-    :found(_) => "found at {station}"
+    :found | :found_in(_) => "found at {station}"
     :delivered => "delivered by {station}"
   }
 }
