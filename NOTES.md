@@ -1,7 +1,7 @@
 # Notes
 
 ## Open questions
-- **Should half-width Hangul fold?** Here it's refused, like the ordinary letters that it stands for, such as ㄱ, which NFKC would replace. Folding it would make the two letters ﾡￂ name the same parcel as the syllable 가, against rule 10.
+- **Should a finder's right to move a parcel run out?** Here it lasts until something else sets the storage. So a station that found a parcel cold starts no hold by finding it warm, even days later, or after a pass.
 
 ## Rules that must always hold
 1. Every parcel has exactly one keeper, and no parcel ever drops out of the record.
@@ -10,10 +10,12 @@
 4. A parcel's warm time is all the time that it was reported to be out of cold storage, whoever kept it. None is counted twice, and none is lost, except between the last record and a restart with a slow date.
 5. A parcel beyond its allowance goes nowhere but inspection.
 6. What I was told is recorded stays recorded after a crash or a power cut, and nothing is ever half recorded.
-7. The loading order leaves out none of my parcels, and the one with the least warm time left comes first.
+7. The loading order leaves out none of my parcels but those delivered, discarded or written off. Of those that needn't go to inspection, the one with the least warm time left comes first.
 8. From the moment that a parcel is reported found, its warm time follows where the finder says it is, and it's still its keeper's responsibility.
-9. A journal that an earlier version wrote gives the same keepers and warm times.
+9. A journal that an earlier version wrote gives the same keepers, warm times and reports. Its declines and findings start no hold.
 10. Two labels that differ by more than width or NFC spelling never name the same parcel.
+11. A held parcel is never delivered, and goes nowhere but inspection, until an inspection station that keeps it passes it.
+12. No verdict, write-off or finding changes a parcel's keeper or gives back any warm time.
 
 ## Other rules
 - Time is counted in whole seconds. A parcel that has used exactly its allowance is still within it.
@@ -22,15 +24,23 @@
 - A command that names parcels happens to all of them or none. A name that's given twice counts once.
 - A parcel is on one offer at a time. Its sender can still move it, but can't deliver it.
 - Accepting part of an offer leaves the rest open. A cage's label can be used again, but an offer's number and a parcel's name can't.
-- A name is one word of visible characters. Upper and lower case are different names.
+- A name is one word of visible characters. Upper and lower case are different names. Half-width Hangul is refused.
 - A station's kind never changes.
 - Declining a parcel changes neither its keeper nor its storage.
 - The keeper records a delivery alone, which stops the warm clock. It's final, so nothing can be recorded after it, not even a finding, and it settles no complaint.
 - Inspection never returns a parcel that's beyond its allowance to service.
+- A parcel is held from when it's declined as damaged, found while written off, or found warm while recorded as cold. The last doesn't apply if the finder isn't its keeper and its own finding last set the storage. Only a verdict ends a hold, and a second cause doesn't restart it.
+- An intake, a move, an acceptance and a finding with `--into` each set the storage, even to what it already was, and even if an earlier version recorded them.
+- A held parcel is treated like one beyond its allowance by `deliver`, `offer`, `accept` and `loading`. If it's both, refusals and offers speak of the allowance.
+- Only an inspection station that keeps a parcel gives a verdict, and only while it's on no offer. A pass is refused beyond the allowance. A discard is final, stops the warm clock and ends any hold.
+- The keeper may write off a parcel that's on no offer. Its keeper, its warm clock and any hold go on. Only a finding can follow, which ends the write-off.
+- A complaint is a decline, or a finding by a station that isn't the keeper. An acceptance, a verdict, a write-off or the keeper's own finding settles those before it.
+- A keeper may report its own parcel found only if it's written off or has an unsettled complaint, even one from an earlier version. Any open offer stays open.
 - Stations trust each other, and the folder is on one machine.
-- A discrepancy is a parcel that has been declined or found elsewhere since its last acceptance, that's beyond its allowance and not at inspection, or that's still open on an offer which was partly accepted or has waited for `--patience`.
+- A discrepancy is a parcel that has an unsettled complaint, that's beyond its allowance or held and not at inspection, or that's still open on an offer which was partly accepted or has waited for `--patience`. A discarded or written-off parcel is never one.
 - In the loading order, a tie goes to a warm parcel before a cold one, and then to the earlier intake.
-- `watch` warns when a warm parcel has five minutes left, and again when it's beyond its allowance.
+- `watch` warns when a warm parcel has five minutes left, and again when it's beyond its allowance. It gives no warning, not even of a hold, while a parcel is discarded or written off.
+- `watch` tells of a hold after the lines for the record that began it or brought the parcel, and before any warning about warm time. It doesn't tell of the same hold again when a write-off ends.
 - If the date is set back, time goes on by the machine's uptime, so printed times stay ahead of the date. A date that's set forward counts as time that passed.
 - The gap between the folder's time and the date is rounded to the nearest second, and then compared with 60. A process warns of it once, even if it changes, or closes and opens again. After a restart with a slow date, a command may give both warnings, with the restart's first.
 - After a restart, the time is at least the last record's plus the new uptime. Until the next record, every command warns if the date is behind that. A restart is known by an unchanged /etc/machine-id, so a cloned machine needs its own. On another machine, or with no id, only the date counts.
