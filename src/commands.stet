@@ -59,7 +59,7 @@ fn move(folder: Path, options: Move) {
 }
 
 fn report_found(folder: Path, options: Found) {
-  record(folder, options.station, :report_found_in(options.storage), options.parcels)
+  record(folder, options.station, :find_in(options.storage), options.parcels)
 }
 
 fn record(folder: Path, station: Name, action: Action, parcels: [Name]) {
@@ -112,7 +112,7 @@ fn cancel(folder: Path, options: Cancel) -> Outcome {
 
 fn decline(folder: Path, options: Decline) {
   Decline { station, reason, number, parcels } = options
-  action = Action.decline(number, reason)
+  action = Action.decline_as(number, reason)
   if not parcels.is_empty() { return record(folder, station, action, parcels) }
 
   var dock = Dock.open(folder)

@@ -62,12 +62,14 @@ fn complaints(parcel: Parcel) -> List<Step> {
   }
 
   handed_over = parcel.steps.find_last_where(step => step.event is :accepted(_, _)) else 0
-  parcel.steps[handed_over..].filter(step => step.event is :declined(_, _) | :found | :found_in(_))
+  parcel.steps[handed_over..].filter(
+    step => step.event is :declined(_, _, _) | :found | :found_in(_, _)
+  )
 }
 
 spec fn is_unsettled(steps: [Step], index: Int) -> Bool {
   step = steps.get(index) else return false
-  step.event is :declined(_, _) | :found | :found_in(_)
+  step.event is :declined(_, _, _) | :found | :found_in(_, _)
     and every later in index + 1..steps.size { steps[later].event is not :accepted(_, _) }
 }
 

@@ -42,5 +42,6 @@ pub fn latest_steps(ledger: Ledger, chosen: [Name]) -> Text {
 }
 
 fn condition(parcel: Parcel, now: Time) -> Text {
-  "{parcel.latest().storage.name}, {wording.time_left(parcel.seconds_left(now))}"
+  hold = if parcel.is_held() { ", held" } else { "" }
+  "{parcel.latest().storage.name}, {wording.time_left(parcel.seconds_left(now))}{hold}"
 }

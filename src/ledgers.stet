@@ -12,10 +12,13 @@ pub type Action =
   | offer(cage: Name, receiver: Name)
   | accept(OfferNumber, Storage)
   | cancel(OfferNumber)
-  | decline(OfferNumber, Reason)
-  | report_found  // Only older journals have this, from when a finder didn't give the storage.
-  | report_found_in(Storage)
+  | decline_as(OfferNumber, Reason)
+  | find_in(Storage)
   | deliver
+  // Only older journals have the rest, which start no hold.
+  | decline(OfferNumber, Reason)
+  | report_found_in(Storage)
+  | report_found  // This is from when a finder didn't give the storage.
 
 // What a station asks for. It happens to all of the parcels, or to none.
 pub data Request { station: Name, action: Action, parcels: Set<Name> = Set() }
@@ -144,10 +147,12 @@ pub fn Ledger.apply(edit self, request: Request) {
     :move(storage) => :moved(storage)
     :accept(number, storage) => :accepted(number, storage)
     :cancel(number) => :canceled(number)
-    :decline(number, reason) => :declined(number, reason)
-    :report_found => :found
-    :report_found_in(storage) => :found_in(storage)
+    :decline_as(number, reason) => :declined(number, reason, :with_holds)
+    :find_in(storage) => :found_in(storage, :with_holds)
     :deliver => :delivered
+    :decline(number, reason) => :declined(number, reason, :before_holds)
+    :report_found_in(storage) => :found_in(storage, :before_holds)
+    :report_found => :found
   }
 
   station = @station(request.station)
@@ -192,10 +197,12 @@ spec fn event_for(action: Action, ledger: Ledger) -> Event? {
       :offered(Offer { number: ledger.cages.size + 1, receiver: try ledger.stations.get(receiver) })
     :accept(number, storage) => :accepted(number, storage)
     :cancel(number) => :canceled(number)
-    :decline(number, reason) => :declined(number, reason)
-    :report_found => :found
-    :report_found_in(storage) => :found_in(storage)
+    :decline_as(number, reason) => :declined(number, reason, :with_holds)
+    :find_in(storage) => :found_in(storage, :with_holds)
     :deliver => :delivered
+    :decline(number, reason) => :declined(number, reason, :before_holds)
+    :report_found_in(storage) => :found_in(storage, :before_holds)
+    :report_found => :found
   }
 }
 
@@ -210,10 +217,12 @@ spec fn carries_out(parcel: Parcel, request: Request, now: Time) -> Bool {
     :offer(_, receiver) => step.event is :offered(offer) and offer.receiver.name == receiver
     :accept(number, storage) => step.event == :accepted(number, storage)
     :cancel(number) => step.event == :canceled(number)
-    :decline(number, reason) => step.event == :declined(number, reason)
-    :report_found => step.event == :found
-    :report_found_in(storage) => step.event == :found_in(storage)
+    :decline_as(number, reason) => step.event == :declined(number, reason, :with_holds)
+    :find_in(storage) => step.event == :found_in(storage, :with_holds)
     :deliver => step.event == :delivered
+    :decline(number, reason) => step.event == :declined(number, reason, :before_holds)
+    :report_found_in(storage) => step.event == :found_in(storage, :before_holds)
+    :report_found => step.event == :found
   }
 }
 

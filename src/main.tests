@@ -342,11 +342,11 @@ test "a cold parcel that's found on an open dock runs out there" with scenarios 
     _ = ok("intake --as depot --allowance 30 --into cold P1")
     _ = ok("offer --as depot --to van --cage c1 P1")
     wait(5m)
-    expect ok("found --as lab --into warm P1") == "P1: found at lab, warm, 30m00s left\n"
+    expect ok("found --as lab --into warm P1") == "P1: found at lab, warm, 30m00s left, held\n"
     wait(1h)
     expect handover("accept --as van --into cold 1")
       == failure(1, "P1 is beyond its allowance, and can only go to inspection")
-    expect ok("history P1").contains("kept by depot, warm, 30m00s over\n")
+    expect ok("history P1").contains("kept by depot, warm, 30m00s over, held\n")
     expect ok("loading depot --to van").lines()[1..]
       == ["inspect  P1      30m00s over  warm     van (offer 1)"]
     expect ok("discrepancies")
@@ -392,6 +392,74 @@ test "a finding in an older journal changes no storage" with scenarios {
       2      P1      30m00s left  cold     -
 
       """
+  })
+}
+
+// An earlier version recorded that van-1 declined P2 as damaged. It's on offer again, with P1.
+const old_decline: [u8] = embed "golden/old_decline.journal"
+
+// Leaves out standard error, which warns that a golden journal is ahead of the date.
+fn answer(words: Str) -> (Int, Text) {
+  outcome = handover(words)
+  (outcome.exit_code, outcome.stdout)
+}
+
+test "a cold parcel that's found warm is held, but not one that an older journal calls damaged"
+    with scenarios {
+  with_dock(() => {
+    write_file("dock/journal", old_decline)
+    expect answer("found --as ota --into warm P1")
+      == (0, "P1: found at ota, warm, 30m00s left, held\n")
+    expect answer("accept --as van-1 --into cold 2")
+      == (4, "offer 2: cage C7 from shinagawa to van-1\n  P1: open, but held\n  P2: accepted\n")
+  })
+}
+
+test "a parcel that's declined as damaged goes only to inspection" with scenarios {
+  with_dock(() => {
+    _ = ok(offer_all)
+    wait(1m)
+    _ = ok("decline --as van --reason damaged {each("1", "1 a")}")
+    held = failure(1, "a is held, and can only go to inspection")
+    expect handover("deliver --as depot a") == held
+    expect handover("offer --as depot --to van --cage c2 a") == held
+    expect ok("offer --as depot --to lab --cage c2 a").ends_with("  a: open\n")
+    expect ok("accept --as lab --into cold 2 a")
+      == "a: accepted by lab (offer 2), cold, 10m00s left, held\n"
+    expect handover("deliver --as lab a") == held
+    expect handover("offer --as lab --to depot --cage c3 a") == held
+    expect ok("history a --at 2027-03-01T18:00:59+09:00").contains("depot, cold, 10m00s left\n")
+    expect ok("history a --at 2027-03-01T18:01:00+09:00").contains("cold, 10m00s left, held\n")
+  })
+}
+
+test "a held parcel that runs out is refused for its allowance" with scenarios {
+  with_dock(() => {
+    _ = ok(offer_all)
+    _ = ok("found --as lab --into warm a")
+    expect handover("accept --as van --into cold 1 a b")
+      == failure(1, "a is held, and can only go to inspection")
+    wait(11m)
+    expect handover("accept --as van --into cold 1 a b")
+      == failure(1, "a is beyond its allowance, and can only go to inspection")
+    expect handover("accept --as van --into cold 1").stdout
+      .contains("  a: open, but beyond its allowance\n")
+    expect ok("history a").contains(": kept by depot, warm, 1m00s over, held\n")
+  })
+}
+
+test "a finder that's just moving a parcel doesn't hold it" with scenarios {
+  with_dock(() => {
+    (between, hold) = each(
+      (offer_all, ""),
+      ("move --as depot --into warm a", ""),
+      ("move --as depot --into cold a", ", held"),
+      ("found --as van --into cold a", ", held"),
+    )
+
+    _ = ok("found --as lab --into cold a")
+    _ = ok(between)
+    expect ok("found --as lab --into warm a") == "a: found at lab, warm, 10m00s left{hold}\n"
   })
 }
 
@@ -530,6 +598,20 @@ test "a sender stops waiting once nothing can be accepted" with scenarios {
     sender = start_command("dock offer --as depot --to van --cage c1 d --wait 1h")
     expect sender.wait_for_exit(60s) is none
     expect sender.wait_for_exit(3s) == 4
+  })
+}
+
+test "a sender stops waiting for a held parcel, unless it's offered to inspection" with scenarios {
+  with_dock(() => {
+    to_van = start_command("dock offer --as depot --to van --cage c1 a --wait 1h")
+    wait(1s)
+    to_lab = start_command("dock offer --as depot --to lab --cage c2 b --wait 1h")
+    wait(1s)
+    _ = ok("found --as van --into warm a b")
+    expect to_van.wait_for_exit(1s) == 4 and to_van.stdout().ends_with("  a: canceled\n")
+    expect to_lab.wait_for_exit(5s) is none
+    _ = ok("accept --as lab --into cold 2")
+    expect to_lab.wait_for_exit(1s) == 0
   })
 }
 

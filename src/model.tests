@@ -5,6 +5,7 @@ import ./discrepancies
 import ./helpers { name, offer_to, request, small_dock }
 import ./ledgers { Action, Ledger }
 import ./loading
+import ./parcels { Reason, Storage }
 
 type Who = depot | van | lab
 type Label = a | b | c
@@ -23,6 +24,8 @@ data Turn {
   is_cold: Bool,
   impostor: Who?,
   is_stale: Bool,
+  reason: Reason,
+  is_before_holds: Bool,
 }
 
 data ModelParcel {
@@ -33,12 +36,14 @@ data ModelParcel {
   offer: (Int, Who)? = none,
   complaints: List<(Int, Text)> = [],
   last_fresh_at: Int = 0,
+  held_since: Int? = none,
+  stored_by_finder: Who? = none,
 }
 
 data ModelOffer { made_at: Int, has_acceptance: Bool = false }
 
 fn ModelParcel.allows(self, turn: Turn, actor: Who, number: Int) -> Bool {
-  is_fresh = @warm_seconds <= 600
+  is_fresh = @warm_seconds <= 600 and @held_since is none
   is_free_to_send = @keeper == actor and @offer is none
   not @is_delivered and match turn.verb {
     :move => @keeper == actor
@@ -51,7 +56,19 @@ fn ModelParcel.allows(self, turn: Turn, actor: Who, number: Int) -> Bool {
   }
 }
 
+fn ModelParcel.is_held_by(self, turn: Turn, actor: Who) -> Bool {
+  is_just_moving = actor != @keeper and @stored_by_finder == actor
+  not turn.is_before_holds and match turn.verb {
+    :decline => turn.reason is :damaged
+    :found => @is_cold and not turn.is_cold and not is_just_moving
+    else => false
+  }
+}
+
 fn ModelParcel.apply(edit self, turn: Turn, actor: Who, new_offer: Int, now: Int) {
+  if @is_held_by(turn, actor) { @held_since = @held_since else now }
+  if turn.verb is :found { @stored_by_finder = actor }
+  if turn.verb is :move | :accept { @stored_by_finder = none }
   if turn.verb is :accept { @complaints.clear() }
   if turn.verb is :decline { @complaints.push((now, "declined")) }
   if turn.verb is :found | :old_found { @complaints.push((now, "found")) }
@@ -66,13 +83,16 @@ fn ModelParcel.apply(edit self, turn: Turn, actor: Who, new_offer: Int, now: Int
 }
 
 fn Turn.action(self, number: Int) -> Action {
+  storage: Storage = if @is_cold { :cold } else { :warm }
   match @verb {
-    :move => :move(if @is_cold { :cold } else { :warm })
+    :move => :move(storage)
     :offer => offer_to(@other.name)
-    :accept => :accept(number, if @is_cold { :cold } else { :warm })
+    :accept => :accept(number, storage)
     :cancel => :cancel(number)
-    :decline => :decline(number, :missing)
-    :found => :report_found_in(if @is_cold { :cold } else { :warm })
+    :decline if @is_before_holds => :decline(number, @reason)
+    :decline => :decline_as(number, @reason)
+    :found if @is_before_holds => :report_found_in(storage)
+    :found => :find_in(storage)
     :old_found => :report_found
     :deliver => :deliver
   }
@@ -171,6 +191,7 @@ test "the ledger allows what the model does, and agrees on keepers, warm time an
       parcel = ledger.parcel(name(label.name))
       expect parcel.latest().keeper.name == name(expected.keeper.name)
       expect parcel.seconds_left(now) == 600 - expected.warm_seconds
+      expect parcel.is_held() == (expected.held_since is not none)
     }
 
     for keeper in Who.all { check_loading_order(ledger, model, keeper) }

@@ -60,8 +60,8 @@ pub fn to_accept(ledger: Ledger, number: OfferNumber) -> Set<Name> {
 spec fn may_accept(ledger: Ledger, name: Name, number: OfferNumber) -> Bool {
   parcel = ledger.parcels.get(name) else return false
   offer = parcel.latest().open_offer else return false
-  offer.number == number
-    and (parcel.seconds_left(ledger.now) >= 0 or offer.receiver.kind is :inspection)
+  is_sound = parcel.seconds_left(ledger.now) >= 0 and not parcel.latest().is_held
+  offer.number == number and (is_sound or offer.receiver.kind is :inspection)
 }
 
 // The parcels that are meant by ending an offer without naming any.
@@ -108,10 +108,11 @@ fn status(ledger: Ledger, cage: Cage, parcel: Parcel) -> Text {
   match parcel.answer_to(cage.offer.number)?.event {
     some(:accepted(_, _)) => "accepted"
     some(:canceled(_)) => "canceled"
-    some(:declined(_, reason)) => "declined as {reason.name}"
+    some(:declined(_, reason, _)) => "declined as {reason.name}"
     some(_) => panic("no other event answers an offer")
     none if parcel.may_go_to(cage.offer.receiver, ledger.now) => "open"
-    none => "open, but beyond its allowance"
+    none if parcel.is_beyond_allowance(ledger.now) => "open, but beyond its allowance"
+    none => "open, but held"
   }
 }
 

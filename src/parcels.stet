@@ -14,15 +14,18 @@ pub data Offer { number: OfferNumber, receiver: Station }
 
 pub type Reason = missing | damaged | unwanted
 
+// A decline or a finding starts no hold if it was recorded by a version that had none.
+pub type Era = before_holds | with_holds
+
 pub type Event =
   | taken_in
   | moved(Storage)
   | offered(Offer)
   | accepted(OfferNumber, Storage)
   | canceled(OfferNumber)
-  | declined(OfferNumber, Reason)
-  | found_in(Storage)  // It turned up at a station that isn't its keeper.
-  | found              // The same in an older journal, which doesn't give the storage.
+  | declined(OfferNumber, Reason, Era)
+  | found_in(Storage, Era)  // It turned up at a station that isn't its keeper.
+  | found                   // The same in an older journal, which doesn't give the storage.
   | delivered
 
 // What a station did, and how the parcel stood from then until the next step.
@@ -32,6 +35,7 @@ pub data Step {
   event: Event,
   keeper: Station,
   storage: Storage,
+  is_held: Bool = false,
   warm_seconds: Size,
   open_offer: Offer? = none,
 }
@@ -47,6 +51,7 @@ pub type Refusal =
   | already_answered(Step)
   | not_the_receiver(Offer)
   | beyond_allowance
+  | held
 
 pub type Parcel { pub readonly allowance: Minutes, pub readonly steps: List<Step> }
   claim @steps.size > 0 and @steps[0].event is :taken_in and @steps[0].warm_seconds == 0
@@ -75,9 +80,9 @@ spec fn is_offered_only_by_keeper(before: Step, after: Step) -> Bool {
   match after.event {
     :offered(offer) =>
       after.station == before.keeper and before.open_offer is none and after.open_offer == offer
-    :accepted(number, _) | :canceled(number) | :declined(number, _) =>
+    :accepted(number, _) | :canceled(number) | :declined(number, _, _) =>
       before.open_offer?.number == number and after.open_offer is none
-    :taken_in | :moved(_) | :found | :found_in(_) | :delivered =>
+    :taken_in | :moved(_) | :found | :found_in(_, _) | :delivered =>
       after.open_offer == before.open_offer
   }
 }
@@ -108,8 +113,8 @@ spec fn ends_with_keepers_delivery(before: Step, after: Step) -> Bool {
 spec fn is_by_the_right_station(before: Step, after: Step) -> Bool {
   match after.event {
     :moved(_) | :offered(_) | :canceled(_) | :delivered => after.station == before.keeper
-    :accepted(_, _) | :declined(_, _) => before.open_offer?.receiver == after.station
-    :found | :found_in(_) => after.station != before.keeper
+    :accepted(_, _) | :declined(_, _, _) => before.open_offer?.receiver == after.station
+    :found | :found_in(_, _) => after.station != before.keeper
     :taken_in => false
   }
 }
@@ -119,8 +124,8 @@ spec fn is_stored_as_last_reported(before: Step, after: Step) -> Bool {
   match after.event {
     :moved(storage) | :accepted(_, storage) =>
       after.storage == storage and after.station == after.keeper
-    :found_in(storage) => after.storage == storage
-    :found | :taken_in | :offered(_) | :canceled(_) | :declined(_, _) | :delivered =>
+    :found_in(storage, _) => after.storage == storage
+    :found | :taken_in | :offered(_) | :canceled(_) | :declined(_, _, _) | :delivered =>
       after.storage == before.storage
   }
 }
@@ -173,6 +178,8 @@ pub fn Parcel.as_of(self, time: Time) -> Parcel? {
 
 pub fn Parcel.is_delivered(self) -> Bool { @latest().event is :delivered }
 
+pub fn Parcel.is_held(self) -> Bool { @latest().is_held }
+
 pub fn Parcel.is_at(self, station: Station) -> Bool {
   claim result
     == (@latest().keeper == station and every step in @steps { step.event is not :delivered })
@@ -209,29 +216,29 @@ pub fn Parcel.is_beyond_allowance(self, now: Time) -> Bool {
 pub fn Parcel.may_go_to(self, receiver: Station, now: Time) -> Bool {
   require @latest().at <= now
 
-  receiver.kind is :inspection or not @is_beyond_allowance(now)
+  @unless_fit_for(receiver, now) is none
 }
 
 // Returns why the station may not record this event, if it may not.
 pub fn Parcel.refusal(self, station: Station, event: Event, now: Time) -> Refusal? {
   require @latest().at <= now
 
-  // A receiver can always accept a parcel that's within its allowance, and inspection any parcel.
+  // A receiver can always accept a parcel that's sound, and inspection any parcel.
+  spec is_sound = @seconds_left(now) >= 0 and not @latest().is_held
   claim if event is :accepted(number, _) and @latest().open_offer is some(offer) {
     (result is none)
       == (offer.number == number
         and offer.receiver == station
-        and (@seconds_left(now) >= 0 or station.kind is :inspection))
+        and (is_sound or station.kind is :inspection))
   }
 
-  // Its keeper can always offer a free parcel to inspection, and one that's beyond its allowance to
-  // nobody else.
+  // Its keeper can always offer a free parcel to inspection, and an unsound one to nobody else.
   spec is_free_to_go = @is_at(station) and @latest().open_offer is none
   claim if event is :offered(offer) {
     (result is none)
       == (is_free_to_go
         and offer.receiver != station
-        and (@seconds_left(now) >= 0 or offer.receiver.kind is :inspection))
+        and (is_sound or offer.receiver.kind is :inspection))
   }
 
   // Either side can always end an offer, so no parcel is stuck on one.
@@ -239,18 +246,16 @@ pub fn Parcel.refusal(self, station: Station, event: Event, now: Time) -> Refusa
     (result is none) == (@latest().open_offer?.number == number and @latest().keeper == station)
   }
 
-  claim if event is :declined(number, _) {
+  claim if event is :declined(number, _, _) {
     (result is none) == (@latest().open_offer == Offer { number, receiver: station })
   }
 
   claim if event is :moved(_) { (result is none) == @is_at(station) }
-  claim if event is :found | :found_in(_) {
+  claim if event is :found | :found_in(_, _) {
     (result is none) == not (@is_delivered() or @is_at(station))
   }
 
-  claim if event is :delivered {
-    (result is none) == (is_free_to_go and @seconds_left(now) >= 0)
-  }
+  claim if event is :delivered { (result is none) == (is_free_to_go and is_sound) }
 
   if @is_delivered() { return :already_delivered }
 
@@ -263,14 +268,13 @@ pub fn Parcel.refusal(self, station: Station, event: Event, now: Time) -> Refusa
       else latest.unless_free()
       else @unless_fit_for(offer.receiver, now)
 
-    // The allowance is checked again, since it may have run out while the offer was open.
+    // The parcel is checked again, since it may have run out or been held while it was on offer.
     :accepted(number, _) =>
       @unless_open(number) else latest.unless_offered_to(station) else @unless_fit_for(station, now)
     :canceled(number) => @unless_open(number) else latest.unless_kept_by(station)
-    :declined(number, _) => @unless_open(number) else latest.unless_offered_to(station)
-    :found | :found_in(_) => if latest.keeper == station { :found_by_keeper } else { none }
-    :delivered if @is_beyond_allowance(now) => :beyond_allowance
-    :delivered => latest.unless_kept_by(station) else latest.unless_free()
+    :declined(number, _, _) => @unless_open(number) else latest.unless_offered_to(station)
+    :found | :found_in(_, _) => if latest.keeper == station { :found_by_keeper } else { none }
+    :delivered => @unless_sound(now) else latest.unless_kept_by(station) else latest.unless_free()
   }
 }
 
@@ -280,7 +284,7 @@ pub fn Parcel.answer_to(self, number: OfferNumber) -> read Step? {
 
   // There's only one, so the sender and the receiver are told the same, whenever they ask.
   claim every step in @steps {
-    if step.event is :accepted(n, _) | :canceled(n) | :declined(n, _) and n == number {
+    if step.event is :accepted(n, _) | :canceled(n) | :declined(n, _, _) and n == number {
       result == step and not @is_on_offer(number)
     }
   }
@@ -290,8 +294,8 @@ pub fn Parcel.answer_to(self, number: OfferNumber) -> read Step? {
 
 pub fn Event.answered_offer(self) -> OfferNumber? {
   match self {
-    :accepted(number, _) | :canceled(number) | :declined(number, _) => number
-    :taken_in | :moved(_) | :offered(_) | :found | :found_in(_) | :delivered => none
+    :accepted(number, _) | :canceled(number) | :declined(number, _, _) => number
+    :taken_in | :moved(_) | :offered(_) | :found | :found_in(_, _) | :delivered => none
   }
 }
 
@@ -318,7 +322,13 @@ fn Step.unless_offered_to(self, station: Station) -> Refusal? {
 fn Parcel.unless_fit_for(self, receiver: Station, now: Time) -> Refusal? {
   require @latest().at <= now
 
-  if @may_go_to(receiver, now) { none } else { :beyond_allowance }
+  if receiver.kind is :inspection { none } else { @unless_sound(now) }
+}
+
+fn Parcel.unless_sound(self, now: Time) -> Refusal? {
+  require @latest().at <= now
+
+  if @is_beyond_allowance(now) { :beyond_allowance } else if @is_held() { :held } else { none }
 }
 
 pub fn Parcel.record(edit self, station: Station, event: Event, now: Time) {
@@ -329,11 +339,29 @@ pub fn Parcel.record(edit self, station: Station, event: Event, now: Time) {
   claim @continues(old self) and @steps.size == old @steps.size + 1
   claim @latest().at == now and @latest().station == station and @latest().event == event
   claim @latest().storage == match event {
-    :moved(storage) | :accepted(_, storage) | :found_in(storage) => storage
+    :moved(storage) | :accepted(_, storage) | :found_in(storage, _) => storage
     else => (old self).latest().storage
   }
 
-  @steps.push(@latest().followed_by(station, event, now))
+  var next = @latest().followed_by(station, event, now)
+  if @is_put_in_doubt_by(station, event) { next.is_held = true }
+  @steps.push(next)
+}
+
+fn Parcel.is_put_in_doubt_by(self, station: Station, event: Event) -> Bool {
+  if event is :declined(_, :damaged, :with_holds) { return true }
+  :found_in(storage, :with_holds) = event else return false
+  storage is :warm and @latest().storage is :cold and not @is_with_finder(station)
+}
+
+// A station that isn't the keeper can only move a parcel by reporting it found again.
+fn Parcel.is_with_finder(self, station: Station) -> Bool {
+  stored = @steps.last_where(step => step.event.sets_storage()) else panic("an intake sets it")
+  station != @latest().keeper and stored.station == station and stored.event is :found_in(_, _)
+}
+
+fn Event.sets_storage(self) -> Bool {
+  self is :taken_in | :moved(_) | :accepted(_, _) | :found_in(_, _)
 }
 
 pub spec fn Parcel.reuses_no_number(self, event: Event) -> Bool {
@@ -352,10 +380,10 @@ fn Step.followed_by(self, station: Station, event: Event, now: Time) -> Step {
   var next = Step { ..self, at: now, station, event, warm_seconds: @warm_seconds_at(now) }
   match event {
     :taken_in | :found | :delivered => {}
-    :moved(storage) | :found_in(storage) => next.storage = storage
+    :moved(storage) | :found_in(storage, _) => next.storage = storage
     :offered(offer) => next.open_offer = offer
     :accepted(_, storage) => next = Step { ..next, keeper: station, storage, open_offer: none }
-    :canceled(_) | :declined(_, _) => next.open_offer = none
+    :canceled(_) | :declined(_, _, _) => next.open_offer = none
   }
 
   next

@@ -70,7 +70,7 @@ test "a late answer to a canceled offer doesn't accept the next one" {
 test "each side of an offer can only play its own part" {
   var parcel = offered_to_van()
   expect parcel.attempt(each(depot(), lab()), :accepted(1, :cold), 1) is some(:not_the_receiver(_))
-  expect parcel.attempt(each(depot(), lab()), :declined(1, :missing), 1)
+  expect parcel.attempt(each(depot(), lab()), :declined(1, :missing, :with_holds), 1)
     is some(:not_the_receiver(_))
   expect parcel.attempt(van(), :canceled(1), 1) == :not_the_keeper
   expect parcel.attempt(van(), :moved(:cold), 1) == :not_the_keeper

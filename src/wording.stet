@@ -22,8 +22,8 @@ pub fn event(step: Step) -> Text {
     :offered(offer) => "offered to {offer.receiver.name} by {station} (offer {offer.number})"
     :accepted(number, _) => "accepted by {station} (offer {number})"
     :canceled(number) => "canceled by {station} (offer {number})"
-    :declined(number, reason) => "declined by {station} as {reason.name} (offer {number})"
-    :found | :found_in(_) => "found at {station}"
+    :declined(number, reason, _) => "declined by {station} as {reason.name} (offer {number})"
+    :found | :found_in(_, _) => "found at {station}"
     :delivered => "delivered by {station}"
   }
 }
@@ -51,5 +51,6 @@ fn refusal(reason: Refusal) -> Text {
     :already_answered(step) => "was already {event(step)}"
     :not_the_receiver(offer) => "is offered to {offer.receiver.name}"
     :beyond_allowance => "is beyond its allowance, and can only go to inspection"
+    :held => "is held, and can only go to inspection"
   }
 }

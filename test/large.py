@@ -66,8 +66,9 @@ expect_lines(50_000, f"intake --as depot --allowance 30 --into cold {HUGE_CAGE}"
 expect_lines(100_002, f"offer --as depot --to van --cage c --wait 1s {HUGE_CAGE}", exit_code=4)
 expect_lines(50_001, f"offer --as depot --to van --cage c {HUGE_CAGE}")
 expect_lines(50_001, f"decline --as van --reason missing {offers + 2}")
+expect_lines(50_000, f"found --as van --into cold {HUGE_CAGE}")
 expect_lines(50_000, f"found --as van --into warm {HUGE_CAGE}")
-expect_lines(100_001, "discrepancies")
+expect_lines(150_001, "discrepancies")
 expect_lines(50_001, f"offer --as depot --to van --cage c {HUGE_CAGE}")
 expect_lines(50_001, f"cancel --as depot {offers + 3}")
 expect_lines(50_001, f"offer --as depot --to van --cage c {HUGE_CAGE}")
