@@ -42,6 +42,10 @@ fn find_all(ledger: Ledger, patience: Minutes) -> List<Discrepancy> {
       }
     }
 
+    if keeper.kind is not :inspection and parcel.is_held() {
+      problems.push((held_since(parcel), "held, and not at inspection"))
+    }
+
     for (since, problem) in take problems {
       found.push(Discrepancy { since, parcel: name, keeper: keeper.name, problem })
     }
@@ -79,6 +83,12 @@ fn ran_out_at(parcel: Parcel) -> Time {
   step = parcel.steps.last_where(each => each.warm_seconds <= allowed)
     else panic("an intake has no warm time")
   step.at + (allowed - step.warm_seconds)
+}
+
+// When a held parcel's present hold began.
+fn held_since(parcel: Parcel) -> Time {
+  before = parcel.steps.find_last_where(step => not step.is_held) else panic("an intake isn't held")
+  parcel.steps[before + 1].at
 }
 
 fn delay(cage: Cage, acceptance: Acceptance, now: Time, patience: Minutes) -> Text? {

@@ -71,3 +71,25 @@ test "a parcel that's chilled with no time left runs out when it's next taken ou
   ledger.advance_to(901)
   expect find_all(ledger, 5).map(item => item.since) == [900]
 }
+
+test "a hold is listed from its first cause, last in its second, until inspection has the parcel" {
+  var ledger = small_dock()
+  ledger.advance_to(60)
+  ledger.apply(request("depot", offer_to("van"), "a"))
+  ledger.apply(request("van", :decline_as(1, :damaged), "a"))
+  ledger.apply(request("depot", :move(:cold), "a"))
+  ledger.apply(request("depot", offer_to("lab"), "a"))
+  ledger.advance_to(360)
+  ledger.apply(request("van", :find_in(:warm), "a"))
+  expect listing(ledger) == """
+    SINCE                      PARCEL  KEEPER  DISCREPANCY
+    1970-01-01T00:01:00+00:00  a       depot   declined by van as damaged (offer 1)
+    1970-01-01T00:01:00+00:00  a       depot   no answer from lab to offer 2
+    1970-01-01T00:01:00+00:00  a       depot   held, and not at inspection
+    1970-01-01T00:06:00+00:00  a       depot   found at van
+
+    """
+
+  ledger.apply(request("lab", :accept(2, :cold), "a"))
+  expect listing(ledger) == "no discrepancies\n"
+}

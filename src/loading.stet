@@ -7,9 +7,11 @@ import ./stations { Station }
 import ./wording
 
 // `arrival` is the number of parcels that were taken in before this one.
-pub data Waiting { name: Name, seconds_left: Int, is_cold: Bool, arrival: Size }
+pub data Waiting { name: Name, seconds_left: Int, is_cold: Bool, is_held: Bool, arrival: Size }
 
-// `for_inspection` has the parcels that are beyond their allowance.
+fn Waiting.needs_inspection(self) -> Bool { @seconds_left < 0 or @is_held }
+
+// `for_inspection` has the parcels that are held or beyond their allowance.
 pub data Plan { order: List<Waiting>, for_inspection: List<Waiting> }
 
 // Covers all that the station keeps, or just what it's offering to `receiver`.
@@ -24,11 +26,11 @@ pub fn plan(ledger: Ledger, keeper: Station, receiver: Station?) -> Plan {
 
   // No other is listed, and each has the time left that the ledger gives it.
   claim every item in result.order {
-    is_true_of(item, ledger, keeper, receiver) and item.seconds_left >= 0
+    is_true_of(item, ledger, keeper, receiver) and item.seconds_left >= 0 and not item.is_held
   }
 
   claim every item in result.for_inspection {
-    is_true_of(item, ledger, keeper, receiver) and item.seconds_left < 0
+    is_true_of(item, ledger, keeper, receiver) and (item.seconds_left < 0 or item.is_held)
   }
 
   // Both orders are strict, so no parcel is listed twice.
@@ -56,6 +58,7 @@ spec fn is_true_of(item: Waiting, ledger: Ledger, keeper: Station, receiver: Sta
   is_to_be_listed(parcel, keeper, receiver)
     and item.seconds_left == parcel.seconds_left(ledger.now)
     and item.is_cold == (parcel.latest().storage is :cold)
+    and item.is_held == parcel.latest().is_held
     and ledger.parcels.keys().get(item.arrival) == item.name
 }
 
@@ -91,6 +94,7 @@ fn gather(ledger: Ledger, keeper: Station, receiver: Station?) -> List<Waiting> 
         name,
         seconds_left: parcel.seconds_left(ledger.now),
         is_cold: parcel.latest().storage is :cold,
+        is_held: parcel.is_held(),
         arrival,
       })
     }
@@ -102,9 +106,9 @@ fn gather(ledger: Ledger, keeper: Station, receiver: Station?) -> List<Waiting> 
 }
 
 fn arrange(waiting: [Waiting]) -> Plan {
-  // Every parcel is listed, and it's in the loading order only if it's within its allowance.
-  claim is_permutation(result.order, waiting.filter(parcel => parcel.seconds_left >= 0))
-  claim result.for_inspection == waiting.filter(parcel => parcel.seconds_left < 0)
+  // Every parcel is listed, and it's in the loading order only if it needs no inspection.
+  claim is_permutation(result.order, waiting.filter(parcel => not parcel.needs_inspection()))
+  claim result.for_inspection == waiting.filter(parcel => parcel.needs_inspection())
 
   // No parcel waits behind one that has more time left.
   claim every j in 0..result.order.size {
@@ -112,9 +116,9 @@ fn arrange(waiting: [Waiting]) -> Plan {
   }
 
   // Of two parcels with the same time left, the warm one is about to have less.
-  var order = waiting.filter(parcel => parcel.seconds_left >= 0)
+  var order = waiting.filter(parcel => not parcel.needs_inspection())
   order.sort_by(parcel => (parcel.seconds_left, parcel.is_cold, parcel.arrival))
-  Plan { order, for_inspection: waiting.filter(parcel => parcel.seconds_left < 0) }
+  Plan { order, for_inspection: waiting.filter(parcel => parcel.needs_inspection()) }
 }
 
 pub fn report(ledger: Ledger, keeper: Station, receiver: Station?) -> Text {

@@ -46,3 +46,19 @@ test "the last tie goes to the earlier intake, whatever the names or the order o
   expect plan(ledger, ledger.station(name("van")), none).order.map(item => "{item.name}")
     == ["m", "z", "k"]
 }
+
+test "held parcels are set aside among those beyond their allowance, in order of intake" {
+  var ledger = busy_dock()
+  ledger.apply(request("depot", :intake(5, :cold), "d"))
+  ledger.apply(request("van", :find_in(:warm), "d a"))
+  expect report(ledger, ledger.station(name("depot")), none) == """
+    ORDER    PARCEL   WARM TIME  STORAGE  OFFERED TO
+    1        刺身    0m00s left  warm     -
+    2        c       8m00s left  warm     van (offer 1)
+    3        b       8m00s left  cold     -
+    inspect  a       9m00s left  warm     van (offer 1)
+    inspect  late    1m00s over  warm     -
+    inspect  d       5m00s left  warm     -
+
+    """
+}

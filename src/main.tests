@@ -742,6 +742,8 @@ test "the keeper's feed goes by each finding, until the keeper moves the parcel"
       watching depot
       a: found at lab
       b: found at lab
+      a: HELD, inspection only
+      b: HELD, inspection only
       a: WARNING, warm with 5m00s left
       b: WARNING, warm with 5m00s left
       a: found at lab
@@ -753,6 +755,38 @@ test "the keeper's feed goes by each finding, until the keeper moves the parcel"
       b: moved into cold storage by depot
       a: BEYOND ITS ALLOWANCE, inspection only
       """
+  })
+}
+
+test "a feed tells of a hold once, at its start, as the hold begins or as the parcel arrives"
+    with scenarios {
+  with_dock(() => {
+    _ = ok("found --as van --into warm a")
+    (depot, lab) = (start_command("dock watch depot"), start_command("dock watch lab"))
+    for command in [
+      "offer --as depot --to lab --cage c1 a b",
+      "decline --as lab --reason damaged 1",
+      "offer --as depot --to lab --cage c2 b",
+      "accept --as lab --into cold 2",
+    ] {
+      wait(2s)
+      _ = ok(command)
+    }
+
+    wait(2s)
+    expect news(depot) == """
+      watching depot
+      a: HELD, inspection only
+      a: offered to lab by depot (offer 1)
+      b: offered to lab by depot (offer 1)
+      a: declined by lab as damaged (offer 1)
+      b: declined by lab as damaged (offer 1)
+      b: HELD, inspection only
+      b: offered to lab by depot (offer 2)
+      b: accepted by lab (offer 2)
+      """
+    expect news(lab).ends_with("b: accepted by lab (offer 2)\nb: HELD, inspection only")
+    expect news(lab).count("HELD") == 1
   })
 }
 

@@ -109,7 +109,7 @@ fn Turn.natural_actor(self, parcel: ModelParcel) -> Who {
 fn check_loading_order(ledger: Ledger, model: Map<Label, ModelParcel>, keeper: Who) {
   kept = Label.all.filter(label => model[label].keeper == keeper and not model[label].is_delivered)
   fresh = kept
-    .filter(label => model[label].warm_seconds <= 600)
+    .filter(label => model[label].warm_seconds <= 600 and model[label].held_since is none)
     .sorted_by(label => (-model[label].warm_seconds, model[label].is_cold))
   var expected = List<Text>()
   for index, label in fresh { expected.push("{index + 1} {label.name}") }
@@ -136,6 +136,10 @@ fn check_discrepancies(ledger: Ledger, model: Map<Label, ModelParcel>, offers: [
       } else if ledger.now >= offer.made_at + 120 {
         problems.push((offer.made_at, "no"))
       }
+    }
+
+    if parcel.held_since is some(since) and parcel.keeper is not :lab {
+      problems.push((since, "held,"))
     }
 
     for (since, first_word) in problems {

@@ -1,4 +1,4 @@
-// A station's live feed: its offers and handovers, and warnings about its parcels' warm time.
+// A station's live feed: its offers and handovers, and warnings about its parcels.
 import io
 import zone { Zone }
 import ./bells { Bell }
@@ -25,6 +25,7 @@ type Feed {
   station: Station,
   local: Zone,
   kept: Map<Name, Urgency> = Map(),  // The station's parcels, with what it was last told of each.
+  told_held: Set<Name> = Set(),      // Those whose present hold it has been told of.
   unprinted: Text = "",
 }
 
@@ -62,6 +63,16 @@ fn Feed.track(edit self, name: Name, parcel: Parcel) {
   }
 }
 
+// This follows each record, since a hold can begin and end between two looks at the journal.
+fn Feed.note_hold(edit self, name: Name, parcel: Parcel, at: Time) {
+  if not parcel.is_held() or parcel.latest().keeper != @station {
+    _ = @told_held.swap_remove(name)
+  } else if not @told_held.has(name) {
+    @told_held.add(name)
+    @say(at, "{name}: HELD, inspection only")
+  }
+}
+
 fn Feed.warn(edit self, ledger: Ledger, now: Time) {
   for name in @kept.keys() {
     parcel = ledger.parcels[name]
@@ -96,6 +107,7 @@ pub fn watch(folder: Path, station: Name, local: Zone) {
   var feed = Feed { station: dock.ledger().station(station), local }
   feed.begin(dock.ledger())
   feed.say(now, "watching {station}")
+  for name, parcel in dock.ledger().parcels { feed.note_hold(name, parcel, now) }
 
   loop {
     feed.warn(dock.ledger(), now)
@@ -103,6 +115,7 @@ pub fn watch(folder: Path, station: Name, local: Zone) {
     bell.wait()
     now = dock.catch_up((ledger, request) => {
       for name in request.parcels { feed.note_step(name, ledger.parcels[name]) }
+      for name in request.parcels { feed.note_hold(name, ledger.parcels[name], ledger.now) }
     }) catch Locked(_) {
       report_stuck_lock()
       continue
