@@ -1,7 +1,7 @@
 // The command line. The comments beside cases and fields are its help.
 import cli { Cli }
 import ./names { Name }
-import ./parcels { Minutes, OfferNumber, Reason, Storage }
+import ./parcels { Minutes, OfferNumber, Reason, Storage, Verdict }
 import ./stations { Kind }
 
 // Passes chilled parcels between the stations that share FOLDER, by offer and acceptance.
@@ -19,6 +19,7 @@ pub type Command =
   | decline(Decline)              // turn down some or all of an offer's parcels
   | found(Found)                  // report that another station's parcels have turned up here
   | deliver(Deliver)              // record that customers have taken parcels
+  | inspect(Inspect)              // pass or discard parcels, which ends any hold
   | history(History)              // print who has kept parcels, and how long they were warm
   | loading(Loading)              // print a station's parcels, with the least warm time left first
   | discrepancies(Discrepancies)  // print the parcels that need attention
@@ -105,6 +106,12 @@ pub Found is Cli {
 pub data Deliver { station: Name, parcels: Parcels }
 
 pub Deliver is Cli { station as "--as STATION", parcels as "PARCEL" }
+
+pub data Inspect { station: Name, verdict: Verdict, parcels: Parcels }
+
+pub Inspect is Cli {
+  station as "--as STATION", verdict as "--verdict", parcels as "PARCEL"
+}
 
 pub data History {
   at: Moment?,  // stop at this time, such as 2027-01-08T06:30:00+09:00

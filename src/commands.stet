@@ -2,8 +2,8 @@
 import system
 import zone
 import ./arguments {
-  Accept, Cancel, Command, Decline, Discrepancies, Found, History, Intake, Loading, Move, Offer,
-  Register,
+  Accept, Cancel, Command, Decline, Discrepancies, Found, History, Inspect, Intake, Loading, Move,
+  Offer, Register,
 }
 import ./discrepancies
 import ./docks { Dock }
@@ -34,6 +34,7 @@ pub fn run(folder: Path, command: Command) -> Outcome {
     :decline(options) => decline(folder, options)
     :found(options) => report_found(folder, options)
     :deliver(options) => record(folder, options.station, :deliver, options.parcels)
+    :inspect(options) => inspect(folder, options)
     :history(options) => print_histories(folder, options)
     :loading(options) => print_loading_order(folder, options)
     :discrepancies(options) => print_discrepancies(folder, options)
@@ -60,6 +61,10 @@ fn move(folder: Path, options: Move) {
 
 fn report_found(folder: Path, options: Found) {
   record(folder, options.station, :find_in(options.storage), options.parcels)
+}
+
+fn inspect(folder: Path, options: Inspect) {
+  record(folder, options.station, :inspect(options.verdict), options.parcels)
 }
 
 fn record(folder: Path, station: Name, action: Action, parcels: [Name]) {

@@ -27,6 +27,7 @@ fn find_all(ledger: Ledger, patience: Minutes) -> List<Discrepancy> {
   var acceptances = Map<OfferNumber, Acceptance>()
   var found = List<Discrepancy>()
   for name, parcel in ledger.parcels {
+    if parcel.is_discarded() { continue }
     keeper = parcel.latest().keeper
     var problems = complaints(parcel).map(step => (step.at, wording.event(step)))
     if keeper.kind is not :inspection and parcel.is_beyond_allowance(ledger.now) {
@@ -55,7 +56,7 @@ fn find_all(ledger: Ledger, patience: Minutes) -> List<Discrepancy> {
   found
 }
 
-// An acceptance settles where a parcel is and who answers for it, so only later complaints count.
+// An acceptance or a verdict settles where a parcel is, so only later complaints count.
 fn complaints(parcel: Parcel) -> List<Step> {
   claim every i, step in parcel.steps {
     if is_unsettled(parcel.steps, i) { result.has(step) }
@@ -65,8 +66,10 @@ fn complaints(parcel: Parcel) -> List<Step> {
     any i in 0..parcel.steps.size { parcel.steps[i] == step and is_unsettled(parcel.steps, i) }
   }
 
-  handed_over = parcel.steps.find_last_where(step => step.event is :accepted(_, _)) else 0
-  parcel.steps[handed_over..].filter(
+  settled = parcel.steps.find_last_where(
+    step => step.event is :accepted(_, _) | :passed | :discarded
+  ) else 0
+  parcel.steps[settled..].filter(
     step => step.event is :declined(_, _, _) | :found | :found_in(_, _)
   )
 }
@@ -74,7 +77,9 @@ fn complaints(parcel: Parcel) -> List<Step> {
 spec fn is_unsettled(steps: [Step], index: Int) -> Bool {
   step = steps.get(index) else return false
   step.event is :declined(_, _, _) | :found | :found_in(_, _)
-    and every later in index + 1..steps.size { steps[later].event is not :accepted(_, _) }
+    and every later in index + 1..steps.size {
+      steps[later].event is not :accepted(_, _) | :passed | :discarded
+    }
 }
 
 // When a parcel that's beyond its allowance used the last of it.

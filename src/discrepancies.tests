@@ -93,3 +93,17 @@ test "a hold is listed from its first cause, last in its second, until inspectio
   ledger.apply(request("lab", :accept(2, :cold), "a"))
   expect listing(ledger) == "no discrepancies\n"
 }
+
+test "a pass settles complaints, and a later hold has its own beginning" {
+  var ledger = small_dock()
+  ledger.apply(request("lab", :intake(10, :cold), "d"))
+  ledger.apply(request("van", :find_in(:warm), "d"))
+  ledger.apply(request("lab", :inspect(:pass), "d"))
+  expect listing(ledger) == "no discrepancies\n"
+  ledger.apply(request("lab", offer_to("depot"), "d"))
+  ledger.apply(request("depot", :accept(1, :cold), "d"))
+  ledger.advance_to(60)
+  ledger.apply(request("van", :find_in(:warm), "d"))
+  expect find_all(ledger, 5).map(item => "{item.since}: {item.problem}")
+    == ["60: found at van", "60: held, and not at inspection"]
+}

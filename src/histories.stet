@@ -25,7 +25,12 @@ pub fn report(ledger: Ledger, name: Name, until: Time, local: Zone) -> Text {
     ])
   }
 
-  verb = if parcel.is_delivered() { "delivered" } else { "kept" }
+  verb = match parcel.latest().event {
+    :delivered => "delivered"
+    :discarded => "discarded"
+    else => "kept"
+  }
+
   "{title}: {verb} by {parcel.latest().keeper.name}, {condition(parcel, until)}\n"
     + unicode.format_table(rows, [:left, :left, :left, :right])
 }

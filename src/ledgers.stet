@@ -1,7 +1,7 @@
 // Everything that the stations know, and the one way to change it.
 import ./names { Name }
 import ./parcels {
-  Event, Minutes, Offer, OfferNumber, Parcel, Reason, Refusal, Step, Storage, Time,
+  Event, Minutes, Offer, OfferNumber, Parcel, Reason, Refusal, Step, Storage, Time, Verdict,
 }
 import ./stations { Kind, Registration, Station }
 
@@ -15,6 +15,7 @@ pub type Action =
   | decline_as(OfferNumber, Reason)
   | find_in(Storage)
   | deliver
+  | inspect(Verdict)
   // Only older journals have the rest, which start no hold.
   | decline(OfferNumber, Reason)
   | report_found_in(Storage)
@@ -150,6 +151,8 @@ pub fn Ledger.apply(edit self, request: Request) {
     :decline_as(number, reason) => :declined(number, reason, :with_holds)
     :find_in(storage) => :found_in(storage, :with_holds)
     :deliver => :delivered
+    :inspect(:pass) => :passed
+    :inspect(:discard) => :discarded
     :decline(number, reason) => :declined(number, reason, :before_holds)
     :report_found_in(storage) => :found_in(storage, :before_holds)
     :report_found => :found
@@ -200,6 +203,8 @@ spec fn event_for(action: Action, ledger: Ledger) -> Event? {
     :decline_as(number, reason) => :declined(number, reason, :with_holds)
     :find_in(storage) => :found_in(storage, :with_holds)
     :deliver => :delivered
+    :inspect(:pass) => :passed
+    :inspect(:discard) => :discarded
     :decline(number, reason) => :declined(number, reason, :before_holds)
     :report_found_in(storage) => :found_in(storage, :before_holds)
     :report_found => :found
@@ -220,6 +225,8 @@ spec fn carries_out(parcel: Parcel, request: Request, now: Time) -> Bool {
     :decline_as(number, reason) => step.event == :declined(number, reason, :with_holds)
     :find_in(storage) => step.event == :found_in(storage, :with_holds)
     :deliver => step.event == :delivered
+    :inspect(:pass) => step.event == :passed
+    :inspect(:discard) => step.event == :discarded
     :decline(number, reason) => step.event == :declined(number, reason, :before_holds)
     :report_found_in(storage) => step.event == :found_in(storage, :before_holds)
     :report_found => step.event == :found

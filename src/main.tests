@@ -200,6 +200,7 @@ test "every command refuses a look-alike for a station, a cage or a parcel" with
       "decline --as NAME --reason missing 1 NAME",
       "found --as NAME --into cold NAME",
       "deliver --as NAME NAME",
+      "inspect --as NAME --verdict pass NAME",
       "history NAME",
       "loading NAME --to NAME",
       "watch NAME",
@@ -460,6 +461,62 @@ test "a finder that's just moving a parcel doesn't hold it" with scenarios {
     _ = ok("found --as lab --into cold a")
     _ = ok(between)
     expect ok("found --as lab --into warm a") == "a: found at lab, warm, 10m00s left{hold}\n"
+  })
+}
+
+// The lab keeps P2, which is beyond its allowance, and is offering P1. Shinagawa keeps P3.
+const at_inspection: [u8] = embed "golden/at_inspection.journal"
+
+test "a pass ends a hold, but a parcel beyond its allowance can only be discarded" with scenarios {
+  with_dock(() => {
+    write_file("dock/journal", at_inspection)
+    expect answer("decline --as van-1 --reason damaged 2 P1")
+      == (0, "P1: declined by van-1 as damaged (offer 2), cold, 22m00s left, held\n")
+    both = handover("inspect --as lab --verdict pass P1 P2")
+    expect (both.exit_code, both.stdout) == (1, "")
+    expect both.stderr.ends_with("P2 is beyond its allowance, and can only go to inspection\n")
+    expect answer("deliver --as lab P1") == (1, "")
+    expect answer("inspect --as lab --verdict pass P1")
+      == (0, "P1: passed by lab, cold, 22m00s left\n")
+    expect answer("inspect --as lab --verdict discard P2")
+      == (0, "P2: discarded by lab, cold, 3m00s over\n")
+    expect answer("deliver --as lab P1") == (0, "P1: delivered by lab, cold, 22m00s left\n")
+  })
+}
+
+test "a verdict needs an inspection station that keeps the parcel, and no offer" with scenarios {
+  with_dock(() => {
+    inspect = "inspect --verdict {each("pass", "discard")} --as"
+    _ = ok("intake --as lab --allowance 10 --into cold d")
+    _ = ok("offer --as lab --to van --cage c1 d")
+    expect handover("{inspect} depot a")
+      == failure(1, "a can only get a verdict from an inspection station")
+    expect handover("{inspect} lab a") == failure(1, "a is kept by another station")
+    expect handover("{inspect} lab d") == failure(1, "d is already offered to van (offer 1)")
+  })
+}
+
+test "a discard ends a hold, stops the clock and ends the record" with scenarios {
+  with_dock(() => {
+    _ = ok("intake --as lab --allowance 10 --into cold d")
+    _ = ok("found --as van --into warm d")
+    feed = start_command("dock watch lab")
+    wait(4m)
+    expect ok("inspect --as lab --verdict discard d") == "d: discarded by lab, warm, 6m00s left\n"
+    wait(1h)
+    expect ok("history d").contains(": discarded by lab, warm, 6m00s left\n")
+    expect ok("history d --at 2027-03-01T18:01:00+09:00")
+      .contains(": kept by lab, warm, 9m00s left, held\n")
+    for command in [
+      "found --as van --into cold d",
+      "inspect --as lab --verdict pass d",
+      "deliver --as lab d",
+    ] {
+      expect handover(command) == failure(1, "d has already been discarded")
+    }
+
+    expect ok("loading lab") == "nothing to load\n" and ok("discrepancies") == "no discrepancies\n"
+    expect news(feed) == "watching lab\nd: HELD, inspection only\nd: discarded by lab"
   })
 }
 
@@ -790,6 +847,22 @@ test "a feed tells of a hold once, at its start, as the hold begins or as the pa
   })
 }
 
+test "a feed tells of a new hold after a pass" with scenarios {
+  with_dock(() => {
+    _ = ok("intake --as lab --allowance 10 --into cold d")
+    feed = start_command("dock watch lab")
+    wait(1s)
+    for _ in 0..2 {
+      _ = ok("found --as van --into warm d")
+      _ = ok("inspect --as lab --verdict pass d")
+      _ = ok("move --as lab --into cold d")
+    }
+
+    wait(2s)
+    expect news(feed).count("d: found at van\nd: HELD, inspection only\nd: passed by lab") == 2
+  })
+}
+
 // Acts as a station that's slow to finish reading or writing.
 fn hold_lock(time: Duration, is_reader: Bool = false) {
   main_host().run_function(() => {
@@ -963,6 +1036,7 @@ test "every command warns once of a gap of a minute or more, and otherwise acts 
       ("offer --as depot --to van --cage c3 --wait 3s a", 1),
       ("found --as ota --into cold b", 0),
       ("deliver --as van a", 0),
+      ("inspect --as lab --verdict pass b", 1),
       ("history a b", 0),
       ("history z", 1),
       ("loading depot", 0),

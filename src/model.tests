@@ -12,7 +12,7 @@ type Label = a | b | c
 type Pause = Int where 0 <= it <= 400
 
 // `old_found` is a finding in an older journal, which has no storage.
-type Verb = move | offer | accept | cancel | decline | found | old_found | deliver
+type Verb = move | offer | accept | cancel | decline | found | old_found | deliver | pass | discard
 
 // Without an `impostor`, the station whose part it is acts, so that stories get somewhere.
 data Turn {
@@ -32,6 +32,7 @@ data ModelParcel {
   keeper: Who = :depot,
   is_cold: Bool = false,
   is_delivered: Bool = false,
+  is_discarded: Bool = false,
   warm_seconds: Int = 0,
   offer: (Int, Who)? = none,
   complaints: List<(Int, Text)> = [],
@@ -42,10 +43,12 @@ data ModelParcel {
 
 data ModelOffer { made_at: Int, has_acceptance: Bool = false }
 
+fn ModelParcel.is_gone(self) -> Bool { @is_delivered or @is_discarded }
+
 fn ModelParcel.allows(self, turn: Turn, actor: Who, number: Int) -> Bool {
   is_fresh = @warm_seconds <= 600 and @held_since is none
   is_free_to_send = @keeper == actor and @offer is none
-  not @is_delivered and match turn.verb {
+  not @is_gone() and match turn.verb {
     :move => @keeper == actor
     :offer => is_free_to_send and turn.other != actor and (is_fresh or turn.other is :lab)
     :accept => @offer == (number, actor) and (is_fresh or actor is :lab)
@@ -53,6 +56,8 @@ fn ModelParcel.allows(self, turn: Turn, actor: Who, number: Int) -> Bool {
     :decline => @offer == (number, actor)
     :found | :old_found => @keeper != actor
     :deliver => is_free_to_send and is_fresh
+    :pass => is_free_to_send and actor is :lab and @warm_seconds <= 600
+    :discard => is_free_to_send and actor is :lab
   }
 }
 
@@ -69,7 +74,7 @@ fn ModelParcel.apply(edit self, turn: Turn, actor: Who, new_offer: Int, now: Int
   if @is_held_by(turn, actor) { @held_since = @held_since else now }
   if turn.verb is :found { @stored_by_finder = actor }
   if turn.verb is :move | :accept { @stored_by_finder = none }
-  if turn.verb is :accept { @complaints.clear() }
+  if turn.verb is :accept | :pass | :discard { @complaints.clear() }
   if turn.verb is :decline { @complaints.push((now, "declined")) }
   if turn.verb is :found | :old_found { @complaints.push((now, "found")) }
   match turn.verb {
@@ -79,6 +84,8 @@ fn ModelParcel.apply(edit self, turn: Turn, actor: Who, new_offer: Int, now: Int
     :cancel | :decline => @offer = none
     :old_found => {}
     :deliver => @is_delivered = true
+    :pass => @held_since = none
+    :discard => self = ModelParcel { ..self, is_discarded: true, held_since: none }
   }
 }
 
@@ -95,6 +102,8 @@ fn Turn.action(self, number: Int) -> Action {
     :found => :find_in(storage)
     :old_found => :report_found
     :deliver => :deliver
+    :pass => :inspect(:pass)
+    :discard => :inspect(:discard)
   }
 }
 
@@ -107,7 +116,7 @@ fn Turn.natural_actor(self, parcel: ModelParcel) -> Who {
 }
 
 fn check_loading_order(ledger: Ledger, model: Map<Label, ModelParcel>, keeper: Who) {
-  kept = Label.all.filter(label => model[label].keeper == keeper and not model[label].is_delivered)
+  kept = Label.all.filter(label => model[label].keeper == keeper and not model[label].is_gone())
   fresh = kept
     .filter(label => model[label].warm_seconds <= 600 and model[label].held_since is none)
     .sorted_by(label => (-model[label].warm_seconds, model[label].is_cold))
@@ -124,6 +133,7 @@ fn check_loading_order(ledger: Ledger, model: Map<Label, ModelParcel>, keeper: W
 fn check_discrepancies(ledger: Ledger, model: Map<Label, ModelParcel>, offers: [ModelOffer]) {
   var expected = List<(Int, Text)>()
   for label, parcel in model {
+    if parcel.is_discarded { continue }
     var problems = copy parcel.complaints
     if parcel.warm_seconds > 600 and parcel.keeper is not :lab {
       problems.push((parcel.last_fresh_at, "beyond"))
@@ -169,7 +179,7 @@ test "the ledger allows what the model does, and agrees on keepers, warm time an
     for _ in 0..turn.pause {
       now += 1
       for label in Label.all {
-        if not model[label].is_cold and not model[label].is_delivered {
+        if not model[label].is_cold and not model[label].is_gone() {
           model[label].warm_seconds += 1
         }
 

@@ -13,6 +13,7 @@ pub type OfferNumber = Int
 pub data Offer { number: OfferNumber, receiver: Station }
 
 pub type Reason = missing | damaged | unwanted
+pub type Verdict = pass | discard
 
 // A decline or a finding starts no hold if it was recorded by a version that had none.
 pub type Era = before_holds | with_holds
@@ -27,6 +28,8 @@ pub type Event =
   | found_in(Storage, Era)  // It turned up at a station that isn't its keeper.
   | found                   // The same in an older journal, which doesn't give the storage.
   | delivered
+  | passed
+  | discarded
 
 // What a station did, and how the parcel stood from then until the next step.
 pub data Step {
@@ -43,7 +46,9 @@ pub data Step {
 pub type Refusal =
   | already_taken_in
   | already_delivered
+  | already_discarded
   | not_the_keeper
+  | not_inspection
   | offered_to_itself
   | found_by_keeper
   | already_offered(Offer)
@@ -60,7 +65,7 @@ pub type Parcel { pub readonly allowance: Minutes, pub readonly steps: List<Step
   claim every i in 1..@steps.size { changes_keeper_only_by_acceptance(@steps[i - 1], @steps[i]) }
   claim every i in 1..@steps.size { is_offered_only_by_keeper(@steps[i - 1], @steps[i]) }
   claim every i in 1..@steps.size { respects_allowance(@steps[i - 1], @steps[i], @allowance) }
-  claim every i in 1..@steps.size { ends_with_keepers_delivery(@steps[i - 1], @steps[i]) }
+  claim every i in 1..@steps.size { is_ended_only_by_keeper(@steps[i - 1], @steps[i]) }
   claim every i in 1..@steps.size { is_by_the_right_station(@steps[i - 1], @steps[i]) }
   claim every i in 1..@steps.size { is_stored_as_last_reported(@steps[i - 1], @steps[i]) }
   // An offer has one answer at most, so it's never both accepted and canceled.
@@ -82,7 +87,7 @@ spec fn is_offered_only_by_keeper(before: Step, after: Step) -> Bool {
       after.station == before.keeper and before.open_offer is none and after.open_offer == offer
     :accepted(number, _) | :canceled(number) | :declined(number, _, _) =>
       before.open_offer?.number == number and after.open_offer is none
-    :taken_in | :moved(_) | :found | :found_in(_, _) | :delivered =>
+    :taken_in | :moved(_) | :found | :found_in(_, _) | :delivered | :passed | :discarded =>
       after.open_offer == before.open_offer
   }
 }
@@ -100,14 +105,15 @@ spec fn is_open_or_answered(made: Offer?, steps: [Step]) -> Bool {
 
 spec fn respects_allowance(before: Step, after: Step, allowance: Minutes) -> Bool {
   if after.warm_seconds <= allowance * 60 { return true }
-  if after.event is :delivered { return false }
+  if after.event is :delivered | :passed { return false }
   if after.event is :offered(offer) and offer.receiver.kind is not :inspection { return false }
   after.keeper == before.keeper or after.keeper.kind is :inspection
 }
 
-spec fn ends_with_keepers_delivery(before: Step, after: Step) -> Bool {
-  if before.event is :delivered { return false }
-  after.event is not :delivered or (after.station == before.keeper and before.open_offer is none)
+spec fn is_ended_only_by_keeper(before: Step, after: Step) -> Bool {
+  if before.event is :delivered | :discarded { return false }
+  after.event is not :delivered | :discarded
+    or (after.station == before.keeper and before.open_offer is none)
 }
 
 spec fn is_by_the_right_station(before: Step, after: Step) -> Bool {
@@ -115,6 +121,9 @@ spec fn is_by_the_right_station(before: Step, after: Step) -> Bool {
     :moved(_) | :offered(_) | :canceled(_) | :delivered => after.station == before.keeper
     :accepted(_, _) | :declined(_, _, _) => before.open_offer?.receiver == after.station
     :found | :found_in(_, _) => after.station != before.keeper
+    :passed | :discarded => after.station == before.keeper
+      and after.station.kind is :inspection
+      and before.open_offer is none
     :taken_in => false
   }
 }
@@ -125,8 +134,14 @@ spec fn is_stored_as_last_reported(before: Step, after: Step) -> Bool {
     :moved(storage) | :accepted(_, storage) =>
       after.storage == storage and after.station == after.keeper
     :found_in(storage, _) => after.storage == storage
-    :found | :taken_in | :offered(_) | :canceled(_) | :declined(_, _, _) | :delivered =>
-      after.storage == before.storage
+    :found
+      | :taken_in
+      | :offered(_)
+      | :canceled(_)
+      | :declined(_, _, _)
+      | :delivered
+      | :passed
+      | :discarded => after.storage == before.storage
   }
 }
 
@@ -139,7 +154,7 @@ spec fn carries_warm_time(before: Step, after: Step) -> Bool {
 spec fn was_warm(steps: [Step], second: Int) -> Bool {
   step = steps.last() else return false
   if step.at <= second {
-    step.storage is :warm and step.event is not :delivered
+    step.storage is :warm and step.event is not :delivered | :discarded
   } else {
     was_warm(steps[..steps.size - 1], second)
   }
@@ -178,16 +193,19 @@ pub fn Parcel.as_of(self, time: Time) -> Parcel? {
 
 pub fn Parcel.is_delivered(self) -> Bool { @latest().event is :delivered }
 
+pub fn Parcel.is_discarded(self) -> Bool { @latest().event is :discarded }
+
 pub fn Parcel.is_held(self) -> Bool { @latest().is_held }
 
 pub fn Parcel.is_at(self, station: Station) -> Bool {
   claim result
-    == (@latest().keeper == station and every step in @steps { step.event is not :delivered })
+    == (@latest().keeper == station
+      and every step in @steps { step.event is not :delivered | :discarded })
 
-  @latest().keeper == station and not @is_delivered()
+  @latest().keeper == station and not @is_delivered() and not @is_discarded()
 }
 
-pub fn Step.is_warming(self) -> Bool { @storage is :warm and @event is not :delivered }
+pub fn Step.is_warming(self) -> Bool { @storage is :warm and @event is not :delivered | :discarded }
 
 // The parcel's warm time at `now`, if no other step comes first.
 pub fn Step.warm_seconds_at(self, now: Time) -> Size {
@@ -252,12 +270,18 @@ pub fn Parcel.refusal(self, station: Station, event: Event, now: Time) -> Refusa
 
   claim if event is :moved(_) { (result is none) == @is_at(station) }
   claim if event is :found | :found_in(_, _) {
-    (result is none) == not (@is_delivered() or @is_at(station))
+    (result is none) == not (@is_delivered() or @is_discarded() or @is_at(station))
   }
 
   claim if event is :delivered { (result is none) == (is_free_to_go and is_sound) }
 
+  // Inspection can end any hold on a free parcel that it keeps, by one verdict or the other.
+  spec may_judge = is_free_to_go and station.kind is :inspection
+  claim if event is :passed { (result is none) == (may_judge and @seconds_left(now) >= 0) }
+  claim if event is :discarded { (result is none) == may_judge }
+
   if @is_delivered() { return :already_delivered }
+  if @is_discarded() { return :already_discarded }
 
   latest = @latest()
   match event {
@@ -275,6 +299,8 @@ pub fn Parcel.refusal(self, station: Station, event: Event, now: Time) -> Refusa
     :declined(number, _, _) => @unless_open(number) else latest.unless_offered_to(station)
     :found | :found_in(_, _) => if latest.keeper == station { :found_by_keeper } else { none }
     :delivered => @unless_sound(now) else latest.unless_kept_by(station) else latest.unless_free()
+    :passed => latest.unless_judged_by(station) else @unless_within_allowance(now)
+    :discarded => latest.unless_judged_by(station)
   }
 }
 
@@ -295,7 +321,14 @@ pub fn Parcel.answer_to(self, number: OfferNumber) -> read Step? {
 pub fn Event.answered_offer(self) -> OfferNumber? {
   match self {
     :accepted(number, _) | :canceled(number) | :declined(number, _, _) => number
-    :taken_in | :moved(_) | :offered(_) | :found | :found_in(_, _) | :delivered => none
+    :taken_in
+      | :moved(_)
+      | :offered(_)
+      | :found
+      | :found_in(_, _)
+      | :delivered
+      | :passed
+      | :discarded => none
   }
 }
 
@@ -314,6 +347,11 @@ fn Step.unless_kept_by(self, station: Station) -> Refusal? {
 
 fn Step.unless_free(self) -> Refusal? { :already_offered(try @open_offer) }
 
+fn Step.unless_judged_by(self, station: Station) -> Refusal? {
+  if station.kind is not :inspection { return :not_inspection }
+  @unless_kept_by(station) else @unless_free()
+}
+
 fn Step.unless_offered_to(self, station: Station) -> Refusal? {
   offer = try @open_offer
   if offer.receiver == station { none } else { :not_the_receiver(offer) }
@@ -328,7 +366,13 @@ fn Parcel.unless_fit_for(self, receiver: Station, now: Time) -> Refusal? {
 fn Parcel.unless_sound(self, now: Time) -> Refusal? {
   require @latest().at <= now
 
-  if @is_beyond_allowance(now) { :beyond_allowance } else if @is_held() { :held } else { none }
+  @unless_within_allowance(now) else if @is_held() { :held } else { none }
+}
+
+fn Parcel.unless_within_allowance(self, now: Time) -> Refusal? {
+  require @latest().at <= now
+
+  if @is_beyond_allowance(now) { :beyond_allowance } else { none }
 }
 
 pub fn Parcel.record(edit self, station: Station, event: Event, now: Time) {
@@ -384,6 +428,7 @@ fn Step.followed_by(self, station: Station, event: Event, now: Time) -> Step {
     :offered(offer) => next.open_offer = offer
     :accepted(_, storage) => next = Step { ..next, keeper: station, storage, open_offer: none }
     :canceled(_) | :declined(_, _, _) => next.open_offer = none
+    :passed | :discarded => next.is_held = false
   }
 
   next
@@ -391,7 +436,7 @@ fn Step.followed_by(self, station: Station, event: Event, now: Time) -> Step {
 
 proof fn running_total_is_the_count(steps: [Step], until: Int) {
   require steps.size > 0 and steps[0].warm_seconds == 0 and steps[steps.size - 1].at <= until
-  require every i in 1..steps.size { steps[i - 1].event is not :delivered }
+  require every i in 1..steps.size { steps[i - 1].event is not :delivered | :discarded }
   require every i in 1..steps.size { carries_warm_time(steps[i - 1], steps[i]) }
 
   spec step = steps[steps.size - 1]

@@ -25,6 +25,8 @@ pub fn event(step: Step) -> Text {
     :declined(number, reason, _) => "declined by {station} as {reason.name} (offer {number})"
     :found | :found_in(_, _) => "found at {station}"
     :delivered => "delivered by {station}"
+    :passed => "passed by {station}"
+    :discarded => "discarded by {station}"
   }
 }
 
@@ -43,7 +45,9 @@ fn refusal(reason: Refusal) -> Text {
   match reason {
     :already_taken_in => "has already been taken in"
     :already_delivered => "has already been delivered"
+    :already_discarded => "has already been discarded"
     :not_the_keeper => "is kept by another station"
+    :not_inspection => "can only get a verdict from an inspection station"
     :offered_to_itself => "can't be offered by a station to itself"
     :found_by_keeper => "is already kept by this station"
     :already_offered(offer) => "is already offered to {offer.receiver.name} (offer {offer.number})"
