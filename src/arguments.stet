@@ -17,7 +17,7 @@ pub type Command =
   | accept(Accept)                // become the keeper of some or all of an offer's parcels
   | cancel(Cancel)                // withdraw some or all of an offer's parcels
   | decline(Decline)              // turn down some or all of an offer's parcels
-  | found(Found)                  // report that another station's parcels have turned up here
+  | found(Found)                  // report that stray or missing parcels have turned up here
   | deliver(Deliver)              // record that customers have taken parcels
   | inspect(Inspect)              // pass or discard parcels, which ends any hold
   | history(History)              // print who has kept parcels, and how long they were warm

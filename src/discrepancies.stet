@@ -4,7 +4,7 @@ import zone { Zone }
 import ./ledgers { Cage, Ledger }
 import ./names { Name }
 import ./offers { Acceptance }
-import ./parcels { Minutes, OfferNumber, Parcel, Step, Time }
+import ./parcels { Minutes, OfferNumber, Parcel, Time }
 import ./wording
 
 data Discrepancy { since: Time, parcel: Name, keeper: Name, problem: Text }
@@ -29,7 +29,7 @@ fn find_all(ledger: Ledger, patience: Minutes) -> List<Discrepancy> {
   for name, parcel in ledger.parcels {
     if parcel.is_discarded() { continue }
     keeper = parcel.latest().keeper
-    var problems = complaints(parcel).map(step => (step.at, wording.event(step)))
+    var problems = parcel.complaints().map(step => (step.at, wording.event(step)))
     if keeper.kind is not :inspection and parcel.is_beyond_allowance(ledger.now) {
       problems.push((ran_out_at(parcel), "beyond its allowance, and not at inspection"))
     }
@@ -54,32 +54,6 @@ fn find_all(ledger: Ledger, patience: Minutes) -> List<Discrepancy> {
 
   found.sort_by(item => item.since)
   found
-}
-
-// An acceptance or a verdict settles where a parcel is, so only later complaints count.
-fn complaints(parcel: Parcel) -> List<Step> {
-  claim every i, step in parcel.steps {
-    if is_unsettled(parcel.steps, i) { result.has(step) }
-  }
-
-  claim every step in result {
-    any i in 0..parcel.steps.size { parcel.steps[i] == step and is_unsettled(parcel.steps, i) }
-  }
-
-  settled = parcel.steps.find_last_where(
-    step => step.event is :accepted(_, _) | :passed | :discarded
-  ) else 0
-  parcel.steps[settled..].filter(
-    step => step.event is :declined(_, _, _) | :found | :found_in(_, _)
-  )
-}
-
-spec fn is_unsettled(steps: [Step], index: Int) -> Bool {
-  step = steps.get(index) else return false
-  step.event is :declined(_, _, _) | :found | :found_in(_, _)
-    and every later in index + 1..steps.size {
-      steps[later].event is not :accepted(_, _) | :passed | :discarded
-    }
 }
 
 // When a parcel that's beyond its allowance used the last of it.

@@ -52,7 +52,7 @@ test "each handover settles the complaints before it, and none after it" {
   }
 }
 
-test "nothing that the keeper does alone settles a complaint" {
+test "no offer, cancellation, move or delivery settles a complaint" {
   var ledger = small_dock()
   ledger.apply(request("lab", :report_found_in(:warm), "a"))
   for action in [offer_to("van"), :cancel(1), :move(:cold), :deliver] {

@@ -333,8 +333,30 @@ test "a parcel that's declined, or found elsewhere, stays with its keeper" with 
     expect ok("history c").contains("kept by depot")
     expect ok("discrepancies")
       .ends_with("2027-03-01T18:00:00+09:00  c       depot   found at lab\n")
-    expect handover("found --as depot --into warm c")
+    expect handover("found --as van --into warm a")
+      == failure(1, "a is already kept by this station")
+  })
+}
+
+test "a keeper's own finding settles a complaint, and holds the parcel if it has got warm"
+    with scenarios {
+  with_dock(() => {
+    _ = ok(offer_all)
+    _ = ok("decline --as van --reason missing 1 a b")
+    expect handover("found --as depot --into cold a c")
       == failure(1, "c is already kept by this station")
+    expect ok("found --as depot --into cold a b")
+      .starts_with("a: found at depot, cold, 10m00s left\n")
+    expect ok("discrepancies") == "no discrepancies\n"
+    expect handover("found --as depot --into cold a")
+      == failure(1, "a is already kept by this station")
+
+    // Its own finding last set the storage, but that only excuses other stations.
+    _ = ok("offer --as depot --to van --cage c2 a")
+    _ = ok("decline --as van --reason unwanted 2")
+    expect ok("found --as depot --into warm a") == "a: found at depot, warm, 10m00s left, held\n"
+    expect ok("discrepancies").lines()[1..]
+      == ["2027-03-01T18:00:00+09:00  a       depot   held, and not at inspection"]
   })
 }
 

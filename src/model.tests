@@ -54,6 +54,7 @@ fn ModelParcel.allows(self, turn: Turn, actor: Who, number: Int) -> Bool {
     :accept => @offer == (number, actor) and (is_fresh or actor is :lab)
     :cancel => @keeper == actor and @offer is some((open, _)) and open == number
     :decline => @offer == (number, actor)
+    :found if not turn.is_before_holds => @keeper != actor or not @complaints.is_empty()
     :found | :old_found => @keeper != actor
     :deliver => is_free_to_send and is_fresh
     :pass => is_free_to_send and actor is :lab and @warm_seconds <= 600
@@ -76,7 +77,10 @@ fn ModelParcel.apply(edit self, turn: Turn, actor: Who, new_offer: Int, now: Int
   if turn.verb is :move | :accept { @stored_by_finder = none }
   if turn.verb is :accept | :pass | :discard { @complaints.clear() }
   if turn.verb is :decline { @complaints.push((now, "declined")) }
-  if turn.verb is :found | :old_found { @complaints.push((now, "found")) }
+  if turn.verb is :found | :old_found {
+    if actor == @keeper { @complaints.clear() } else { @complaints.push((now, "found")) }
+  }
+
   match turn.verb {
     :move | :found => @is_cold = turn.is_cold
     :offer => @offer = (new_offer, turn.other)

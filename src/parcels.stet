@@ -25,7 +25,7 @@ pub type Event =
   | accepted(OfferNumber, Storage)
   | canceled(OfferNumber)
   | declined(OfferNumber, Reason, Era)
-  | found_in(Storage, Era)  // It turned up at a station that isn't its keeper.
+  | found_in(Storage, Era)  // It turned up at a station.
   | found                   // The same in an older journal, which doesn't give the storage.
   | delivered
   | passed
@@ -120,7 +120,8 @@ spec fn is_by_the_right_station(before: Step, after: Step) -> Bool {
   match after.event {
     :moved(_) | :offered(_) | :canceled(_) | :delivered => after.station == before.keeper
     :accepted(_, _) | :declined(_, _, _) => before.open_offer?.receiver == after.station
-    :found | :found_in(_, _) => after.station != before.keeper
+    :found | :found_in(_, :before_holds) => after.station != before.keeper
+    :found_in(_, :with_holds) => true
     :passed | :discarded => after.station == before.keeper
       and after.station.kind is :inspection
       and before.open_offer is none
@@ -269,8 +270,18 @@ pub fn Parcel.refusal(self, station: Station, event: Event, now: Time) -> Refusa
   }
 
   claim if event is :moved(_) { (result is none) == @is_at(station) }
-  claim if event is :found | :found_in(_, _) {
-    (result is none) == not (@is_delivered() or @is_discarded() or @is_at(station))
+  spec is_gone = @is_delivered() or @is_discarded()
+  claim if event is :found | :found_in(_, :before_holds) {
+    (result is none) == not (is_gone or @is_at(station))
+  }
+
+  claim if event is :found_in(_, :with_holds) {
+    (result is none)
+      == if @is_at(station) {
+        any i in 0..@steps.size { is_unsettled(@steps, i) }
+      } else {
+        not is_gone
+      }
   }
 
   claim if event is :delivered { (result is none) == (is_free_to_go and is_sound) }
@@ -297,11 +308,48 @@ pub fn Parcel.refusal(self, station: Station, event: Event, now: Time) -> Refusa
       @unless_open(number) else latest.unless_offered_to(station) else @unless_fit_for(station, now)
     :canceled(number) => @unless_open(number) else latest.unless_kept_by(station)
     :declined(number, _, _) => @unless_open(number) else latest.unless_offered_to(station)
+    :found_in(_, :with_holds) if latest.keeper == station and not @complaints().is_empty() => none
     :found | :found_in(_, _) => if latest.keeper == station { :found_by_keeper } else { none }
     :delivered => @unless_sound(now) else latest.unless_kept_by(station) else latest.unless_free()
     :passed => latest.unless_judged_by(station) else @unless_within_allowance(now)
     :discarded => latest.unless_judged_by(station)
   }
+}
+
+// The times that it was declined or found elsewhere, since the last step that settled those.
+pub fn Parcel.complaints(self) -> List<Step> {
+  claim every i, step in @steps {
+    if is_unsettled(@steps, i) { result.has(step) }
+  }
+
+  claim every step in result {
+    any i in 0..@steps.size { @steps[i] == step and is_unsettled(@steps, i) }
+  }
+
+  settled = @steps.find_last_where(step => step.settles_complaints()) else 0
+  @steps[settled..].filter(step => step.is_complaint())
+}
+
+spec fn is_unsettled(steps: [Step], index: Int) -> Bool {
+  step = steps.get(index) else return false
+  is_found_elsewhere = step.event is :found | :found_in(_, _) and step.station != step.keeper
+  (step.event is :declined(_, _, _) or is_found_elsewhere)
+    and every later in index + 1..steps.size { not is_settlement(steps[later]) }
+}
+
+spec fn is_settlement(step: Step) -> Bool {
+  step.event is :accepted(_, _) | :passed | :discarded
+    or (step.event is :found_in(_, _) and step.station == step.keeper)
+}
+
+fn Step.is_complaint(self) -> Bool {
+  if @event is :found | :found_in(_, _) { return @station != @keeper }
+  @event is :declined(_, _, _)
+}
+
+fn Step.settles_complaints(self) -> Bool {
+  if @event is :found_in(_, _) { return @station == @keeper }
+  @event is :accepted(_, _) | :passed | :discarded
 }
 
 // The step that ended the parcel's part in an offer, if it has ended.
