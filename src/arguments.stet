@@ -20,6 +20,7 @@ pub type Command =
   | found(Found)                  // report that stray or missing parcels have turned up here
   | deliver(Deliver)              // record that customers have taken parcels
   | inspect(Inspect)              // pass or discard parcels, which ends any hold
+  | write_off(WriteOff)           // give parcels up as lost, until they're found
   | history(History)              // print who has kept parcels, and how long they were warm
   | loading(Loading)              // print a station's parcels, with the least warm time left first
   | discrepancies(Discrepancies)  // print the parcels that need attention
@@ -112,6 +113,10 @@ pub data Inspect { station: Name, verdict: Verdict, parcels: Parcels }
 pub Inspect is Cli {
   station as "--as STATION", verdict as "--verdict", parcels as "PARCEL"
 }
+
+pub data WriteOff { station: Name, parcels: Parcels }
+
+pub WriteOff is Cli { station as "--as STATION", parcels as "PARCEL" }
 
 pub data History {
   at: Moment?,  // stop at this time, such as 2027-01-08T06:30:00+09:00

@@ -35,6 +35,7 @@ pub fn run(folder: Path, command: Command) -> Outcome {
     :found(options) => report_found(folder, options)
     :deliver(options) => record(folder, options.station, :deliver, options.parcels)
     :inspect(options) => inspect(folder, options)
+    :write_off(options) => record(folder, options.station, :write_off, options.parcels)
     :history(options) => print_histories(folder, options)
     :loading(options) => print_loading_order(folder, options)
     :discrepancies(options) => print_discrepancies(folder, options)

@@ -27,7 +27,7 @@ fn find_all(ledger: Ledger, patience: Minutes) -> List<Discrepancy> {
   var acceptances = Map<OfferNumber, Acceptance>()
   var found = List<Discrepancy>()
   for name, parcel in ledger.parcels {
-    if parcel.is_discarded() { continue }
+    if parcel.is_discarded() or parcel.is_written_off() { continue }
     keeper = parcel.latest().keeper
     var problems = parcel.complaints().map(step => (step.at, wording.event(step)))
     if keeper.kind is not :inspection and parcel.is_beyond_allowance(ledger.now) {

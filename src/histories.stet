@@ -28,6 +28,7 @@ pub fn report(ledger: Ledger, name: Name, until: Time, local: Zone) -> Text {
   verb = match parcel.latest().event {
     :delivered => "delivered"
     :discarded => "discarded"
+    :written_off => "written off"
     else => "kept"
   }
 

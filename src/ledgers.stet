@@ -16,6 +16,7 @@ pub type Action =
   | find_in(Storage)
   | deliver
   | inspect(Verdict)
+  | write_off
   // Only older journals have the rest, which start no hold.
   | decline(OfferNumber, Reason)
   | report_found_in(Storage)
@@ -153,6 +154,7 @@ pub fn Ledger.apply(edit self, request: Request) {
     :deliver => :delivered
     :inspect(:pass) => :passed
     :inspect(:discard) => :discarded
+    :write_off => :written_off
     :decline(number, reason) => :declined(number, reason, :before_holds)
     :report_found_in(storage) => :found_in(storage, :before_holds)
     :report_found => :found
@@ -205,6 +207,7 @@ spec fn event_for(action: Action, ledger: Ledger) -> Event? {
     :deliver => :delivered
     :inspect(:pass) => :passed
     :inspect(:discard) => :discarded
+    :write_off => :written_off
     :decline(number, reason) => :declined(number, reason, :before_holds)
     :report_found_in(storage) => :found_in(storage, :before_holds)
     :report_found => :found
@@ -227,6 +230,7 @@ spec fn carries_out(parcel: Parcel, request: Request, now: Time) -> Bool {
     :deliver => step.event == :delivered
     :inspect(:pass) => step.event == :passed
     :inspect(:discard) => step.event == :discarded
+    :write_off => step.event == :written_off
     :decline(number, reason) => step.event == :declined(number, reason, :before_holds)
     :report_found_in(storage) => step.event == :found_in(storage, :before_holds)
     :report_found => step.event == :found

@@ -50,7 +50,7 @@ pub fn plan(ledger: Ledger, keeper: Station, receiver: Station?) -> Plan {
 spec fn is_to_be_listed(parcel: Parcel, keeper: Station, receiver: Station?) -> Bool {
   step = parcel.latest()
   if receiver is some(station) and step.open_offer?.receiver != station { return false }
-  step.keeper == keeper and step.event is not :delivered | :discarded
+  step.keeper == keeper and step.event is not :delivered | :discarded | :written_off
 }
 
 spec fn is_true_of(item: Waiting, ledger: Ledger, keeper: Station, receiver: Station?) -> Bool {

@@ -201,6 +201,7 @@ test "every command refuses a look-alike for a station, a cage or a parcel" with
       "found --as NAME --into cold NAME",
       "deliver --as NAME NAME",
       "inspect --as NAME --verdict pass NAME",
+      "write-off --as NAME NAME",
       "history NAME",
       "loading NAME --to NAME",
       "watch NAME",
@@ -539,6 +540,68 @@ test "a discard ends a hold, stops the clock and ends the record" with scenarios
 
     expect ok("loading lab") == "nothing to load\n" and ok("discrepancies") == "no discrepancies\n"
     expect news(feed) == "watching lab\nd: HELD, inspection only\nd: discarded by lab"
+  })
+}
+
+test "a written-off parcel is held when it's found, even cold and by its keeper" with scenarios {
+  with_dock(() => {
+    write_file("dock/journal", at_inspection)
+    expect answer("write-off --as shinagawa P3")
+      == (0, "P3: written off by shinagawa, cold, 30m00s left\n")
+    expect answer("found --as shinagawa --into cold P3")
+      == (0, "P3: found at shinagawa, cold, 30m00s left, held\n")
+  })
+}
+
+test "only the keeper writes off a parcel that's on no offer, and only a finding can follow"
+    with scenarios {
+  with_dock(() => {
+    _ = ok("offer --as depot --to van --cage c1 b")
+    expect handover("write-off --as lab a") == failure(1, "a is kept by another station")
+    expect handover("write-off --as depot a b")
+      == failure(1, "b is already offered to van (offer 1)")
+    _ = ok("write-off --as depot a")
+    for command in ["move --into warm", "offer --to lab --cage c2", "deliver", "write-off"] {
+      expect handover("{command} --as depot a")
+        == failure(1, "a has been written off, and can only be reported found")
+    }
+  })
+}
+
+test "a written-off parcel leaves the reports, while its warm clock and its hold go on"
+    with scenarios {
+  with_dock(() => {
+    _ = ok("found --as van --into warm a")
+    early_feed = start_command("dock watch depot")
+    wait(1m)
+    expect ok("write-off --as depot a") == "a: written off by depot, warm, 9m00s left, held\n"
+    late_feed = start_command("dock watch depot")
+    wait(19m)
+    expect ok("history a").contains(": written off by depot, warm, 10m00s over, held\n")
+    expect not ok("loading depot").contains(" a ") and ok("discrepancies") == "no discrepancies\n"
+
+    expect ok("found --as lab --into cold a") == "a: found at lab, cold, 10m00s over, held\n"
+    expect ok("discrepancies") == """
+      SINCE                      PARCEL  KEEPER  DISCREPANCY
+      2027-03-01T18:00:00+09:00  a       depot   held, and not at inspection
+      2027-03-01T18:10:00+09:00  a       depot   beyond its allowance, and not at inspection
+      2027-03-01T18:20:00+09:00  a       depot   found at lab
+
+      """
+    wait(2s)
+    expect news(early_feed) == """
+      watching depot
+      a: HELD, inspection only
+      a: written off by depot
+      a: found at lab
+      a: BEYOND ITS ALLOWANCE, inspection only
+      """
+    expect news(late_feed) == """
+      watching depot
+      a: found at lab
+      a: HELD, inspection only
+      a: BEYOND ITS ALLOWANCE, inspection only
+      """
   })
 }
 
@@ -1059,6 +1122,7 @@ test "every command warns once of a gap of a minute or more, and otherwise acts 
       ("found --as ota --into cold b", 0),
       ("deliver --as van a", 0),
       ("inspect --as lab --verdict pass b", 1),
+      ("write-off --as depot b", 0),
       ("history a b", 0),
       ("history z", 1),
       ("loading depot", 0),
@@ -1118,6 +1182,7 @@ table Rival  | arguments: Str {
   cancel     | "dock cancel --as depot 1"
   offer      | "dock offer --as depot --to lab --cage c2 c"
   intake     | "dock intake --as van --allowance 5 --into cold d"
+  write_off  | "dock write-off --as depot c"
 }
 
 fn with_open_offer(scene: fn()) {

@@ -12,7 +12,18 @@ type Label = a | b | c
 type Pause = Int where 0 <= it <= 400
 
 // `old_found` is a finding in an older journal, which has no storage.
-type Verb = move | offer | accept | cancel | decline | found | old_found | deliver | pass | discard
+type Verb =
+  | move
+  | offer
+  | accept
+  | cancel
+  | decline
+  | found
+  | old_found
+  | deliver
+  | pass
+  | discard
+  | write_off
 
 // Without an `impostor`, the station whose part it is acts, so that stories get somewhere.
 data Turn {
@@ -33,6 +44,7 @@ data ModelParcel {
   is_cold: Bool = false,
   is_delivered: Bool = false,
   is_discarded: Bool = false,
+  is_written_off: Bool = false,
   warm_seconds: Int = 0,
   offer: (Int, Who)? = none,
   complaints: List<(Int, Text)> = [],
@@ -45,7 +57,12 @@ data ModelOffer { made_at: Int, has_acceptance: Bool = false }
 
 fn ModelParcel.is_gone(self) -> Bool { @is_delivered or @is_discarded }
 
+fn ModelParcel.is_in_stock_at(self, station: Who) -> Bool {
+  @keeper == station and not @is_gone() and not @is_written_off
+}
+
 fn ModelParcel.allows(self, turn: Turn, actor: Who, number: Int) -> Bool {
+  if @is_written_off { return turn.verb is :found and not turn.is_before_holds }
   is_fresh = @warm_seconds <= 600 and @held_since is none
   is_free_to_send = @keeper == actor and @offer is none
   not @is_gone() and match turn.verb {
@@ -59,6 +76,7 @@ fn ModelParcel.allows(self, turn: Turn, actor: Who, number: Int) -> Bool {
     :deliver => is_free_to_send and is_fresh
     :pass => is_free_to_send and actor is :lab and @warm_seconds <= 600
     :discard => is_free_to_send and actor is :lab
+    :write_off => is_free_to_send
   }
 }
 
@@ -66,16 +84,19 @@ fn ModelParcel.is_held_by(self, turn: Turn, actor: Who) -> Bool {
   is_just_moving = actor != @keeper and @stored_by_finder == actor
   not turn.is_before_holds and match turn.verb {
     :decline => turn.reason is :damaged
-    :found => @is_cold and not turn.is_cold and not is_just_moving
+    :found => @is_written_off or (@is_cold and not turn.is_cold and not is_just_moving)
     else => false
   }
 }
 
 fn ModelParcel.apply(edit self, turn: Turn, actor: Who, new_offer: Int, now: Int) {
   if @is_held_by(turn, actor) { @held_since = @held_since else now }
-  if turn.verb is :found { @stored_by_finder = actor }
+  if turn.verb is :found {
+    self = ModelParcel { ..self, stored_by_finder: actor, is_written_off: false }
+  }
+
   if turn.verb is :move | :accept { @stored_by_finder = none }
-  if turn.verb is :accept | :pass | :discard { @complaints.clear() }
+  if turn.verb is :accept | :pass | :discard | :write_off { @complaints.clear() }
   if turn.verb is :decline { @complaints.push((now, "declined")) }
   if turn.verb is :found | :old_found {
     if actor == @keeper { @complaints.clear() } else { @complaints.push((now, "found")) }
@@ -90,6 +111,7 @@ fn ModelParcel.apply(edit self, turn: Turn, actor: Who, new_offer: Int, now: Int
     :deliver => @is_delivered = true
     :pass => @held_since = none
     :discard => self = ModelParcel { ..self, is_discarded: true, held_since: none }
+    :write_off => @is_written_off = true
   }
 }
 
@@ -108,6 +130,7 @@ fn Turn.action(self, number: Int) -> Action {
     :deliver => :deliver
     :pass => :inspect(:pass)
     :discard => :inspect(:discard)
+    :write_off => :write_off
   }
 }
 
@@ -120,7 +143,7 @@ fn Turn.natural_actor(self, parcel: ModelParcel) -> Who {
 }
 
 fn check_loading_order(ledger: Ledger, model: Map<Label, ModelParcel>, keeper: Who) {
-  kept = Label.all.filter(label => model[label].keeper == keeper and not model[label].is_gone())
+  kept = Label.all.filter(label => model[label].is_in_stock_at(keeper))
   fresh = kept
     .filter(label => model[label].warm_seconds <= 600 and model[label].held_since is none)
     .sorted_by(label => (-model[label].warm_seconds, model[label].is_cold))
@@ -137,7 +160,7 @@ fn check_loading_order(ledger: Ledger, model: Map<Label, ModelParcel>, keeper: W
 fn check_discrepancies(ledger: Ledger, model: Map<Label, ModelParcel>, offers: [ModelOffer]) {
   var expected = List<(Int, Text)>()
   for label, parcel in model {
-    if parcel.is_discarded { continue }
+    if parcel.is_discarded or parcel.is_written_off { continue }
     var problems = copy parcel.complaints
     if parcel.warm_seconds > 600 and parcel.keeper is not :lab {
       problems.push((parcel.last_fresh_at, "beyond"))

@@ -30,6 +30,7 @@ pub type Event =
   | delivered
   | passed
   | discarded
+  | written_off
 
 // What a station did, and how the parcel stood from then until the next step.
 pub data Step {
@@ -47,6 +48,7 @@ pub type Refusal =
   | already_taken_in
   | already_delivered
   | already_discarded
+  | already_written_off
   | not_the_keeper
   | not_inspection
   | offered_to_itself
@@ -68,6 +70,7 @@ pub type Parcel { pub readonly allowance: Minutes, pub readonly steps: List<Step
   claim every i in 1..@steps.size { is_ended_only_by_keeper(@steps[i - 1], @steps[i]) }
   claim every i in 1..@steps.size { is_by_the_right_station(@steps[i - 1], @steps[i]) }
   claim every i in 1..@steps.size { is_stored_as_last_reported(@steps[i - 1], @steps[i]) }
+  claim every i in 1..@steps.size { stays_written_off_until_found(@steps[i - 1], @steps[i]) }
   // An offer has one answer at most, so it's never both accepted and canceled.
   claim every j in 0..@steps.size {
     every i in 0..j { stays_answered(@steps[i], @steps[j]) }
@@ -87,8 +90,14 @@ spec fn is_offered_only_by_keeper(before: Step, after: Step) -> Bool {
       after.station == before.keeper and before.open_offer is none and after.open_offer == offer
     :accepted(number, _) | :canceled(number) | :declined(number, _, _) =>
       before.open_offer?.number == number and after.open_offer is none
-    :taken_in | :moved(_) | :found | :found_in(_, _) | :delivered | :passed | :discarded =>
-      after.open_offer == before.open_offer
+    :taken_in
+      | :moved(_)
+      | :found
+      | :found_in(_, _)
+      | :delivered
+      | :passed
+      | :discarded
+      | :written_off => after.open_offer == before.open_offer
   }
 }
 
@@ -112,13 +121,18 @@ spec fn respects_allowance(before: Step, after: Step, allowance: Minutes) -> Boo
 
 spec fn is_ended_only_by_keeper(before: Step, after: Step) -> Bool {
   if before.event is :delivered | :discarded { return false }
-  after.event is not :delivered | :discarded
+  after.event is not :delivered | :discarded | :written_off
     or (after.station == before.keeper and before.open_offer is none)
+}
+
+spec fn stays_written_off_until_found(before: Step, after: Step) -> Bool {
+  before.event is not :written_off or (after.event is :found_in(_, _) and after.is_held)
 }
 
 spec fn is_by_the_right_station(before: Step, after: Step) -> Bool {
   match after.event {
-    :moved(_) | :offered(_) | :canceled(_) | :delivered => after.station == before.keeper
+    :moved(_) | :offered(_) | :canceled(_) | :delivered | :written_off =>
+      after.station == before.keeper
     :accepted(_, _) | :declined(_, _, _) => before.open_offer?.receiver == after.station
     :found | :found_in(_, :before_holds) => after.station != before.keeper
     :found_in(_, :with_holds) => true
@@ -135,14 +149,7 @@ spec fn is_stored_as_last_reported(before: Step, after: Step) -> Bool {
     :moved(storage) | :accepted(_, storage) =>
       after.storage == storage and after.station == after.keeper
     :found_in(storage, _) => after.storage == storage
-    :found
-      | :taken_in
-      | :offered(_)
-      | :canceled(_)
-      | :declined(_, _, _)
-      | :delivered
-      | :passed
-      | :discarded => after.storage == before.storage
+    else => after.storage == before.storage
   }
 }
 
@@ -196,14 +203,17 @@ pub fn Parcel.is_delivered(self) -> Bool { @latest().event is :delivered }
 
 pub fn Parcel.is_discarded(self) -> Bool { @latest().event is :discarded }
 
+pub fn Parcel.is_written_off(self) -> Bool { @latest().event is :written_off }
+
 pub fn Parcel.is_held(self) -> Bool { @latest().is_held }
 
 pub fn Parcel.is_at(self, station: Station) -> Bool {
   claim result
     == (@latest().keeper == station
+      and @latest().event is not :written_off
       and every step in @steps { step.event is not :delivered | :discarded })
 
-  @latest().keeper == station and not @is_delivered() and not @is_discarded()
+  @latest().keeper == station and not (@is_delivered() or @is_discarded() or @is_written_off())
 }
 
 pub fn Step.is_warming(self) -> Bool { @storage is :warm and @event is not :delivered | :discarded }
@@ -272,7 +282,7 @@ pub fn Parcel.refusal(self, station: Station, event: Event, now: Time) -> Refusa
   claim if event is :moved(_) { (result is none) == @is_at(station) }
   spec is_gone = @is_delivered() or @is_discarded()
   claim if event is :found | :found_in(_, :before_holds) {
-    (result is none) == not (is_gone or @is_at(station))
+    (result is none) == not (is_gone or @is_written_off() or @is_at(station))
   }
 
   claim if event is :found_in(_, :with_holds) {
@@ -285,6 +295,7 @@ pub fn Parcel.refusal(self, station: Station, event: Event, now: Time) -> Refusa
   }
 
   claim if event is :delivered { (result is none) == (is_free_to_go and is_sound) }
+  claim if event is :written_off { (result is none) == is_free_to_go }
 
   // Inspection can end any hold on a free parcel that it keeps, by one verdict or the other.
   spec may_judge = is_free_to_go and station.kind is :inspection
@@ -293,6 +304,9 @@ pub fn Parcel.refusal(self, station: Station, event: Event, now: Time) -> Refusa
 
   if @is_delivered() { return :already_delivered }
   if @is_discarded() { return :already_discarded }
+  if @is_written_off() {
+    return if event is :found_in(_, :with_holds) { none } else { :already_written_off }
+  }
 
   latest = @latest()
   match event {
@@ -313,6 +327,7 @@ pub fn Parcel.refusal(self, station: Station, event: Event, now: Time) -> Refusa
     :delivered => @unless_sound(now) else latest.unless_kept_by(station) else latest.unless_free()
     :passed => latest.unless_judged_by(station) else @unless_within_allowance(now)
     :discarded => latest.unless_judged_by(station)
+    :written_off => latest.unless_kept_by(station) else latest.unless_free()
   }
 }
 
@@ -338,7 +353,7 @@ spec fn is_unsettled(steps: [Step], index: Int) -> Bool {
 }
 
 spec fn is_settlement(step: Step) -> Bool {
-  step.event is :accepted(_, _) | :passed | :discarded
+  step.event is :accepted(_, _) | :passed | :discarded | :written_off
     or (step.event is :found_in(_, _) and step.station == step.keeper)
 }
 
@@ -349,7 +364,7 @@ fn Step.is_complaint(self) -> Bool {
 
 fn Step.settles_complaints(self) -> Bool {
   if @event is :found_in(_, _) { return @station == @keeper }
-  @event is :accepted(_, _) | :passed | :discarded
+  @event is :accepted(_, _) | :passed | :discarded | :written_off
 }
 
 // The step that ended the parcel's part in an offer, if it has ended.
@@ -376,7 +391,8 @@ pub fn Event.answered_offer(self) -> OfferNumber? {
       | :found_in(_, _)
       | :delivered
       | :passed
-      | :discarded => none
+      | :discarded
+      | :written_off => none
   }
 }
 
@@ -443,7 +459,8 @@ pub fn Parcel.record(edit self, station: Station, event: Event, now: Time) {
 fn Parcel.is_put_in_doubt_by(self, station: Station, event: Event) -> Bool {
   if event is :declined(_, :damaged, :with_holds) { return true }
   :found_in(storage, :with_holds) = event else return false
-  storage is :warm and @latest().storage is :cold and not @is_with_finder(station)
+  is_newly_warm = storage is :warm and @latest().storage is :cold
+  @is_written_off() or (is_newly_warm and not @is_with_finder(station))
 }
 
 // A station that isn't the keeper can only move a parcel by reporting it found again.
@@ -471,7 +488,7 @@ fn Step.followed_by(self, station: Station, event: Event, now: Time) -> Step {
 
   var next = Step { ..self, at: now, station, event, warm_seconds: @warm_seconds_at(now) }
   match event {
-    :taken_in | :found | :delivered => {}
+    :taken_in | :found | :delivered | :written_off => {}
     :moved(storage) | :found_in(storage, _) => next.storage = storage
     :offered(offer) => next.open_offer = offer
     :accepted(_, storage) => next = Step { ..next, keeper: station, storage, open_offer: none }

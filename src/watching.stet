@@ -67,7 +67,7 @@ fn Feed.track(edit self, name: Name, parcel: Parcel) {
 fn Feed.note_hold(edit self, name: Name, parcel: Parcel, at: Time) {
   if not parcel.is_held() or parcel.latest().keeper != @station {
     _ = @told_held.swap_remove(name)
-  } else if not @told_held.has(name) {
+  } else if not parcel.is_written_off() and not @told_held.has(name) {
     @told_held.add(name)
     @say(at, "{name}: HELD, inspection only")
   }

@@ -27,6 +27,7 @@ pub fn event(step: Step) -> Text {
     :delivered => "delivered by {station}"
     :passed => "passed by {station}"
     :discarded => "discarded by {station}"
+    :written_off => "written off by {station}"
   }
 }
 
@@ -46,6 +47,7 @@ fn refusal(reason: Refusal) -> Text {
     :already_taken_in => "has already been taken in"
     :already_delivered => "has already been delivered"
     :already_discarded => "has already been discarded"
+    :already_written_off => "has been written off, and can only be reported found"
     :not_the_keeper => "is kept by another station"
     :not_inspection => "can only get a verdict from an inspection station"
     :offered_to_itself => "can't be offered by a station to itself"
