@@ -71,6 +71,8 @@ pub type Parcel { pub readonly allowance: Minutes, pub readonly steps: List<Step
   claim every i in 1..@steps.size { is_by_the_right_station(@steps[i - 1], @steps[i]) }
   claim every i in 1..@steps.size { is_stored_as_last_reported(@steps[i - 1], @steps[i]) }
   claim every i in 1..@steps.size { stays_written_off_until_found(@steps[i - 1], @steps[i]) }
+  claim not @steps[0].is_held
+  claim every i in 1..@steps.size { respects_hold(@steps[i - 1], @steps[i]) }
   // An offer has one answer at most, so it's never both accepted and canceled.
   claim every j in 0..@steps.size {
     every i in 0..j { stays_answered(@steps[i], @steps[j]) }
@@ -117,6 +119,42 @@ spec fn respects_allowance(before: Step, after: Step, allowance: Minutes) -> Boo
   if after.event is :delivered | :passed { return false }
   if after.event is :offered(offer) and offer.receiver.kind is not :inspection { return false }
   after.keeper == before.keeper or after.keeper.kind is :inspection
+}
+
+spec fn respects_hold(before: Step, after: Step) -> Bool {
+  if after.event is :passed | :discarded { return not after.is_held }
+  not before.is_held or (after.is_held and not puts_in_service(after))
+}
+
+spec fn puts_in_service(step: Step) -> Bool {
+  match step.event {
+    :delivered => true
+    :offered(offer) => offer.receiver.kind is not :inspection
+    :accepted(_, _) => step.keeper.kind is not :inspection
+    else => false
+  }
+}
+
+// The causes of a hold. Nothing that an older version recorded is one.
+spec fn calls_for_hold(earlier: [Step], station: Station, event: Event) -> Bool {
+  before = earlier.last() else return false
+  match event {
+    :declined(_, :damaged, :with_holds) => true
+    :found_in(_, :with_holds) if before.event is :written_off => true
+    :found_in(:warm, :with_holds) if before.storage is :cold =>
+      station == before.keeper or not is_stored_by_finding_of(earlier, station)
+    else => false
+  }
+}
+
+spec fn is_stored_by_finding_of(steps: [Step], station: Station) -> Bool {
+  any i in 0..steps.size {
+    steps[i].event is :found_in(_, _)
+      and steps[i].station == station
+      and every later in i + 1..steps.size {
+        steps[later].event is not :moved(_) | :accepted(_, _) | :found_in(_, _)
+      }
+  }
 }
 
 spec fn is_ended_only_by_keeper(before: Step, after: Step) -> Bool {
@@ -451,6 +489,15 @@ pub fn Parcel.record(edit self, station: Station, event: Event, now: Time) {
     else => (old self).latest().storage
   }
 
+  claim if event is not :passed | :discarded {
+    @latest().is_held == ((old self).latest().is_held or calls_for_hold(old @steps, station, event))
+  }
+
+  // No event gives back any warm time, then or later.
+  claim every later: Time {
+    if later >= now { @seconds_left(later) <= (old self).seconds_left(now) }
+  }
+
   var next = @latest().followed_by(station, event, now)
   if @is_put_in_doubt_by(station, event) { next.is_held = true }
   @steps.push(next)
@@ -519,4 +566,19 @@ proof fn running_total_is_the_count(steps: [Step], until: Int) {
 
   prove every second in since { was_warm(steps, second) == step.is_warming() }
   prove range_list(steps[0].at, until) == before + since
+}
+
+// However many steps come between, nothing but a pass lets a held parcel back into service.
+pub proof fn held_parcel_needs_a_pass(parcel: Parcel, held: Int, later: Int) {
+  require 0 <= held < later < parcel.steps.size and parcel.steps[held].is_held
+  require every i in held + 1..=later { not is_pass_by_keeping_inspector(parcel.steps[i]) }
+
+  claim not puts_in_service(parcel.steps[later])
+  claim parcel.steps[later].is_held or parcel.steps[later].event is :discarded
+
+  if held + 1 < later { held_parcel_needs_a_pass(parcel, held, later - 1) }
+}
+
+spec fn is_pass_by_keeping_inspector(step: Step) -> Bool {
+  step.event is :passed and step.station == step.keeper and step.station.kind is :inspection
 }
