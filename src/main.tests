@@ -439,6 +439,17 @@ test "a cold parcel that's found warm is held, but not one that an older journal
   })
 }
 
+test "an older finding is a complaint that the keeper can settle, but it set no storage"
+    with scenarios {
+  with_dock(() => {
+    write_file("dock/journal", old_findings)
+    expect answer("found --as ota --into warm P1")
+      == (0, "P1: found at ota, warm, 30m00s left, held\n")
+    expect answer("found --as shinagawa --into cold P2")
+      == (0, "P2: found at shinagawa, cold, 10m00s left\n")
+  })
+}
+
 test "a parcel that's declined as damaged goes only to inspection" with scenarios {
   with_dock(() => {
     _ = ok(offer_all)
@@ -1182,6 +1193,7 @@ table Rival  | arguments: Str {
   cancel     | "dock cancel --as depot 1"
   offer      | "dock offer --as depot --to lab --cage c2 c"
   intake     | "dock intake --as van --allowance 5 --into cold d"
+  hold       | "dock found --as lab --into warm a"
   write_off  | "dock write-off --as depot c"
 }
 

@@ -36,6 +36,18 @@ def retries():
     yield "depot", {"offer": ["cage", "van"]}, cage
 
 
+def findings():
+    """One parcel is lost and found again and again. Each finding looks back through its history."""
+    yield "depot", {"register": "depot"}, []
+    yield "van", {"register": "van"}, []
+    yield "depot", {"intake": [30, "cold"]}, ["p0"]
+    for _ in range(RETRIES):
+        yield "depot", "write_off", ["p0"]
+        yield "van", {"find_in": "cold"}, ["p0"]
+        yield "van", {"find_in": "warm"}, ["p0"]
+        yield "depot", {"find_in": "cold"}, ["p0"]
+
+
 def write_journal(entries):
     stamp = {"at": "2020-01-01T00:00:00.000Z", "boot": "old", "uptime_micros": 0}
     checksum = 0
@@ -69,10 +81,18 @@ expect_lines(50_001, f"decline --as van --reason missing {offers + 2}")
 expect_lines(50_000, f"found --as van --into cold {HUGE_CAGE}")
 expect_lines(50_000, f"found --as van --into warm {HUGE_CAGE}")
 expect_lines(150_001, "discrepancies")
-expect_lines(50_001, f"offer --as depot --to van --cage c {HUGE_CAGE}")
+expect_lines(50_000, f"write-off --as depot {HUGE_CAGE}")
+expect_lines(1, "discrepancies")
+expect_lines(50_000, f"found --as depot --into cold {HUGE_CAGE}")
+expect_lines(50_001, "loading depot")
+expect_lines(1, "register lab --kind inspection")
+expect_lines(50_001, f"offer --as depot --to lab --cage c {HUGE_CAGE}")
 expect_lines(50_001, f"cancel --as depot {offers + 3}")
-expect_lines(50_001, f"offer --as depot --to van --cage c {HUGE_CAGE}")
-expect_lines(50_001, f"accept --as van --into cold {offers + 4}")
+expect_lines(50_001, f"offer --as depot --to lab --cage c {HUGE_CAGE}")
+expect_lines(50_001, f"accept --as lab --into cold {offers + 4}")
+expect_lines(50_000, f"inspect --as lab --verdict pass {HUGE_CAGE}")
+expect_lines(50_001, f"offer --as lab --to van --cage c {HUGE_CAGE}")
+expect_lines(50_001, f"accept --as van --into cold {offers + 5}")
 expect_lines(50_000, f"deliver --as van {HUGE_CAGE}")
 
 # No command may take much longer than the replay, which is all that this one does.
@@ -93,3 +113,6 @@ for count, words, exit_code in [
     (1, "deliver --as van p1", 0),
 ]:
     assert expect_lines(count, words, exit_code) < limit, words
+
+write_journal(findings())
+assert expect_lines(2, "discrepancies") < limit
