@@ -2,6 +2,7 @@
 
 ## Open questions
 - **Should a finder's right to move a parcel run out?** Here it lasts until something else sets the storage. So a station that found a parcel cold starts no hold by finding it warm, even days later, or after a pass.
+- **Should a parcel that was declined as missing need a finding?** Here its keeper can still `move` it into the warm and `deliver` it, with no hold, since only a finding would start one. It then stays a discrepancy.
 
 ## Rules that must always hold
 1. Every parcel has exactly one keeper, and no parcel ever drops out of the record.
