@@ -1193,7 +1193,7 @@ table Rival  | arguments: Str {
   cancel     | "dock cancel --as depot 1"
   offer      | "dock offer --as depot --to lab --cage c2 c"
   intake     | "dock intake --as van --allowance 5 --into cold d"
-  hold       | "dock found --as lab --into warm a"
+  hold       | "dock decline --as van --reason damaged 1 a"
   write_off  | "dock write-off --as depot c"
 }
 
@@ -1234,5 +1234,21 @@ test "whatever fails, sender and receiver are never both told that they won" wit
     for parcel in ["a", "b"] {
       expect ok("history {parcel}").contains("kept by van") == was_accepted
     }
+  })
+}
+
+// This finding isn't a Rival, since it starts a warm clock, and any delay then changes the reports.
+test "whatever fails, a van never accepts a parcel after the finding that held it" with scenarios {
+  set_time_limit(120s)
+  with_open_offer(() => {
+    racing: List<Text> = ["found --as lab --into warm a", "accept --as van --into cold 1 a"]
+    codes = simulate(() => tasks.map(racing, words => handover(words).exit_code))
+    power_loss()
+    history = ok("history a")
+    (_, since_finding) = history.cut_text("found at lab")
+    if codes[0] == 0 { expect since_finding is not none }
+    if codes[1] == 0 { expect history.contains("kept by van") }
+    expect history.contains(", held\n") == (since_finding is not none)
+    if since_finding is some(rest) { expect rest == "\n" }
   })
 }
