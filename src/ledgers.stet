@@ -163,6 +163,14 @@ pub fn Ledger.apply(edit self, request: Request) {
   station = @station(request.station)
   @check(station, event, request.parcels)
   record(edit @parcels, station, event, request.parcels, @now)
+
+  // Without this step, the proof takes a much longer search.
+  prove every parcel: Parcel {
+    step = parcel.latest()
+    if step.at == @now and step.station == station and step.event == event {
+      carries_out(parcel, request, @now)
+    }
+  }
 }
 
 spec fn keeps_every_history(before: Map<Name, Parcel>, after: Map<Name, Parcel>) -> Bool {
