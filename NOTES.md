@@ -1,8 +1,8 @@
 # Notes
 
 ## Open questions
-- **Should a finder's right to move a parcel run out?** Here it lasts until something else sets the storage. So a station that found a parcel cold starts no hold by finding it warm, even days later, or after a pass.
-- **Should a parcel that was declined as missing need a finding?** Here its keeper can still `move` it into the warm and `deliver` it, with no hold, since only a finding would start one. It then stays a discrepancy.
+- **Should a late scan add minutes that were already counted as warm?** The ticket says that its minutes go on the warm time, but rule 4 and SPEC.md say that none is counted twice. Here the rule wins: `--ago 10` on a parcel that was recorded as warm for 4 of those minutes adds 6.
+- **Should a late scan outweigh a cold finding made during its minutes?** Here it does, as any later move ends what a finder said under rule 8. The two reports disagree, and counting the time as warm loses none under rule 4.
 
 ## Rules that must always hold
 1. Every parcel has exactly one keeper, and no parcel ever drops out of the record.
@@ -17,6 +17,8 @@
 10. Two labels that differ by more than width or NFC spelling never name the same parcel.
 11. A held parcel is never delivered, and goes nowhere but inspection, until an inspection station that keeps it passes it.
 12. No verdict, write-off or finding changes a parcel's keeper or gives back any warm time.
+13. A late scan never changes a parcel's keeper, and never leaves it more time than an ordinary move would.
+14. Moves without `--ago` give the same answers as they did before there were late scans.
 
 ## Other rules
 - Time is counted in whole seconds. A parcel that has used exactly its allowance is still within it.
@@ -27,6 +29,8 @@
 - Accepting part of an offer leaves the rest open. A cage's label can be used again, but an offer's number and a parcel's name can't.
 - A name is one word of visible characters. Upper and lower case are different names. Half-width Hangul is refused.
 - A station's kind never changes.
+- A late scan (`move --into warm --ago`) makes all of its minutes warm, whatever was recorded during them. In all else it's an ordinary move, made at the time of the scan, and it changes no earlier row of a history.
+- A late scan can reach back to the second when the station took the parcel in or last accepted it. One that an ordinary move's rules refuse is refused in their words. A MINUTES too large for 64 bits exits with 2.
 - Declining a parcel changes neither its keeper nor its storage.
 - The keeper records a delivery alone, which stops the warm clock. It's final, so nothing can be recorded after it, not even a finding, and it settles no complaint.
 - Inspection never returns a parcel that's beyond its allowance to service.
@@ -39,6 +43,7 @@
 - A keeper may report its own parcel found only if it's written off or has an unsettled complaint, even one from an earlier version. Any open offer stays open.
 - Stations trust each other, and the folder is on one machine.
 - A discrepancy is a parcel that has an unsettled complaint, that's beyond its allowance or held and not at inspection, or that's still open on an offer which was partly accepted or has waited for `--patience`. A discarded or written-off parcel is never one.
+- A parcel that a late scan puts beyond its allowance is a discrepancy from the scan. One that had already run out keeps its earlier time.
 - In the loading order, a tie goes to a warm parcel before a cold one, and then to the earlier intake.
 - `watch` warns when a warm parcel has five minutes left, and again when it's beyond its allowance. It gives no warning, not even of a hold, while a parcel is discarded or written off.
 - `watch` tells of a hold after the lines for the record that began it or brought the parcel, and before any warning about warm time. It doesn't tell of the same hold again when a write-off ends.
