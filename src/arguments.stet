@@ -1,7 +1,7 @@
 // The command line. The comments beside cases and fields are its help.
 import cli { Cli }
 import ./names { Name }
-import ./parcels { Minutes, OfferNumber, Reason, Storage, Verdict }
+import ./parcels { Minutes, MinutesAgo, OfferNumber, Reason, Storage, Verdict }
 import ./stations { Kind }
 
 // Passes chilled parcels between the stations that share FOLDER, by offer and acceptance.
@@ -46,10 +46,18 @@ pub Intake is Cli {
   parcels as "PARCEL"
 }
 
-pub data Move { station: Name, storage: Storage, parcels: Parcels }
+pub data Move {
+  station: Name,
+  storage: Storage,
+  ago: MinutesAgo?,  // they left cold storage this long ago, and have been out since
+  parcels: Parcels,
+} where ago is none or storage is :warm, "--ago needs --into warm"
 
 pub Move is Cli {
-  station as "--as STATION", storage as "--into", parcels as "PARCEL"
+  station as "--as STATION"
+  storage as "--into"
+  ago as "--ago MINUTES"
+  parcels as "PARCEL"
 }
 
 pub data Offer {

@@ -57,7 +57,9 @@ fn take_in(folder: Path, options: Intake) {
 }
 
 fn move(folder: Path, options: Move) {
-  record(folder, options.station, :move(options.storage), options.parcels)
+  Move { station, storage, ago, parcels } = options
+  action: Action = if ago is some(minutes) { :scan_late(minutes) } else { :move(storage) }
+  record(folder, station, action, parcels)
 }
 
 fn report_found(folder: Path, options: Found) {

@@ -1,7 +1,8 @@
 // Everything that the stations know, and the one way to change it.
 import ./names { Name }
 import ./parcels {
-  Event, Minutes, Offer, OfferNumber, Parcel, Reason, Refusal, Step, Storage, Time, Verdict,
+  Event, Minutes, MinutesAgo, Offer, OfferNumber, Parcel, Reason, Refusal, Step, Storage, Time,
+  Verdict,
 }
 import ./stations { Kind, Registration, Station }
 
@@ -9,6 +10,7 @@ pub type Action =
   | register(Kind)
   | intake(allowance: Minutes, storage: Storage)
   | move(Storage)
+  | scan_late(MinutesAgo)
   | offer(cage: Name, receiver: Name)
   | accept(OfferNumber, Storage)
   | cancel(OfferNumber)
@@ -147,6 +149,7 @@ pub fn Ledger.apply(edit self, request: Request) {
     :intake(allowance, storage) => return @take_in(request, allowance, storage)
     :offer(cage, receiver) => return @offer(request, cage, receiver)
     :move(storage) => :moved(storage)
+    :scan_late(minutes) => :scanned_late(minutes)
     :accept(number, storage) => :accepted(number, storage)
     :cancel(number) => :canceled(number)
     :decline_as(number, reason) => :declined(number, reason, :with_holds)
@@ -206,6 +209,7 @@ spec fn event_for(action: Action, ledger: Ledger) -> Event? {
   match action {
     :register(_) | :intake(_, _) => none
     :move(storage) => :moved(storage)
+    :scan_late(minutes) => :scanned_late(minutes)
     :offer(_, receiver) =>
       :offered(Offer { number: ledger.cages.size + 1, receiver: try ledger.stations.get(receiver) })
     :accept(number, storage) => :accepted(number, storage)
@@ -230,6 +234,7 @@ spec fn carries_out(parcel: Parcel, request: Request, now: Time) -> Bool {
     :intake(allowance, storage) =>
       parcel.steps.size == 1 and parcel.allowance == allowance and step.storage == storage
     :move(storage) => step.event == :moved(storage)
+    :scan_late(minutes) => step.event == :scanned_late(minutes)
     :offer(_, receiver) => step.event is :offered(offer) and offer.receiver.name == receiver
     :accept(number, storage) => step.event == :accepted(number, storage)
     :cancel(number) => step.event == :canceled(number)

@@ -5,6 +5,7 @@ import ./stations { Station }
 pub type Time = Int where -576_460_752_304 <= it <= 576_460_752_303
 
 pub type Minutes = u32
+pub type MinutesAgo = Int where it >= 1
 pub type Storage = cold | warm
 
 // A number is never used again, so a late answer to one offer can't be taken for the next.
@@ -21,6 +22,7 @@ pub type Era = before_holds | with_holds
 pub type Event =
   | taken_in
   | moved(Storage)
+  | scanned_late(MinutesAgo)  // It left cold storage that long before, and has been out since.
   | offered(Offer)
   | accepted(OfferNumber, Storage)
   | canceled(OfferNumber)
@@ -50,6 +52,7 @@ pub type Refusal =
   | already_discarded
   | already_written_off
   | not_the_keeper
+  | not_kept_then
   | not_inspection
   | offered_to_itself
   | found_by_keeper
@@ -94,6 +97,7 @@ spec fn is_offered_only_by_keeper(before: Step, after: Step) -> Bool {
       before.open_offer?.number == number and after.open_offer is none
     :taken_in
       | :moved(_)
+      | :scanned_late(_)
       | :found
       | :found_in(_, _)
       | :delivered
@@ -152,7 +156,7 @@ spec fn is_stored_by_finding_of(steps: [Step], station: Station) -> Bool {
     steps[i].event is :found_in(_, _)
       and steps[i].station == station
       and every later in i + 1..steps.size {
-        steps[later].event is not :moved(_) | :accepted(_, _) | :found_in(_, _)
+        steps[later].event is not :moved(_) | :scanned_late(_) | :accepted(_, _) | :found_in(_, _)
       }
   }
 }
@@ -169,7 +173,7 @@ spec fn stays_written_off_until_found(before: Step, after: Step) -> Bool {
 
 spec fn is_by_the_right_station(before: Step, after: Step) -> Bool {
   match after.event {
-    :moved(_) | :offered(_) | :canceled(_) | :delivered | :written_off =>
+    :moved(_) | :scanned_late(_) | :offered(_) | :canceled(_) | :delivered | :written_off =>
       after.station == before.keeper
     :accepted(_, _) | :declined(_, _, _) => before.open_offer?.receiver == after.station
     :found | :found_in(_, :before_holds) => after.station != before.keeper
@@ -186,6 +190,7 @@ spec fn is_stored_as_last_reported(before: Step, after: Step) -> Bool {
   match after.event {
     :moved(storage) | :accepted(_, storage) =>
       after.storage == storage and after.station == after.keeper
+    :scanned_late(_) => after.storage is :warm and after.station == after.keeper
     :found_in(storage, _) => after.storage == storage
     else => after.storage == before.storage
   }
@@ -256,11 +261,22 @@ pub fn Parcel.is_at(self, station: Station) -> Bool {
 
 pub fn Step.is_warming(self) -> Bool { @storage is :warm and @event is not :delivered | :discarded }
 
-// The parcel's warm time at `now`, if no other step comes first.
-pub fn Step.warm_seconds_at(self, now: Time) -> Size {
-  require @at <= now
+// The first second whose storage the step gives.
+fn Step.counts_from(self) -> Time {
+  if @event is :scanned_late(minutes) { @at - minutes * 60 } else { @at }
+}
 
-  if @is_warming() { @warm_seconds + (now - @at) } else { @warm_seconds }
+// The parcel's warm time at `time`, if no other step comes first.
+pub fn Step.warm_seconds_at(self, time: Time) -> Size {
+  require @counts_from() <= time
+
+  if @is_warming() { @warm_seconds + (time - @at) } else { @warm_seconds }
+}
+
+// The warm time up to a past second, including what late scans have since said of it.
+fn warm_seconds_before(steps: [Step], time: Time) -> Size {
+  step = steps.last_where(each => each.counts_from() <= time) else panic("it had been taken in")
+  step.warm_seconds_at(time)
 }
 
 // What's left of the allowance, which is negative once the parcel is beyond it.
@@ -350,6 +366,7 @@ pub fn Parcel.refusal(self, station: Station, event: Event, now: Time) -> Refusa
   match event {
     :taken_in => :already_taken_in
     :moved(_) => latest.unless_kept_by(station)
+    :scanned_late(minutes) => latest.unless_kept_by(station) else @unless_kept_for(minutes, now)
     :offered(offer) if offer.receiver == station => :offered_to_itself
     :offered(offer) => latest.unless_kept_by(station)
       else latest.unless_free()
@@ -424,6 +441,7 @@ pub fn Event.answered_offer(self) -> OfferNumber? {
     :accepted(number, _) | :canceled(number) | :declined(number, _, _) => number
     :taken_in
       | :moved(_)
+      | :scanned_late(_)
       | :offered(_)
       | :found
       | :found_in(_, _)
@@ -445,6 +463,12 @@ fn Parcel.unless_open(self, number: OfferNumber) -> Refusal? {
 
 fn Step.unless_kept_by(self, station: Station) -> Refusal? {
   if @keeper == station { none } else { :not_the_keeper }
+}
+
+fn Parcel.unless_kept_for(self, minutes: MinutesAgo, now: Time) -> Refusal? {
+  arrival = @steps.last_where(step => step.event is :taken_in | :accepted(_, _))
+    else panic("it was taken in")
+  if minutes <= (now - arrival.at) / 60 { none } else { :not_kept_then }
 }
 
 fn Step.unless_free(self) -> Refusal? { :already_offered(try @open_offer) }
@@ -486,6 +510,7 @@ pub fn Parcel.record(edit self, station: Station, event: Event, now: Time) {
   claim @latest().at == now and @latest().station == station and @latest().event == event
   claim @latest().storage == match event {
     :moved(storage) | :accepted(_, storage) | :found_in(storage, _) => storage
+    :scanned_late(_) => :warm
     else => (old self).latest().storage
   }
 
@@ -500,6 +525,12 @@ pub fn Parcel.record(edit self, station: Station, event: Event, now: Time) {
 
   var next = @latest().followed_by(station, event, now)
   if @is_put_in_doubt_by(station, event) { next.is_held = true }
+
+  // The scan's minutes take the place of what was recorded for them, so none is counted twice.
+  if event is :scanned_late(minutes) {
+    next.warm_seconds = warm_seconds_before(@steps, next.counts_from()) + minutes * 60
+  }
+
   @steps.push(next)
 }
 
@@ -517,7 +548,7 @@ fn Parcel.is_with_finder(self, station: Station) -> Bool {
 }
 
 fn Event.sets_storage(self) -> Bool {
-  self is :taken_in | :moved(_) | :accepted(_, _) | :found_in(_, _)
+  self is :taken_in | :moved(_) | :scanned_late(_) | :accepted(_, _) | :found_in(_, _)
 }
 
 pub spec fn Parcel.reuses_no_number(self, event: Event) -> Bool {
@@ -537,6 +568,7 @@ fn Step.followed_by(self, station: Station, event: Event, now: Time) -> Step {
   match event {
     :taken_in | :found | :delivered | :written_off => {}
     :moved(storage) | :found_in(storage, _) => next.storage = storage
+    :scanned_late(_) => next.storage = :warm
     :offered(offer) => next.open_offer = offer
     :accepted(_, storage) => next = Step { ..next, keeper: station, storage, open_offer: none }
     :canceled(_) | :declined(_, _, _) => next.open_offer = none

@@ -32,6 +32,30 @@ test "only the keeper moves a parcel" {
   expect parcel.attempt(van(), :moved(:cold), 1) == :not_the_keeper
 }
 
+test "a late scan adds only the seconds that weren't counted already" {
+  var parcel = on_the_dock()
+  expect parcel.attempt(depot(), :moved(:cold), 100) is none
+  for (minutes, now, warm_seconds) in [
+    (1, 400, 160),  // It was cold for all of this minute.
+    (1, 400, 160),  // The same scan comes again.
+    (2, 400, 220),
+    (1, 430, 250),  // A shorter one takes nothing back.
+    (6, 430, 430),  // This reaches into the first warm spell.
+  ] {
+    expect parcel.attempt(depot(), :scanned_late(minutes), now) is none
+    expect parcel.seconds_left(now) == 600 - warm_seconds
+  }
+}
+
+test "a late scan makes its minutes warm, whoever had said that they were cold" {
+  var parcel = Parcel.new(10, depot(), :cold, 0)
+  expect parcel.attempt(depot(), :scanned_late(2), 180) is none
+  expect parcel.attempt(lab(), :found_in(:cold, :with_holds), 200) is none
+  expect parcel.attempt(depot(), :moved(:cold), 240) is none
+  expect parcel.attempt(depot(), :scanned_late(3), 300) is none
+  expect parcel.seconds_left(300) == 360 and not parcel.is_held()
+}
+
 test "the longest stay and the largest allowance fit" {
   parcel = Parcel.new(0xffff_ffff, depot(), :warm, -576_460_752_304)
   expect parcel.seconds_left(576_460_752_303) == -895_223_466_907
@@ -50,6 +74,17 @@ test "the sender keeps a parcel until it's accepted, and its warm time goes with
   expect parcel.latest().keeper == depot()
   expect parcel.attempt(van(), :accepted(1, :warm), 100) is none
   expect parcel.latest().keeper == van() and parcel.seconds_left(150) == 450
+}
+
+test "only the keeper scans late, and no further back than its last acceptance" {
+  var parcel = offered_to_van()
+  expect parcel.attempt(van(), :scanned_late(1), 100) == :not_the_keeper
+  expect parcel.attempt(van(), :accepted(1, :cold), 100) is none
+  expect parcel.attempt(van(), offer(2, depot()), 200) is none
+  expect parcel.attempt(depot(), :accepted(2, :cold), 300) is none
+  expect parcel.attempt(depot(), :scanned_late(1), 359) == :not_kept_then
+  expect parcel.attempt(depot(), :scanned_late(6), 360) == :not_kept_then
+  expect parcel.attempt(depot(), :scanned_late(1), 360) is none
 }
 
 test "of an acceptance and a cancellation, the first wins" {

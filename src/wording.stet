@@ -19,6 +19,8 @@ pub fn event(step: Step) -> Text {
     :taken_in => "taken in by {station}"
     :moved(:cold) => "moved into cold storage by {station}"
     :moved(:warm) => "moved out of cold storage by {station}"
+    :scanned_late(minutes) =>
+      "moved out of cold storage by {station} {duration(minutes * 60)} earlier"
     :offered(offer) => "offered to {offer.receiver.name} by {station} (offer {offer.number})"
     :accepted(number, _) => "accepted by {station} (offer {number})"
     :canceled(number) => "canceled by {station} (offer {number})"
@@ -49,6 +51,7 @@ fn refusal(reason: Refusal) -> Text {
     :already_discarded => "has already been discarded"
     :already_written_off => "has been written off, and can only be reported found"
     :not_the_keeper => "is kept by another station"
+    :not_kept_then => "wasn't kept by this station then"
     :not_inspection => "can only get a verdict from an inspection station"
     :offered_to_itself => "can't be offered by a station to itself"
     :found_by_keeper => "is already kept by this station"
