@@ -56,11 +56,16 @@ fn find_all(ledger: Ledger, patience: Minutes) -> List<Discrepancy> {
   found
 }
 
-// When a parcel that's beyond its allowance used the last of it.
+// When a parcel that's beyond its allowance used the last of it, or a late scan said that it had.
 fn ran_out_at(parcel: Parcel) -> Time {
   allowed = Int(parcel.allowance) * 60
-  step = parcel.steps.last_where(each => each.warm_seconds <= allowed)
+  last_within = parcel.steps.find_last_where(each => each.warm_seconds <= allowed)
     else panic("an intake has no warm time")
+  step = parcel.steps[last_within]
+  if parcel.steps.get(last_within + 1) is some(next) and step.warm_seconds_at(next.at) <= allowed {
+    return next.at
+  }
+
   step.at + (allowed - step.warm_seconds)
 }
 

@@ -72,6 +72,20 @@ test "a parcel that's chilled with no time left runs out when it's next taken ou
   expect find_all(ledger, 5).map(item => item.since) == [900]
 }
 
+test "a parcel that a late scan puts over is listed from the scan, unless it had run out before" {
+  var ledger = small_dock()
+  ledger.apply(request("depot", :move(:cold), "a b c"))
+  ledger.advance_to(100)
+  ledger.apply(request("depot", :move(:warm), "a"))
+  ledger.advance_to(800)
+  ledger.apply(request("depot", :move(:warm), "b"))
+  ledger.advance_to(900)
+  ledger.apply(request("depot", :scan_late(15), "a b c"))
+  ledger.advance_to(2000)
+  expect find_all(ledger, 5).map(item => "{item.parcel} {item.since}")
+    == ["a 700", "b 900", "c 900"]
+}
+
 test "a hold is listed from its first cause, last in its second, until inspection has the parcel" {
   var ledger = small_dock()
   ledger.advance_to(60)

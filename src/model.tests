@@ -10,10 +10,12 @@ import ./parcels { Reason, Storage }
 type Who = depot | van | lab
 type Label = a | b | c
 type Pause = Int where 0 <= it <= 400
+type Ago = Int where 1 <= it <= 12
 
 // `old_found` is a finding in an older journal, which has no storage.
 type Verb =
   | move
+  | scan_late
   | offer
   | accept
   | cancel
@@ -37,6 +39,7 @@ data Turn {
   is_stale: Bool,
   reason: Reason,
   is_before_holds: Bool,
+  minutes_ago: Ago,
 }
 
 data ModelParcel {
@@ -46,6 +49,8 @@ data ModelParcel {
   is_discarded: Bool = false,
   is_written_off: Bool = false,
   warm_seconds: Int = 0,
+  was_warm: List<Bool> = [],  // For each second so far.
+  kept_since: Int = 0,
   offer: (Int, Who)? = none,
   complaints: List<(Int, Text)> = [],
   last_fresh_at: Int = 0,
@@ -61,12 +66,13 @@ fn ModelParcel.is_in_stock_at(self, station: Who) -> Bool {
   @keeper == station and not @is_gone() and not @is_written_off
 }
 
-fn ModelParcel.allows(self, turn: Turn, actor: Who, number: Int) -> Bool {
+fn ModelParcel.allows(self, turn: Turn, actor: Who, number: Int, now: Int) -> Bool {
   if @is_written_off { return turn.verb is :found and not turn.is_before_holds }
   is_fresh = @warm_seconds <= 600 and @held_since is none
   is_free_to_send = @keeper == actor and @offer is none
   not @is_gone() and match turn.verb {
     :move => @keeper == actor
+    :scan_late => @keeper == actor and now - turn.minutes_ago * 60 >= @kept_since
     :offer => is_free_to_send and turn.other != actor and (is_fresh or turn.other is :lab)
     :accept => @offer == (number, actor) and (is_fresh or actor is :lab)
     :cancel => @keeper == actor and @offer is some((open, _)) and open == number
@@ -95,7 +101,8 @@ fn ModelParcel.apply(edit self, turn: Turn, actor: Who, new_offer: Int, now: Int
     self = ModelParcel { ..self, stored_by_finder: actor, is_written_off: false }
   }
 
-  if turn.verb is :move | :accept { @stored_by_finder = none }
+  if turn.verb is :move | :scan_late | :accept { @stored_by_finder = none }
+  if turn.verb is :accept { @kept_since = now }
   if turn.verb is :accept | :pass | :discard | :write_off { @complaints.clear() }
   if turn.verb is :decline { @complaints.push((now, "declined")) }
   if turn.verb is :found | :old_found {
@@ -104,6 +111,11 @@ fn ModelParcel.apply(edit self, turn: Turn, actor: Who, new_offer: Int, now: Int
 
   match turn.verb {
     :move | :found => @is_cold = turn.is_cold
+    :scan_late => {
+      for second in now - turn.minutes_ago * 60..now { @was_warm[second] = true }
+      @warm_seconds = @was_warm.count(is_warm => is_warm)
+      @is_cold = false
+    }
     :offer => @offer = (new_offer, turn.other)
     :accept => self = ModelParcel { ..self, keeper: actor, is_cold: turn.is_cold, offer: none }
     :cancel | :decline => @offer = none
@@ -119,6 +131,7 @@ fn Turn.action(self, number: Int) -> Action {
   storage: Storage = if @is_cold { :cold } else { :warm }
   match @verb {
     :move => :move(storage)
+    :scan_late => :scan_late(@minutes_ago)
     :offer => offer_to(@other.name)
     :accept => :accept(number, storage)
     :cancel => :cancel(number)
@@ -197,19 +210,16 @@ fn rows(report: Str) -> List<List<Text>> {
   report.lines()[1..].map(line => line.words().map(word => "{word}"))
 }
 
-test "the ledger allows what the model does, and agrees on keepers, warm time and reports" (
-  turns: List<Turn>,
-) {
+fn check_story(turns: [Turn]) {
   var ledger = small_dock(), offers = List<ModelOffer>(), now = 0
   var model = Map.of(Label.all, label => (label, ModelParcel {}))
   for turn in turns {
     for _ in 0..turn.pause {
       now += 1
       for label in Label.all {
-        if not model[label].is_cold and not model[label].is_gone() {
-          model[label].warm_seconds += 1
-        }
-
+        is_warm = not model[label].is_cold and not model[label].is_gone()
+        model[label].was_warm.push(is_warm)
+        if is_warm { model[label].warm_seconds += 1 }
         if model[label].warm_seconds <= 600 { model[label].last_fresh_at = now }
       }
     }
@@ -219,7 +229,7 @@ test "the ledger allows what the model does, and agrees on keepers, warm time an
     number = if not turn.is_stale and model[turn.first].offer is some((open, _)) { open } else { 1 }
     asked = request(actor.name, turn.action(number), labels.map(label => label.name).join(" "))
     ledger.advance_to(now)
-    if labels.all(label => model[label].allows(turn, actor, number)) {
+    if labels.all(label => model[label].allows(turn, actor, number, now)) {
       ledger.apply(asked)
       if turn.verb is :offer { offers.push(ModelOffer { made_at: now }) }
       if turn.verb is :accept { offers[number - 1].has_acceptance = true }
@@ -238,4 +248,20 @@ test "the ledger allows what the model does, and agrees on keepers, warm time an
     for keeper in Who.all { check_loading_order(ledger, model, keeper) }
     check_discrepancies(ledger, model, offers)
   }
+}
+
+test "the ledger allows what the model does, and agrees on keepers, warm time and reports" (
+  turns: List<Turn>,
+) {
+  check_story(turns)
+}
+
+// Among all the verbs, few late scans come after enough cold time to make a difference.
+test "the model also agrees when parcels are chilled and scanned out late again and again" (
+  rounds: List<(Turn, Turn)>,
+) {
+  check_story(rounds.flat_map(((chilling, scan)) => [
+    Turn { ..chilling, verb: :move, first: :a, is_cold: true, impostor: none },
+    Turn { ..scan, verb: :scan_late, first: :a, impostor: none },
+  ]))
 }
