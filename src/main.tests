@@ -1372,3 +1372,21 @@ test "whatever fails, a van never accepts a parcel after the finding that held i
     if since_finding is some(rest) { expect rest == "\n" }
   })
 }
+
+test "whatever fails, a van never accepts a parcel after the late scan that put it over"
+    with scenarios {
+  set_time_limit(120s)
+  with_open_offer(() => {
+    wait(11m)
+    scan = "move --as depot --into warm --ago 11 a"
+    racing: List<Text> = [scan, "accept --as van --into cold 1 a"]
+    codes = simulate(() => tasks.map(racing, words => handover(words).exit_code))
+    power_loss()
+    history = ok("history a")
+    (was_scanned, was_accepted) = (history.contains("earlier"), history.contains("kept by van"))
+    if codes[0] == 0 { expect was_scanned }
+    if codes[1] == 0 { expect was_accepted }
+    expect not (was_scanned and was_accepted)
+    expect history.contains(" over\n") == was_scanned
+  })
+}

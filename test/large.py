@@ -10,6 +10,7 @@ import zlib
 PARCELS = int(sys.argv[1]) if len(sys.argv) > 1 else 100_000
 CAGE_SIZE = 50
 RETRIES = 30_000
+START = 1_577_836_800  # The beginning of 2020.
 HUGE_CAGE = " ".join(f"h{n}" for n in range(50_000))
 
 
@@ -48,12 +49,22 @@ def findings():
         yield "depot", {"find_in": "cold"}, ["p0"]
 
 
-def write_journal(entries):
-    stamp = {"at": "2020-01-01T00:00:00.000Z", "boot": "old", "uptime_micros": 0}
+def late_scans():
+    """One parcel is scanned out late again and again. Each scan looks back to its intake."""
+    yield "depot", {"register": "depot"}, []
+    yield "depot", {"intake": [30, "cold"]}, ["p0"]
+    for _ in range(RETRIES // 3):
+        yield "depot", {"move": "cold"}, ["p0"]
+        yield "depot", {"scan_late": 1}, ["p0"]
+
+
+def write_journal(entries, seconds_apart=0):
     checksum = 0
     os.makedirs("dock", exist_ok=True)
     with open("dock/journal", "w") as journal:
-        for station, action, parcels in entries:
+        for index, (station, action, parcels) in enumerate(entries):
+            at = time.strftime("%Y-%m-%dT%H:%M:%SZ", time.gmtime(START + index * seconds_apart))
+            stamp = {"at": at, "boot": "old", "uptime_micros": 0}
             request = {"station": station, "action": action, "parcels": parcels}
             record = json.dumps({"stamp": stamp, "request": request})
             checksum = zlib.crc32(record.encode(), checksum)
@@ -74,6 +85,8 @@ offers = PARCELS // CAGE_SIZE
 expect_lines(6, "history p0")
 expect_lines(1, "move --as van --into warm p0")
 expect_lines(PARCELS + 1, "loading van")
+scanned = [f"p{n}" for n in range(min(PARCELS, 50_000))]
+expect_lines(len(scanned), f"move --as van --into warm --ago 10 {' '.join(scanned)}")
 expect_lines(50_000, f"intake --as depot --allowance 30 --into cold {HUGE_CAGE}")
 expect_lines(100_002, f"offer --as depot --to van --cage c --wait 1s {HUGE_CAGE}", exit_code=4)
 expect_lines(50_001, f"offer --as depot --to van --cage c {HUGE_CAGE}")
@@ -103,6 +116,7 @@ for count, words, exit_code in [
     (2 * RETRIES + 4, "history p0", 0),
     (6, "loading depot --to van", 0),
     (1, "move --as depot --into warm p0", 0),
+    (1, "move --as depot --into warm --ago 10 p0", 0),
     (1, "found --as van --into warm p0", 0),
     (0, f"accept --as van --into cold {RETRIES}", 1),
     (1, f"decline --as van --reason missing {RETRIES + 1} p0", 0),
@@ -115,4 +129,8 @@ for count, words, exit_code in [
     assert expect_lines(count, words, exit_code) < limit, words
 
 write_journal(findings())
+assert expect_lines(2, "discrepancies") < limit
+
+write_journal(late_scans(), seconds_apart=60)
+assert expect_lines(1, "move --as depot --into warm --ago 600 p0") < limit
 assert expect_lines(2, "discrepancies") < limit
