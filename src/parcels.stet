@@ -66,6 +66,10 @@ pub type Refusal =
 pub type Parcel { pub readonly allowance: Minutes, pub readonly steps: List<Step> }
   claim @steps.size > 0 and @steps[0].event is :taken_in and @steps[0].warm_seconds == 0
   claim every i in 1..@steps.size { carries_warm_time(@steps[i - 1], @steps[i]) }
+  claim every j in 0..@steps.size {
+    every i in 0..j { @steps[i].at <= @steps[j].at }
+  }
+  claim every i in 1..@steps.size { replaces_its_minutes(@steps[..i], @steps[i]) }
   claim @steps[0].open_offer is none and @steps[0].keeper == @steps[0].station
   claim every i in 1..@steps.size { changes_keeper_only_by_acceptance(@steps[i - 1], @steps[i]) }
   claim every i in 1..@steps.size { is_offered_only_by_keeper(@steps[i - 1], @steps[i]) }
@@ -198,13 +202,35 @@ spec fn is_stored_as_last_reported(before: Step, after: Step) -> Bool {
 
 spec fn carries_warm_time(before: Step, after: Step) -> Bool {
   warm_between = if before.storage is :warm { after.at - before.at } else { 0 }
-  before.at <= after.at and after.warm_seconds == before.warm_seconds + warm_between
+  before.at <= after.at
+    and (after.event is :scanned_late(_)
+      or after.warm_seconds == before.warm_seconds + warm_between)
 }
 
-// Whether the parcel was out of cold storage during one second, going by the last step before it.
+spec fn first_second(step: Step) -> Int {
+  if step.event is :scanned_late(minutes) { step.at - minutes * 60 } else { step.at }
+}
+
+spec fn replaces_its_minutes(earlier: [Step], step: Step) -> Bool {
+  :scanned_late(minutes) = step.event else return true
+  since = first_second(step)
+  earlier.first() is some(intake)
+    and intake.at <= since
+    and step.warm_seconds == count_warm_seconds(earlier, since) + minutes * 60
+}
+
+// Nobody took the parcel in or accepted it after this second.
+spec fn has_stayed_since(steps: [Step], second: Int) -> Bool {
+  every step in steps {
+    step.event is not :taken_in | :accepted(_, _) or step.at <= second
+  }
+}
+
+// Whether the parcel was out of cold storage during one second, going by the last step that covers
+// it.
 spec fn was_warm(steps: [Step], second: Int) -> Bool {
   step = steps.last() else return false
-  if step.at <= second {
+  if first_second(step) <= second {
     step.storage is :warm and step.event is not :delivered | :discarded
   } else {
     was_warm(steps[..steps.size - 1], second)
@@ -274,9 +300,17 @@ pub fn Step.warm_seconds_at(self, time: Time) -> Size {
 }
 
 // The warm time up to a past second, including what late scans have since said of it.
-fn warm_seconds_before(steps: [Step], time: Time) -> Size {
-  step = steps.last_where(each => each.counts_from() <= time) else panic("it had been taken in")
-  step.warm_seconds_at(time)
+fn Parcel.warm_seconds_before(self, time: Time) -> Size {
+  require @steps[0].at <= time
+
+  claim result == count_warm_seconds(@steps, time)
+
+  last =
+    @steps.find_last_where(step => step.counts_from() <= time) else panic("it had been taken in")
+  proof later_steps_change_nothing(@steps, last + 1, time)
+  prove every i in 1..=last { @steps[..last + 1][..i] == @steps[..i] }
+  proof running_total_is_the_count(@steps[..last + 1], time)
+  @steps[last].warm_seconds_at(time)
 }
 
 // What's left of the allowance, which is negative once the parcel is beyond it.
@@ -334,6 +368,10 @@ pub fn Parcel.refusal(self, station: Station, event: Event, now: Time) -> Refusa
   }
 
   claim if event is :moved(_) { (result is none) == @is_at(station) }
+  claim if event is :scanned_late(minutes) {
+    (result is none) == (@is_at(station) and has_stayed_since(@steps, now - minutes * 60))
+  }
+
   spec is_gone = @is_delivered() or @is_discarded()
   claim if event is :found | :found_in(_, :before_holds) {
     (result is none) == not (is_gone or @is_written_off() or @is_at(station))
@@ -523,12 +561,27 @@ pub fn Parcel.record(edit self, station: Station, event: Event, now: Time) {
     if later >= now { @seconds_left(later) <= (old self).seconds_left(now) }
   }
 
+  // An ordinary move would leave it the time that it has now, less every second from here on.
+  claim every later: Time {
+    if event is :scanned_late(_) and later >= now {
+      @seconds_left(later) <= (old self).seconds_left(now) - (later - now)
+    }
+  }
+
+  claim every later: Time {
+    if event is :moved(:warm) and later >= now {
+      @seconds_left(later) == (old self).seconds_left(now) - (later - now)
+    }
+  }
+
   var next = @latest().followed_by(station, event, now)
   if @is_put_in_doubt_by(station, event) { next.is_held = true }
 
   // The scan's minutes take the place of what was recorded for them, so none is counted twice.
   if event is :scanned_late(minutes) {
-    next.warm_seconds = warm_seconds_before(@steps, next.counts_from()) + minutes * 60
+    next.warm_seconds = @warm_seconds_before(next.counts_from()) + minutes * 60
+    proof no_second_counts_twice(@steps, first_second(next), now)
+    proof running_total_is_the_count(@steps, now)
   }
 
   @steps.push(next)
@@ -579,25 +632,52 @@ fn Step.followed_by(self, station: Station, event: Event, now: Time) -> Step {
 }
 
 proof fn running_total_is_the_count(steps: [Step], until: Int) {
-  require steps.size > 0 and steps[0].warm_seconds == 0 and steps[steps.size - 1].at <= until
+  require steps.size > 0 and steps[0].event is :taken_in and steps[0].warm_seconds == 0
   require every i in 1..steps.size { steps[i - 1].event is not :delivered | :discarded }
   require every i in 1..steps.size { carries_warm_time(steps[i - 1], steps[i]) }
+  require every i in 1..steps.size { is_stored_as_last_reported(steps[i - 1], steps[i]) }
+  require every i in 1..steps.size { replaces_its_minutes(steps[..i], steps[i]) }
+  require first_second(steps[steps.size - 1]) <= until
 
   spec step = steps[steps.size - 1]
-  claim steps[0].at <= step.at
+  claim steps[0].at <= first_second(step)
   claim count_warm_seconds(steps, until)
     == step.warm_seconds + if step.is_warming() { until - step.at } else { 0 }
 
   earlier = steps[..steps.size - 1]
-  before = range_list(steps[0].at, step.at)
-  since = range_list(step.at, until)
+  before = range_list(steps[0].at, first_second(step))
+  since = range_list(first_second(step), until)
   if earlier.size > 0 {
+    prove every i in 1..earlier.size { earlier[..i] == steps[..i] }
     running_total_is_the_count(earlier, step.at)
     count_same(before, second => was_warm(steps, second), second => was_warm(earlier, second))
   }
 
   prove every second in since { was_warm(steps, second) == step.is_warming() }
   prove range_list(steps[0].at, until) == before + since
+}
+
+proof fn later_steps_change_nothing(steps: [Step], count: Int, until: Int) {
+  require 0 < count <= steps.size
+  require every i in count..steps.size { until < first_second(steps[i]) }
+
+  claim count_warm_seconds(steps, until) == count_warm_seconds(steps[..count], until)
+
+  if count < steps.size {
+    earlier = steps[..steps.size - 1]
+    seconds = range_list(steps[0].at, until)
+    count_same(seconds, second => was_warm(steps, second), second => was_warm(earlier, second))
+    later_steps_change_nothing(earlier, count, until)
+    prove earlier[..count] == steps[..count]
+  }
+}
+
+proof fn no_second_counts_twice(steps: [Step], since: Int, until: Int) {
+  require steps.size > 0 and steps[0].at <= since <= until
+
+  claim count_warm_seconds(steps, until) <= count_warm_seconds(steps, since) + (until - since)
+
+  prove range_list(steps[0].at, until) == range_list(steps[0].at, since) + range_list(since, until)
 }
 
 // However many steps come between, nothing but a pass lets a held parcel back into service.
