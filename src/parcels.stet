@@ -308,7 +308,6 @@ fn Parcel.warm_seconds_before(self, time: Time) -> Size {
   last =
     @steps.find_last_where(step => step.counts_from() <= time) else panic("it had been taken in")
   proof later_steps_change_nothing(@steps, last + 1, time)
-  prove every i in 1..=last { @steps[..last + 1][..i] == @steps[..i] }
   proof running_total_is_the_count(@steps[..last + 1], time)
   @steps[last].warm_seconds_at(time)
 }
@@ -581,7 +580,6 @@ pub fn Parcel.record(edit self, station: Station, event: Event, now: Time) {
   if event is :scanned_late(minutes) {
     next.warm_seconds = @warm_seconds_before(next.counts_from()) + minutes * 60
     proof no_second_counts_twice(@steps, first_second(next), now)
-    proof running_total_is_the_count(@steps, now)
   }
 
   @steps.push(next)
@@ -648,7 +646,6 @@ proof fn running_total_is_the_count(steps: [Step], until: Int) {
   before = range_list(steps[0].at, first_second(step))
   since = range_list(first_second(step), until)
   if earlier.size > 0 {
-    prove every i in 1..earlier.size { earlier[..i] == steps[..i] }
     running_total_is_the_count(earlier, step.at)
     count_same(before, second => was_warm(steps, second), second => was_warm(earlier, second))
   }
@@ -665,10 +662,7 @@ proof fn later_steps_change_nothing(steps: [Step], count: Int, until: Int) {
 
   if count < steps.size {
     earlier = steps[..steps.size - 1]
-    seconds = range_list(steps[0].at, until)
-    count_same(seconds, second => was_warm(steps, second), second => was_warm(earlier, second))
     later_steps_change_nothing(earlier, count, until)
-    prove earlier[..count] == steps[..count]
   }
 }
 
@@ -676,8 +670,6 @@ proof fn no_second_counts_twice(steps: [Step], since: Int, until: Int) {
   require steps.size > 0 and steps[0].at <= since <= until
 
   claim count_warm_seconds(steps, until) <= count_warm_seconds(steps, since) + (until - since)
-
-  prove range_list(steps[0].at, until) == range_list(steps[0].at, since) + range_list(since, until)
 }
 
 // However many steps come between, nothing but a pass lets a held parcel back into service.
