@@ -147,6 +147,29 @@ test "the time for which the power is off counts as warm, with no warning" with 
   })
 }
 
+test "a restart loses no warm time while the times are ahead of the date" with scenarios {
+  with_dock(() => {
+    move_clock(1h)
+    _ = ok("move --as depot --into cold a")
+    move_clock(-1h)
+    gap = ahead("60m00s")
+    _ = ok("intake --as depot --allowance 30 --into warm P1", gap)
+    _ = ok("offer --as depot --to van --cage c1 P1", gap)
+    power_loss()
+    write_file("/proc/sys/kernel/random/boot_id", "second\n")
+    minutes = each(70, 41)
+    move_clock(minutes * 1m - 30s)
+    wait(30s)
+    expect handover("accept --as van --into cold 1 P1") == CommandResult {
+      exit_code: 1,
+      stderr: "{gap}handover: P1 is beyond its allowance, and can only go to inspection\n",
+    }
+
+    _ = ok("move --as depot --into cold P1", gap)
+    expect ok("history P1", gap).contains("kept by depot, cold, {minutes - 30}m00s over\n")
+  })
+}
+
 test "each kind of failure has its exit code, and writes nothing" with scenarios {
   with_dock(() => {
     journal = read_file("dock/journal") else panic("it has been made")
