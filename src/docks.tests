@@ -142,3 +142,38 @@ test "a slow date makes up no warm time, and loses none that a clock can vouch f
     expect max(recorded + since_record, real - slow_by) <= counted <= real
   }
 }
+
+type Shift = Int where -4000 <= it <= 4000
+
+// Each spell may begin with a restart, and may end with a record.
+data Spell { off_for: Seconds?, up_for: Seconds, is_recorded: Bool }
+
+test "warm time is exact while the date is left alone, however wrong it has been" (
+  shifts: List<Shift>,
+  spells: List<Spell>,
+  has_id: Bool,
+) {
+  sim.set_max_delay(0ms)
+  if not has_id { io.remove("/etc/machine-id") }
+  var dock = with_depot()
+  for index, seconds in shifts {
+    Clock.ms += seconds * 1000
+    _ = dock.submit(_ => request("van{index}", :register(:van)))
+  }
+
+  _ = dock.submit(_ => request("depot", :intake(0, :warm), "a"))
+  var real = 0
+  for index, spell in spells {
+    if spell.off_for is some(seconds) {
+      _ = tasks.sleep(seconds * 1s)
+      boot("boot {index}", 0s)
+      real += seconds
+    }
+
+    _ = tasks.sleep(spell.up_for * 1s)
+    real += spell.up_for
+    if spell.is_recorded { _ = dock.submit(_ => request("depot", :move(:warm), "a")) }
+    ledger = snapshot("dock")
+    expect ledger.parcel(name("a")).seconds_left(ledger.now) == -real
+  }
+}

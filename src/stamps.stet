@@ -75,3 +75,14 @@ fn Stamp.earliest_after(self, earlier: Stamp) -> Moment {
 
   earlier.at + micros_since * 1us
 }
+
+// However far ahead the journal was, it goes on across a restart by just the time that passed, if
+// the date was left alone. A date that's left alone moves by at least the new uptime.
+pub proof fn restart_counts_the_time_that_passed(previous: Stamp?, last: Stamp, next: Stamp) {
+  require next.boot != last.boot and next.machine == last.machine
+  require next.at - last.at >= next.uptime_micros * 1us
+
+  spec recorded = last.following(previous)
+  claim next.following(recorded).at == recorded.at + (next.at - last.at)
+  claim not next.has_lost_track_of(recorded)
+}
