@@ -1,14 +1,13 @@
 # Notes
 
 ## Open questions
-- **Should a late scan add minutes that were already counted as warm?** The ticket says that its minutes go on the warm time, but rule 4 and SPEC.md say that none is counted twice. Here the rule wins: `--ago 10` on a parcel that was recorded as warm for 4 of those minutes adds 6.
-- **Should a late scan outweigh a cold finding made during its minutes?** Here it does, as any later move ends what a finder said under rule 8. The two reports disagree, and counting the time as warm loses none under rule 4.
+- **With no machine id, is a new boot a restart or another machine?** The ticket keeps the gap across a restart, but not on another machine, and without /etc/machine-id the two look alike. If neither the last record nor this machine has an id, the gap is kept, since rule 15 would break otherwise. The new uptime still isn't counted there.
 
 ## Rules that must always hold
 1. Every parcel has exactly one keeper, and no parcel ever drops out of the record.
 2. I stay responsible for a parcel until the station that I offered it to accepts it, and I never become responsible for one that I didn't accept or take in.
 3. If I cancel while the receiver accepts, each parcel goes one way or the other, and we both get the same answer.
-4. A parcel's warm time is all the time that it was reported to be out of cold storage, whoever kept it. None is counted twice, and none is lost, except between the last record and a restart with a slow date.
+4. A parcel's warm time is all the time that it was reported to be out of cold storage, whoever kept it. None is counted twice, and none is lost, except across a restart if the date was wrong or was changed.
 5. A parcel beyond its allowance goes nowhere but inspection.
 6. What I was told is recorded stays recorded after a crash or a power cut, and nothing is ever half recorded.
 7. The loading order leaves out none of my parcels but those delivered, discarded or written off. Of those that needn't go to inspection, the one with the least warm time left comes first.
@@ -19,6 +18,7 @@
 12. No verdict, write-off or finding changes a parcel's keeper or gives back any warm time.
 13. A late scan never changes a parcel's keeper, and never leaves it more time than an ordinary move would.
 14. Moves without `--ago` give the same answers as they did before there were late scans.
+15. A restart with the right date, before and after, loses no warm time and counts none twice. "Before" is at the last record, which this version has to have made if the times are ahead.
 
 ## Other rules
 - Time is counted in whole seconds. A parcel that has used exactly its allowance is still within it.
@@ -29,7 +29,7 @@
 - Accepting part of an offer leaves the rest open. A cage's label can be used again, but an offer's number and a parcel's name can't.
 - A name is one word of visible characters. Upper and lower case are different names. Half-width Hangul is refused.
 - A station's kind never changes.
-- A late scan (`move --into warm --ago`) makes all of its minutes warm, whatever was recorded during them. In all else it's an ordinary move, made at the time of the scan, and it changes no earlier row of a history.
+- A late scan (`move --into warm --ago`) makes all of its minutes warm, whatever was recorded during them, even a cold finding. It adds no second that was already counted. In all else it's an ordinary move, made at the time of the scan, and it changes no earlier row of a history.
 - A late scan can reach back to the second when the station took the parcel in or last accepted it. One that an ordinary move's rules refuse is refused in their words. A MINUTES too large for 64 bits exits with 2.
 - Declining a parcel changes neither its keeper nor its storage.
 - The keeper records a delivery alone, which stops the warm clock. It's final, so nothing can be recorded after it, not even a finding, and it settles no complaint.
@@ -49,7 +49,9 @@
 - `watch` tells of a hold after the lines for the record that began it or brought the parcel, and before any warning about warm time. It doesn't tell of the same hold again when a write-off ends.
 - If the date is set back, time goes on by the machine's uptime, so printed times stay ahead of the date. A date that's set forward counts as time that passed.
 - The gap between the folder's time and the date is rounded to the nearest second, and then compared with 60. A process warns of it once, even if it changes, or closes and opens again. After a restart with a slow date, a command may give both warnings, with the restart's first.
-- After a restart, the time is at least the last record's plus the new uptime. Until the next record, every command warns if the date is behind that. A restart is known by an unchanged /etc/machine-id, so a cloned machine needs its own. On another machine, or with no id, only the date counts.
+- Across a restart, the folder's time moves on as far as the date has since the last record, and at least by the new uptime. Until the next record, every command warns if the date moved less than that uptime.
+- An earlier version's record doesn't give its date, so after one, the date is taken to have been the folder's time.
+- A restart is known by an unchanged /etc/machine-id, so a cloned machine needs its own. On another machine, the time is the later of the date and the last record's, with a warning if the date is behind. There, or with no id, the new uptime doesn't count.
 - A restart with a slow date doesn't stop the dock, though warm time between the last record and the boot may be lost.
 - A command gives up on the journal's lock after 10 seconds. `watch` keeps trying, and so does a waiting sender once it has made its offer. A signal that comes while the sender is trying to cancel makes that try its last, and if it fails, the offer stays open.
 - A waiting sender goes on waiting if its output or its standard error is held up or lost. If the wait itself fails, as it does when the folder is moved, it cancels at once and exits with 3.

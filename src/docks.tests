@@ -103,7 +103,7 @@ test "a machine whose id is blank or unreadable is unknown" {
   expect Stamp.read().machine is none
 }
 
-test "a slow date makes up no warm time, and loses none that a clock can vouch for" (
+test "a slow date loses no warm time that a clock can vouch for, and only a restart makes any up" (
   story: List<Happening>,
 ) {
   sim.set_max_delay(0ms)  // The model counts whole seconds, so the fake disk must take no time.
@@ -112,6 +112,9 @@ test "a slow date makes up no warm time, and loses none that a clock can vouch f
 
   // A restart leaves no trace of the time since the latest record, unless the date is right.
   var real = 0, recorded = 0, since_record = 0, slow_by = 0
+
+  // A date that's put right between a record and the first one after a restart looks like time off.
+  var made_up = 0, slow_at_record = 0, has_restarted = false
   for index, happening in story {
     match happening {
       :pass(seconds) => {
@@ -121,6 +124,8 @@ test "a slow date makes up no warm time, and loses none that a clock can vouch f
       :record => {
         _ = dock.submit(_ => request("depot", :move(:warm), "a"))
         (recorded, since_record) = (max(recorded + since_record, real - slow_by), 0)
+        if has_restarted { made_up += max(slow_at_record - slow_by, 0) }
+        (slow_at_record, has_restarted) = (slow_by, false)
       }
       :set_date_back(seconds) => {
         Clock.ms -= seconds * 1000
@@ -133,13 +138,14 @@ test "a slow date makes up no warm time, and loses none that a clock can vouch f
       :restart(off_for) => {
         _ = tasks.sleep(off_for * 1s)
         boot("boot {index}", 0s)
-        (real, since_record) = (real + off_for, 0)
+        (real, since_record, has_restarted) = (real + off_for, 0, true)
       }
     }
 
     ledger = snapshot("dock")
     counted = -ledger.parcel(name("a")).seconds_left(ledger.now)
-    expect max(recorded + since_record, real - slow_by) <= counted <= real
+    put_right_by = if has_restarted { max(slow_at_record - slow_by, 0) } else { 0 }
+    expect max(recorded + since_record, real - slow_by) <= counted <= real + made_up + put_right_by
   }
 }
 

@@ -5,7 +5,13 @@ import io
 import unix
 
 // One reading of the machine's clocks. `machine` tells a restart from a folder that was moved.
-pub data Stamp { at: Moment, boot: Text, uptime_micros: Size, machine: u32? = none }
+pub data Stamp {
+  at: Moment,
+  boot: Text,
+  uptime_micros: Size,
+  machine: u32? = none,
+  date: Moment? = none,  // What `at` was before `following` moved it. Older journals don't say.
+}
 
 pub fn Stamp.read() -> Stamp {
   boot = io.read_text("/proc/sys/kernel/random/boot_id")
@@ -37,19 +43,27 @@ pub fn Stamp.following(self, previous: Stamp?) -> Stamp {
       and (result.at == by_uptime or result.at == @at or result.at == earlier.at)
   }
 
-  // A restart came after the previous reading, so all of the new uptime has passed since. Another
-  // machine's uptime says nothing.
+  // A restart came after the previous reading, so all of the new uptime has passed since, and as
+  // much as the date has moved. Another machine's uptime and date say nothing.
   claim if previous is some(earlier) and earlier.boot != @boot {
     is_restart = @machine is not none and @machine == earlier.machine
     earliest = if is_restart { earlier.at + @uptime_micros * 1us } else { earlier.at }
-    result.at >= earliest and (result.at == earliest or result.at == @at)
+    by_date = if @machine == earlier.machine and earlier.date is some(date) {
+      earlier.at + (@at - date)
+    } else {
+      @at
+    }
+
+    result.at >= earliest
+      and result.at >= by_date
+      and (result.at == earliest or result.at == by_date or result.at == @at)
   }
 
   claim if previous is none { result.at == @at }
-  claim result == Stamp { ..self, at: result.at }
+  claim result == Stamp { ..self, at: result.at, date: @at }
 
-  earlier = previous else return self
-  Stamp { ..self, at: max(@at, @earliest_after(earlier)) }
+  earlier = previous else return Stamp { ..self, date: @at }
+  Stamp { ..self, at: max(@at, max(@date_after(earlier), @earliest_after(earlier))), date: @at }
 }
 
 // How far this reading's date is behind the journal's time. It's rounded, since the two clocks
@@ -60,7 +74,19 @@ pub fn Stamp.seconds_behind(self, previous: Stamp?) -> Size {
 
 // After a restart only the date can say how long the machine was off, so it mustn't be behind.
 pub fn Stamp.has_lost_track_of(self, previous: Stamp?) -> Bool {
-  previous is some(earlier) and @boot != earlier.boot and @at < @earliest_after(earlier)
+  earlier = previous else return false
+  @boot != earlier.boot and @date_after(earlier) < @earliest_after(earlier)
+}
+
+// This reading's date, in the journal's time. After a restart, that's as far ahead as it was
+// before.
+fn Stamp.date_after(self, earlier: Stamp) -> Moment {
+  date = earlier.date else return @at
+  if @boot != earlier.boot and @machine == earlier.machine {
+    earlier.at + (@at - date)
+  } else {
+    @at
+  }
 }
 
 // The earliest that this reading can have been taken, whatever its date says.
