@@ -759,6 +759,42 @@ test "a late scan shows at its own time, and leaves the history before it alone"
   })
 }
 
+// Van-1 has accepted P1, P2, P4 and P5 from shinagawa, and delivered P4. P3's offer was canceled.
+const handed_over: [u8] = embed "golden/handed_over.journal"
+
+test "warmth or damage can be reported after the offer has closed, and holds the parcel"
+    with scenarios {
+  with_dock(() => {
+    write_file("dock/journal", handed_over)
+    expect answer("hold --as shinagawa --reason warmed P2")
+      == (0, "P2: reported warmed by shinagawa, cold, 30m00s left, held\n")
+    expect answer("hold --as van-1 --reason damaged P1 P3")
+      == (
+        0,
+        """
+          P1: reported damaged by van-1, cold, 30m00s left, held
+          P3: reported damaged by van-1, cold, 30m00s left, held
+
+          """,
+      )
+    for (command, complaint) in [
+      ("hold --as van-1 --reason damaged P5 P4", "P4 has already been delivered\n"),
+      ("deliver --as van-1 P2", "P2 is held, and can only go to inspection\n"),
+    ] {
+      outcome = handover(command)
+      expect (outcome.exit_code, outcome.stdout) == (1, "") and outcome.stderr.ends_with(complaint)
+    }
+
+    expect answer("loading van-1").1 == """
+      ORDER    PARCEL    WARM TIME  STORAGE  OFFERED TO
+      1        P5      30m00s left  cold     -
+      inspect  P1      30m00s left  cold     -
+      inspect  P2      30m00s left  cold     -
+
+      """
+  })
+}
+
 test "a delivery stops the clock and ends the record, unless it's too late" with scenarios {
   with_dock(() => {
     _ = ok(offer_all)
