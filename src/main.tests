@@ -795,6 +795,59 @@ test "warmth or damage can be reported after the offer has closed, and holds the
   })
 }
 
+type Post = depot | van | lab
+
+table Deed    | words: Str {
+  chill       | "move --into cold"
+  take_out    | "move --into warm"
+  scan_late   | "move --into warm --ago 1"
+  offer_depot | "offer --to depot --cage c"
+  offer_van   | "offer --to van --cage c"
+  offer_lab   | "offer --to lab --cage c"
+  accept      | "accept --into cold OFFER"
+  cancel      | "cancel OFFER"
+  decline     | "decline --reason missing OFFER"
+  find        | "found --into cold"
+  write_off   | "write-off"
+  pass        | "inspect --verdict pass"
+  deliver     | "deliver"
+}
+
+// Each station tries it on parcel a, until one is allowed to. Returns that station.
+fn Deed.attempt(self, edit offers: Int) -> Post? {
+  wait(1m)
+  words = @words.replace("OFFER", "{offers}")
+  actor = try Post.all.first_where(post => handover("{words} --as {post.name} a").exit_code == 0)
+  if self is :offer_depot | :offer_van | :offer_lab { offers += 1 }
+  actor
+}
+
+test "wherever a parcel has got to, any station's report sends it to inspection until it's passed" (
+  before: List<Deed>,
+  reporter: Post,
+  is_damaged: Bool,
+  after: List<Deed>,
+) with scenarios {
+  set_time_limit(120s)
+  with_dock(() => {
+    var offers = 0
+    for deed in before {
+      if deed is not :deliver { _ = deed.attempt(edit offers) }
+    }
+
+    if ok("history a").contains(": written off") { _ = ok("found --as van --into cold a") }
+    _ = ok("hold --as {reporter.name} --reason {if is_damaged { "damaged" } else { "warmed" }} a")
+    for deed in after {
+      actor = deed.attempt(edit offers) else continue
+      expect deed is not :deliver | :offer_depot | :offer_van
+      if deed is :accept | :pass { expect actor is :lab }
+      if deed is :pass { return }
+    }
+
+    expect ok("history a").contains(", held\n")
+  })
+}
+
 test "a delivery stops the clock and ends the record, unless it's too late" with scenarios {
   with_dock(() => {
     _ = ok(offer_all)
