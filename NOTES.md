@@ -19,6 +19,7 @@
 13. A late scan never changes a parcel's keeper, and never leaves it more time than an ordinary move would.
 14. Moves without `--ago` give the same answers as they did before there were late scans.
 15. A restart with the right date, before and after, loses no warm time and counts none twice. "Before" is at the last record, which this version has to have made if the times are ahead.
+16. A parcel that's reported warmed or damaged goes nowhere but inspection until it's passed.
 
 ## Other rules
 - Time is counted in whole seconds. A parcel that has used exactly its allowance is still within it.
@@ -34,7 +35,8 @@
 - Declining a parcel changes neither its keeper nor its storage.
 - The keeper records a delivery alone, which stops the warm clock. It's final, so nothing can be recorded after it, not even a finding, and it settles no complaint.
 - Inspection never returns a parcel that's beyond its allowance to service.
-- A parcel is held from when it's declined as damaged, found while written off, or found warm while recorded as cold. The last doesn't apply if the finder isn't its keeper and its own finding last set the storage. Only a verdict ends a hold, and a second cause doesn't restart it.
+- A parcel is held from when it's reported warmed or damaged, declined as damaged, found while written off, or found warm while recorded as cold. The last doesn't apply if the finder isn't its keeper and its own finding last set the storage. Only a verdict ends a hold, and a second cause doesn't restart it.
+- Any station may report a parcel warmed or damaged with `hold`, unless it's delivered, discarded or written off. The report isn't a complaint and settles none. It changes no keeper, storage, warm time, offer or late scan's reach. `watch` shows it to the keeper and to the receiver of an open offer.
 - An intake, a move, an acceptance and a finding with `--into` each set the storage, even to what it already was, and even if an earlier version recorded them.
 - A held parcel is treated like one beyond its allowance by `deliver`, `offer`, `accept` and `loading`. If it's both, refusals and offers speak of the allowance.
 - Only an inspection station that keeps a parcel gives a verdict, and only while it's on no offer. A pass is refused beyond the allowance. A discard is final, stops the warm clock and ends any hold.

@@ -1,7 +1,7 @@
 // The command line. The comments beside cases and fields are its help.
 import cli { Cli }
 import ./names { Name }
-import ./parcels { Minutes, MinutesAgo, OfferNumber, Reason, Storage, Verdict }
+import ./parcels { Harm, Minutes, MinutesAgo, OfferNumber, Reason, Storage, Verdict }
 import ./stations { Kind }
 
 // Passes chilled parcels between the stations that share FOLDER, by offer and acceptance.
@@ -18,6 +18,7 @@ pub type Command =
   | cancel(Cancel)                // withdraw some or all of an offer's parcels
   | decline(Decline)              // turn down some or all of an offer's parcels
   | found(Found)                  // report that stray or missing parcels have turned up here
+  | hold(Hold)                    // report parcels as warmed or damaged, so that they're inspected
   | deliver(Deliver)              // record that customers have taken parcels
   | inspect(Inspect)              // pass or discard parcels, which ends any hold
   | write_off(WriteOff)           // give parcels up as lost, until they're found
@@ -110,6 +111,12 @@ pub data Found {
 
 pub Found is Cli {
   station as "--as STATION", storage as "--into", parcels as "PARCEL"
+}
+
+pub data Hold { station: Name, harm: Harm, parcels: Parcels }
+
+pub Hold is Cli {
+  station as "--as STATION", harm as "--reason", parcels as "PARCEL"
 }
 
 pub data Deliver { station: Name, parcels: Parcels }

@@ -33,6 +33,7 @@ pub fn run(folder: Path, command: Command) -> Outcome {
     :cancel(options) => return cancel(folder, options)
     :decline(options) => decline(folder, options)
     :found(options) => report_found(folder, options)
+    :hold(options) => record(folder, options.station, :hold(options.harm), options.parcels)
     :deliver(options) => record(folder, options.station, :deliver, options.parcels)
     :inspect(options) => inspect(folder, options)
     :write_off(options) => record(folder, options.station, :write_off, options.parcels)

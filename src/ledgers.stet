@@ -1,8 +1,8 @@
 // Everything that the stations know, and the one way to change it.
 import ./names { Name }
 import ./parcels {
-  Event, Minutes, MinutesAgo, Offer, OfferNumber, Parcel, Reason, Refusal, Step, Storage, Time,
-  Verdict,
+  Event, Harm, Minutes, MinutesAgo, Offer, OfferNumber, Parcel, Reason, Refusal, Step, Storage,
+  Time, Verdict,
 }
 import ./stations { Kind, Registration, Station }
 
@@ -16,6 +16,7 @@ pub type Action =
   | cancel(OfferNumber)
   | decline_as(OfferNumber, Reason)
   | find_in(Storage)
+  | hold(Harm)
   | deliver
   | inspect(Verdict)
   | write_off
@@ -154,6 +155,7 @@ pub fn Ledger.apply(edit self, request: Request) {
     :cancel(number) => :canceled(number)
     :decline_as(number, reason) => :declined(number, reason, :with_holds)
     :find_in(storage) => :found_in(storage, :with_holds)
+    :hold(harm) => :reported(harm)
     :deliver => :delivered
     :inspect(:pass) => :passed
     :inspect(:discard) => :discarded
@@ -216,6 +218,7 @@ spec fn event_for(action: Action, ledger: Ledger) -> Event? {
     :cancel(number) => :canceled(number)
     :decline_as(number, reason) => :declined(number, reason, :with_holds)
     :find_in(storage) => :found_in(storage, :with_holds)
+    :hold(harm) => :reported(harm)
     :deliver => :delivered
     :inspect(:pass) => :passed
     :inspect(:discard) => :discarded
@@ -240,6 +243,7 @@ spec fn carries_out(parcel: Parcel, request: Request, now: Time) -> Bool {
     :cancel(number) => step.event == :canceled(number)
     :decline_as(number, reason) => step.event == :declined(number, reason, :with_holds)
     :find_in(storage) => step.event == :found_in(storage, :with_holds)
+    :hold(harm) => step.event == :reported(harm)
     :deliver => step.event == :delivered
     :inspect(:pass) => step.event == :passed
     :inspect(:discard) => step.event == :discarded

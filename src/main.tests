@@ -222,6 +222,7 @@ test "every command refuses a look-alike for a station, a cage or a parcel" with
       "cancel --as NAME 1 NAME",
       "decline --as NAME --reason missing 1 NAME",
       "found --as NAME --into cold NAME",
+      "hold --as NAME --reason warmed NAME",
       "deliver --as NAME NAME",
       "inspect --as NAME --verdict pass NAME",
       "write-off --as NAME NAME",
@@ -566,6 +567,7 @@ test "a discard ends a hold, stops the clock and ends the record" with scenarios
       .contains(": kept by lab, warm, 9m00s left, held\n")
     for command in [
       "found --as van --into cold d",
+      "hold --as van --reason damaged d",
       "inspect --as lab --verdict pass d",
       "deliver --as lab d",
     ] {
@@ -595,7 +597,13 @@ test "only the keeper writes off a parcel that's on no offer, and only a finding
     expect handover("write-off --as depot a b")
       == failure(1, "b is already offered to van (offer 1)")
     _ = ok("write-off --as depot a")
-    for command in ["move --into warm", "offer --to lab --cage c2", "deliver", "write-off"] {
+    for command in [
+      "move --into warm",
+      "offer --to lab --cage c2",
+      "hold --reason warmed",
+      "deliver",
+      "write-off",
+    ] {
       expect handover("{command} --as depot a")
         == failure(1, "a has been written off, and can only be reported found")
     }
@@ -792,6 +800,50 @@ test "warmth or damage can be reported after the offer has closed, and holds the
       inspect  P2      30m00s left  cold     -
 
       """
+  })
+}
+
+test "a report shows like a finding, and changes nothing but the hold" with scenarios {
+  with_dock(() => {
+    _ = ok("offer --as depot --to van --cage c1 a")
+    feeds = ["depot", "van", "lab"].map(station => start_command("dock watch {station}"))
+    wait(1m)
+    _ = ok("hold --as lab --reason warmed a")
+    wait(1m)
+    expect ok("hold --as van --reason damaged a a")
+      == "a: reported damaged by van, cold, 10m00s left, held\n"
+    expect ok("history a").ends_with("""
+      2027-03-01T18:01:00+09:00  depot   cold           0m00s  reported warmed by lab
+      2027-03-01T18:02:00+09:00  depot   cold           0m00s  reported damaged by van
+
+      """)
+    expect ok("discrepancies").lines()[1..]
+      == ["2027-03-01T18:01:00+09:00  a       depot   held, and not at inspection"]
+    expect ok("loading depot --to van").lines()[1..]
+      == ["inspect  a       10m00s left  cold     van (offer 1)"]
+
+    wait(2s)
+    expect news(feeds[0]).ends_with("""
+      a: reported warmed by lab
+      a: HELD, inspection only
+      a: reported damaged by van
+      """)
+    expect news(feeds[1]).ends_with("a: reported warmed by lab\na: reported damaged by van")
+    expect news(feeds[2]) == "watching lab"
+    expect ok("move --as depot --into warm --ago 2 a").ends_with("warm, 8m00s left, held\n")
+  })
+}
+
+test "a report is of warmth or damage, and a decline isn't of warmth" with scenarios {
+  with_dock(() => {
+    _ = ok(offer_all)
+    words = each(
+      "hold --as van a",
+      "hold --as van --reason missing a",
+      "decline --as van --reason warmed 1",
+    )
+    outcome = handover(words)
+    expect outcome.exit_code == 2 and outcome.stderr.contains("--reason")
   })
 }
 
@@ -1363,6 +1415,7 @@ test "every command warns once of a gap of a minute or more, and otherwise acts 
       ("offer --as depot --to van --cage c2 --wait 3s c", 4),
       ("offer --as depot --to van --cage c3 --wait 3s a", 1),
       ("found --as ota --into cold b", 0),
+      ("hold --as ota --reason warmed b", 0),
       ("deliver --as van a", 0),
       ("inspect --as lab --verdict pass b", 1),
       ("write-off --as depot b", 0),
@@ -1500,5 +1553,20 @@ test "whatever fails, a van never accepts a parcel after the late scan that put 
     if codes[1] == 0 { expect was_accepted }
     expect not (was_scanned and was_accepted)
     expect history.contains(" over\n") == was_scanned
+  })
+}
+
+test "whatever fails, a parcel is never both reported and delivered" with scenarios {
+  set_time_limit(120s)
+  with_dock(() => {
+    racing: List<Text> = ["hold --as van --reason damaged a", "deliver --as depot a"]
+    codes = simulate(() => tasks.map(racing, words => handover(words).exit_code))
+    power_loss()
+    history = ok("history a")
+    (was_reported, was_delivered) = (history.contains("reported"), history.contains("delivered"))
+    if codes[0] == 0 { expect was_reported }
+    if codes[1] == 0 { expect was_delivered }
+    expect not (was_reported and was_delivered)
+    expect history.contains(", held\n") == was_reported
   })
 }

@@ -22,6 +22,7 @@ type Verb =
   | decline
   | found
   | old_found
+  | hold
   | deliver
   | pass
   | discard
@@ -79,6 +80,7 @@ fn ModelParcel.allows(self, turn: Turn, actor: Who, number: Int, now: Int) -> Bo
     :decline => @offer == (number, actor)
     :found if not turn.is_before_holds => @keeper != actor or not @complaints.is_empty()
     :found | :old_found => @keeper != actor
+    :hold => true
     :deliver => is_free_to_send and is_fresh
     :pass => is_free_to_send and actor is :lab and @warm_seconds <= 600
     :discard => is_free_to_send and actor is :lab
@@ -87,6 +89,7 @@ fn ModelParcel.allows(self, turn: Turn, actor: Who, number: Int, now: Int) -> Bo
 }
 
 fn ModelParcel.is_held_by(self, turn: Turn, actor: Who) -> Bool {
+  if turn.verb is :hold { return true }
   is_just_moving = actor != @keeper and @stored_by_finder == actor
   not turn.is_before_holds and match turn.verb {
     :decline => turn.reason is :damaged
@@ -119,7 +122,7 @@ fn ModelParcel.apply(edit self, turn: Turn, actor: Who, new_offer: Int, now: Int
     :offer => @offer = (new_offer, turn.other)
     :accept => self = ModelParcel { ..self, keeper: actor, is_cold: turn.is_cold, offer: none }
     :cancel | :decline => @offer = none
-    :old_found => {}
+    :old_found | :hold => {}
     :deliver => @is_delivered = true
     :pass => @held_since = none
     :discard => self = ModelParcel { ..self, is_discarded: true, held_since: none }
@@ -140,6 +143,7 @@ fn Turn.action(self, number: Int) -> Action {
     :found if @is_before_holds => :report_found_in(storage)
     :found => :find_in(storage)
     :old_found => :report_found
+    :hold => :hold(if @reason is :damaged { :damaged } else { :warmed })
     :deliver => :deliver
     :pass => :inspect(:pass)
     :discard => :inspect(:discard)

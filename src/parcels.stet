@@ -14,6 +14,7 @@ pub type OfferNumber = Int
 pub data Offer { number: OfferNumber, receiver: Station }
 
 pub type Reason = missing | damaged | unwanted
+pub type Harm = warmed | damaged
 pub type Verdict = pass | discard
 
 // A decline or a finding starts no hold if it was recorded by a version that had none.
@@ -29,6 +30,7 @@ pub type Event =
   | declined(OfferNumber, Reason, Era)
   | found_in(Storage, Era)  // It turned up at a station.
   | found                   // The same in an older journal, which doesn't give the storage.
+  | reported(Harm)
   | delivered
   | passed
   | discarded
@@ -79,6 +81,7 @@ pub type Parcel { pub readonly allowance: Minutes, pub readonly steps: List<Step
   claim every i in 1..@steps.size { is_stored_as_last_reported(@steps[i - 1], @steps[i]) }
   claim every i in 1..@steps.size { stays_written_off_until_found(@steps[i - 1], @steps[i]) }
   claim not @steps[0].is_held
+  claim every step in @steps { step.event is not :reported(_) or step.is_held }
   claim every i in 1..@steps.size { respects_hold(@steps[i - 1], @steps[i]) }
   // An offer has one answer at most, so it's never both accepted and canceled.
   claim every j in 0..@steps.size {
@@ -104,6 +107,7 @@ spec fn is_offered_only_by_keeper(before: Step, after: Step) -> Bool {
       | :scanned_late(_)
       | :found
       | :found_in(_, _)
+      | :reported(_)
       | :delivered
       | :passed
       | :discarded
@@ -147,7 +151,7 @@ spec fn puts_in_service(step: Step) -> Bool {
 spec fn calls_for_hold(earlier: [Step], station: Station, event: Event) -> Bool {
   before = earlier.last() else return false
   match event {
-    :declined(_, :damaged, :with_holds) => true
+    :declined(_, :damaged, :with_holds) | :reported(_) => true
     :found_in(_, :with_holds) if before.event is :written_off => true
     :found_in(:warm, :with_holds) if before.storage is :cold =>
       station == before.keeper or not is_stored_by_finding_of(earlier, station)
@@ -181,7 +185,7 @@ spec fn is_by_the_right_station(before: Step, after: Step) -> Bool {
       after.station == before.keeper
     :accepted(_, _) | :declined(_, _, _) => before.open_offer?.receiver == after.station
     :found | :found_in(_, :before_holds) => after.station != before.keeper
-    :found_in(_, :with_holds) => true
+    :found_in(_, :with_holds) | :reported(_) => true
     :passed | :discarded => after.station == before.keeper
       and after.station.kind is :inspection
       and before.open_offer is none
@@ -385,6 +389,9 @@ pub fn Parcel.refusal(self, station: Station, event: Event, now: Time) -> Refusa
       }
   }
 
+  // Any station can report harm, whoever keeps the parcel and whether or not it's on offer.
+  claim if event is :reported(_) { (result is none) == not (is_gone or @is_written_off()) }
+
   claim if event is :delivered { (result is none) == (is_free_to_go and is_sound) }
   claim if event is :written_off { (result is none) == is_free_to_go }
 
@@ -416,6 +423,7 @@ pub fn Parcel.refusal(self, station: Station, event: Event, now: Time) -> Refusa
     :declined(number, _, _) => @unless_open(number) else latest.unless_offered_to(station)
     :found_in(_, :with_holds) if latest.keeper == station and not @complaints().is_empty() => none
     :found | :found_in(_, _) => if latest.keeper == station { :found_by_keeper } else { none }
+    :reported(_) => none
     :delivered => @unless_sound(now) else latest.unless_kept_by(station) else latest.unless_free()
     :passed => latest.unless_judged_by(station) else @unless_within_allowance(now)
     :discarded => latest.unless_judged_by(station)
@@ -482,6 +490,7 @@ pub fn Event.answered_offer(self) -> OfferNumber? {
       | :offered(_)
       | :found
       | :found_in(_, _)
+      | :reported(_)
       | :delivered
       | :passed
       | :discarded
@@ -586,7 +595,7 @@ pub fn Parcel.record(edit self, station: Station, event: Event, now: Time) {
 }
 
 fn Parcel.is_put_in_doubt_by(self, station: Station, event: Event) -> Bool {
-  if event is :declined(_, :damaged, :with_holds) { return true }
+  if event is :declined(_, :damaged, :with_holds) | :reported(_) { return true }
   :found_in(storage, :with_holds) = event else return false
   is_newly_warm = storage is :warm and @latest().storage is :cold
   @is_written_off() or (is_newly_warm and not @is_with_finder(station))
@@ -617,7 +626,7 @@ fn Step.followed_by(self, station: Station, event: Event, now: Time) -> Step {
 
   var next = Step { ..self, at: now, station, event, warm_seconds: @warm_seconds_at(now) }
   match event {
-    :taken_in | :found | :delivered | :written_off => {}
+    :taken_in | :found | :reported(_) | :delivered | :written_off => {}
     :moved(storage) | :found_in(storage, _) => next.storage = storage
     :scanned_late(_) => next.storage = :warm
     :offered(offer) => next.open_offer = offer

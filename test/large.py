@@ -107,6 +107,8 @@ expect_lines(50_000, f"inspect --as lab --verdict pass {HUGE_CAGE}")
 expect_lines(50_001, f"offer --as lab --to van --cage c {HUGE_CAGE}")
 expect_lines(50_001, f"accept --as van --into cold {offers + 5}")
 expect_lines(50_000, f"deliver --as van {HUGE_CAGE}")
+expect_lines(len(scanned), f"hold --as depot --reason warmed {' '.join(scanned)}")
+expect_lines(len(scanned) + 1, "discrepancies")
 
 # No command may take much longer than the replay, which is all that this one does.
 write_journal(retries())
@@ -125,6 +127,7 @@ for count, words, exit_code in [
     (6, f"cancel --as depot {RETRIES + 1}", 4),
     (4, "offer --as depot --to van --cage c --wait 0s p0", 4),
     (1, "deliver --as van p1", 0),
+    (1, "hold --as van --reason damaged p2", 0),
 ]:
     assert expect_lines(count, words, exit_code) < limit, words
 
