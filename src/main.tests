@@ -522,6 +522,39 @@ test "a finder that's just moving a parcel doesn't hold it" with scenarios {
   })
 }
 
+// P1 and P3 were cold when they were declined as missing, and P2 was warm. Ota then found P3 cold,
+// and shinagawa has since moved all three out of cold storage.
+const missing_then_moved: [u8] = embed "golden/missing_then_moved.journal"
+
+test "a parcel that went missing cold is held if it's first found warm, even after a move"
+    with scenarios {
+  with_dock(() => {
+    write_file("dock/journal", missing_then_moved)
+    expect answer("found --as shinagawa --into warm P1 P2 P3")
+      == (
+        0,
+        """
+          P1: found at shinagawa, warm, 28m00s left, held
+          P2: found at shinagawa, warm, 58m00s left
+          P3: found at shinagawa, warm, 28m00s left
+
+          """,
+      )
+    expect answer("deliver --as shinagawa P1") == (1, "")
+  })
+}
+
+// An earlier version recorded the same of P1, and then that shinagawa found it warm.
+const moved_then_found: [u8] = embed "golden/moved_then_found.journal"
+
+test "such a finding starts no hold if it's already in the journal" with scenarios {
+  with_dock(() => {
+    write_file("dock/journal", moved_then_found)
+    expect answer("deliver --as shinagawa P1")
+      == (0, "P1: delivered by shinagawa, warm, 28m00s left\n")
+  })
+}
+
 // The lab keeps P2, which is beyond its allowance, and is offering P1. Shinagawa keeps P3.
 const at_inspection: [u8] = embed "golden/at_inspection.journal"
 
