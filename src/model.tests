@@ -57,6 +57,7 @@ data ModelParcel {
   last_fresh_at: Int = 0,
   held_since: Int? = none,
   stored_by_finder: Who? = none,
+  is_missing_from_cold: Bool = false,
 }
 
 data ModelOffer { made_at: Int, has_acceptance: Bool = false }
@@ -93,6 +94,7 @@ fn ModelParcel.is_held_by(self, turn: Turn, actor: Who) -> Bool {
   is_just_moving = actor != @keeper and @stored_by_finder == actor
   not turn.is_before_holds and match turn.verb {
     :decline => turn.reason is :damaged
+    :found if @is_missing_from_cold and not turn.is_cold => true
     :found => @is_written_off or (@is_cold and not turn.is_cold and not is_just_moving)
     else => false
   }
@@ -111,6 +113,9 @@ fn ModelParcel.apply(edit self, turn: Turn, actor: Who, new_offer: Int, now: Int
   if turn.verb is :found | :old_found {
     if actor == @keeper { @complaints.clear() } else { @complaints.push((now, "found")) }
   }
+
+  if turn.verb is :decline and turn.reason is :missing and @is_cold { @is_missing_from_cold = true }
+  if turn.verb is :found | :old_found or @complaints.is_empty() { @is_missing_from_cold = false }
 
   match turn.verb {
     :move | :found => @is_cold = turn.is_cold
@@ -268,4 +273,21 @@ test "the model also agrees when parcels are chilled and scanned out late again 
     Turn { ..chilling, verb: :move, first: :a, is_cold: true, impostor: none },
     Turn { ..scan, verb: :scan_late, first: :a, impostor: none },
   ]))
+}
+
+// Few stories of any verbs lose a parcel, move it and then find it, so these always do.
+test "the model also agrees when a parcel goes missing, whatever comes before it's found" (
+  rounds: List<(Turn, Turn, Turn?, Turn)>,
+) {
+  check_story(rounds.flat_map(((loss, move, other, finding)) => {
+    turns = [
+      Turn { ..loss, verb: :move },
+      Turn { ..loss, verb: :offer, other: :lab },
+      Turn { ..loss, verb: :decline, reason: :missing },
+      Turn { ..move, verb: if move.is_stale { :scan_late } else { :move } },
+      other else Turn { ..move, verb: :move },
+    ].map(turn => Turn { ..turn, first: :a, second: none, impostor: none, is_stale: false })
+
+    turns + [Turn { ..finding, verb: :found, first: :a, second: none }]
+  }))
 }

@@ -153,9 +153,20 @@ spec fn calls_for_hold(earlier: [Step], station: Station, event: Event) -> Bool 
   match event {
     :declined(_, :damaged, :with_holds) | :reported(_) => true
     :found_in(_, :with_holds) if before.event is :written_off => true
+    :found_in(:warm, :with_holds) if is_missing_from_cold(earlier) => true
     :found_in(:warm, :with_holds) if before.storage is :cold =>
       station == before.keeper or not is_stored_by_finding_of(earlier, station)
     else => false
+  }
+}
+
+// It was cold when it was declined as missing, that's unsettled, and nobody has found it since.
+spec fn is_missing_from_cold(steps: [Step]) -> Bool {
+  any i in 0..steps.size {
+    steps[i].event is :declined(_, :missing, _)
+      and steps[i].storage is :cold
+      and is_unsettled(steps, i)
+      and every later in i + 1..steps.size { steps[later].event is not :found | :found_in(_, _) }
   }
 }
 
