@@ -12,7 +12,7 @@
 6. What I was told is recorded stays recorded after a crash or a power cut, and nothing is ever half recorded.
 7. The loading order leaves out none of my parcels but those delivered, discarded or written off. Of those that needn't go to inspection, the one with the least warm time left comes first.
 8. From the moment that a parcel is reported found, its warm time follows where the finder says it is, and it's still its keeper's responsibility.
-9. A journal that an earlier version wrote gives the same keepers, warm times and reports. Its declines and findings start no hold.
+9. A journal that an earlier version wrote gives the same keepers, warm times, holds and reports. Its declines and findings start no hold that they didn't then.
 10. Two labels that differ by more than width or NFC spelling never name the same parcel.
 11. A held parcel is never delivered, and goes nowhere but inspection, until an inspection station that keeps it passes it.
 12. No verdict, write-off or finding changes a parcel's keeper or gives back any warm time.
@@ -36,6 +36,7 @@
 - The keeper records a delivery alone, which stops the warm clock. It's final, so nothing can be recorded after it, not even a finding, and it settles no complaint.
 - Inspection never returns a parcel that's beyond its allowance to service.
 - A parcel is held from when it's reported warmed or damaged, declined as damaged, found while written off, or found warm while recorded as cold. The last doesn't apply if the finder isn't its keeper and its own finding last set the storage. Only a verdict ends a hold, and a second cause doesn't restart it.
+- A parcel that was recorded as cold when it was declined as missing is also held by its first finding since, if that's into warm and the complaint is unsettled. No move or late scan in between changes that, and no finder is excused. An earlier version's decline counts, and its finding can be the first, but starts no such hold.
 - Any station may report a parcel warmed or damaged with `hold`, unless it's delivered, discarded or written off. The report isn't a complaint and settles none. It changes no keeper, storage, warm time, offer or late scan's reach. `watch` shows it to the keeper and to the receiver of an open offer.
 - An intake, a move, an acceptance and a finding with `--into` each set the storage, even to what it already was, and even if an earlier version recorded them.
 - A held parcel is treated like one beyond its allowance by `deliver`, `offer`, `accept` and `loading`. If it's both, refusals and offers speak of the allowance.

@@ -94,7 +94,7 @@ test "a hold is listed from its first cause, last in its second, until inspectio
   ledger.apply(request("depot", :move(:cold), "a"))
   ledger.apply(request("depot", offer_to("lab"), "a"))
   ledger.advance_to(360)
-  ledger.apply(request("van", :find_in(:warm), "a"))
+  ledger.apply(request("van", :turn_up_in(:warm), "a"))
   expect listing(ledger) == """
     SINCE                      PARCEL  KEEPER  DISCREPANCY
     1970-01-01T00:01:00+00:00  a       depot   declined by van as damaged (offer 1)
@@ -111,13 +111,13 @@ test "a hold is listed from its first cause, last in its second, until inspectio
 test "a pass settles complaints, and a later hold has its own beginning" {
   var ledger = small_dock()
   ledger.apply(request("lab", :intake(10, :cold), "d"))
-  ledger.apply(request("van", :find_in(:warm), "d"))
+  ledger.apply(request("van", :turn_up_in(:warm), "d"))
   ledger.apply(request("lab", :inspect(:pass), "d"))
   expect listing(ledger) == "no discrepancies\n"
   ledger.apply(request("lab", offer_to("depot"), "d"))
   ledger.apply(request("depot", :accept(1, :cold), "d"))
   ledger.advance_to(60)
-  ledger.apply(request("van", :find_in(:warm), "d"))
+  ledger.apply(request("van", :turn_up_in(:warm), "d"))
   expect find_all(ledger, 5).map(item => "{item.since}: {item.problem}")
     == ["60: found at van", "60: held, and not at inspection"]
 }

@@ -15,12 +15,13 @@ pub type Action =
   | accept(OfferNumber, Storage)
   | cancel(OfferNumber)
   | decline_as(OfferNumber, Reason)
-  | find_in(Storage)
+  | turn_up_in(Storage)
   | hold(Harm)
   | deliver
   | inspect(Verdict)
   | write_off
-  // Only older journals have the rest, which start no hold.
+  // Only older journals have the rest, which start no hold that they didn't then.
+  | find_in(Storage)
   | decline(OfferNumber, Reason)
   | report_found_in(Storage)
   | report_found  // This is from when a finder didn't give the storage.
@@ -154,12 +155,13 @@ pub fn Ledger.apply(edit self, request: Request) {
     :accept(number, storage) => :accepted(number, storage)
     :cancel(number) => :canceled(number)
     :decline_as(number, reason) => :declined(number, reason, :with_holds)
-    :find_in(storage) => :found_in(storage, :with_holds)
+    :turn_up_in(storage) => :found_in(storage, :with_missing_holds)
     :hold(harm) => :reported(harm)
     :deliver => :delivered
     :inspect(:pass) => :passed
     :inspect(:discard) => :discarded
     :write_off => :written_off
+    :find_in(storage) => :found_in(storage, :with_holds)
     :decline(number, reason) => :declined(number, reason, :before_holds)
     :report_found_in(storage) => :found_in(storage, :before_holds)
     :report_found => :found
@@ -217,12 +219,13 @@ spec fn event_for(action: Action, ledger: Ledger) -> Event? {
     :accept(number, storage) => :accepted(number, storage)
     :cancel(number) => :canceled(number)
     :decline_as(number, reason) => :declined(number, reason, :with_holds)
-    :find_in(storage) => :found_in(storage, :with_holds)
+    :turn_up_in(storage) => :found_in(storage, :with_missing_holds)
     :hold(harm) => :reported(harm)
     :deliver => :delivered
     :inspect(:pass) => :passed
     :inspect(:discard) => :discarded
     :write_off => :written_off
+    :find_in(storage) => :found_in(storage, :with_holds)
     :decline(number, reason) => :declined(number, reason, :before_holds)
     :report_found_in(storage) => :found_in(storage, :before_holds)
     :report_found => :found
@@ -242,12 +245,13 @@ spec fn carries_out(parcel: Parcel, request: Request, now: Time) -> Bool {
     :accept(number, storage) => step.event == :accepted(number, storage)
     :cancel(number) => step.event == :canceled(number)
     :decline_as(number, reason) => step.event == :declined(number, reason, :with_holds)
-    :find_in(storage) => step.event == :found_in(storage, :with_holds)
+    :turn_up_in(storage) => step.event == :found_in(storage, :with_missing_holds)
     :hold(harm) => step.event == :reported(harm)
     :deliver => step.event == :delivered
     :inspect(:pass) => step.event == :passed
     :inspect(:discard) => step.event == :discarded
     :write_off => step.event == :written_off
+    :find_in(storage) => step.event == :found_in(storage, :with_holds)
     :decline(number, reason) => step.event == :declined(number, reason, :before_holds)
     :report_found_in(storage) => step.event == :found_in(storage, :before_holds)
     :report_found => step.event == :found

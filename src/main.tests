@@ -544,6 +544,21 @@ test "a parcel that went missing cold is held if it's first found warm, even aft
   })
 }
 
+test "no move excuses that finding, and none holds the parcel by itself" with scenarios {
+  with_dock(() => {
+    _ = ok("found --as lab --into cold a")
+    _ = ok(offer_all)
+    _ = ok("decline --as van --reason missing 1")
+    wait(5m)
+    moves: List<Text> = each([], ["warm"], ["warm --ago 5"], ["warm", "cold", "warm"])
+    for options in moves {
+      expect not ok("move --as depot --into {options} a").contains("held")
+    }
+
+    expect ok("found --as {each("depot", "van", "lab")} --into warm a").ends_with(", held\n")
+  })
+}
+
 // An earlier version recorded the same of P1, and then that shinagawa found it warm.
 const moved_then_found: [u8] = embed "golden/moved_then_found.journal"
 

@@ -40,6 +40,7 @@ data Turn {
   is_stale: Bool,
   reason: Reason,
   is_before_holds: Bool,
+  is_before_missing_holds: Bool,
   minutes_ago: Ago,
 }
 
@@ -94,7 +95,8 @@ fn ModelParcel.is_held_by(self, turn: Turn, actor: Who) -> Bool {
   is_just_moving = actor != @keeper and @stored_by_finder == actor
   not turn.is_before_holds and match turn.verb {
     :decline => turn.reason is :damaged
-    :found if @is_missing_from_cold and not turn.is_cold => true
+    :found if @is_missing_from_cold and not turn.is_cold and not turn.is_before_missing_holds =>
+      true
     :found => @is_written_off or (@is_cold and not turn.is_cold and not is_just_moving)
     else => false
   }
@@ -146,7 +148,8 @@ fn Turn.action(self, number: Int) -> Action {
     :decline if @is_before_holds => :decline(number, @reason)
     :decline => :decline_as(number, @reason)
     :found if @is_before_holds => :report_found_in(storage)
-    :found => :find_in(storage)
+    :found if @is_before_missing_holds => :find_in(storage)
+    :found => :turn_up_in(storage)
     :old_found => :report_found
     :hold => :hold(if @reason is :damaged { :damaged } else { :warmed })
     :deliver => :deliver

@@ -17,8 +17,11 @@ pub type Reason = missing | damaged | unwanted
 pub type Harm = warmed | damaged
 pub type Verdict = pass | discard
 
-// A decline or a finding starts no hold if it was recorded by a version that had none.
-pub type Era = before_holds | with_holds
+// A decline or a finding starts only the holds that the version which recorded it had.
+pub type Era =
+  | before_holds
+  | with_holds
+  | with_missing_holds  // It adds the hold of a parcel that went missing cold, and turns up warm.
 
 pub type Event =
   | taken_in
@@ -147,14 +150,15 @@ spec fn puts_in_service(step: Step) -> Bool {
   }
 }
 
-// The causes of a hold. Nothing that an older version recorded is one.
+// The causes of a hold. Nothing that an older version recorded has since become one.
 spec fn calls_for_hold(earlier: [Step], station: Station, event: Event) -> Bool {
   before = earlier.last() else return false
   match event {
-    :declined(_, :damaged, :with_holds) | :reported(_) => true
-    :found_in(_, :with_holds) if before.event is :written_off => true
-    :found_in(:warm, :with_holds) if is_missing_from_cold(earlier) => true
-    :found_in(:warm, :with_holds) if before.storage is :cold =>
+    :declined(_, _, :before_holds) | :found_in(_, :before_holds) => false
+    :declined(_, :damaged, _) | :reported(_) => true
+    :found_in(_, _) if before.event is :written_off => true
+    :found_in(:warm, :with_missing_holds) if is_missing_from_cold(earlier) => true
+    :found_in(:warm, _) if before.storage is :cold =>
       station == before.keeper or not is_stored_by_finding_of(earlier, station)
     else => false
   }
@@ -196,7 +200,7 @@ spec fn is_by_the_right_station(before: Step, after: Step) -> Bool {
       after.station == before.keeper
     :accepted(_, _) | :declined(_, _, _) => before.open_offer?.receiver == after.station
     :found | :found_in(_, :before_holds) => after.station != before.keeper
-    :found_in(_, :with_holds) | :reported(_) => true
+    :found_in(_, _) | :reported(_) => true
     :passed | :discarded => after.station == before.keeper
       and after.station.kind is :inspection
       and before.open_offer is none
@@ -391,7 +395,7 @@ pub fn Parcel.refusal(self, station: Station, event: Event, now: Time) -> Refusa
     (result is none) == not (is_gone or @is_written_off() or @is_at(station))
   }
 
-  claim if event is :found_in(_, :with_holds) {
+  claim if event is :found_in(_, :with_holds | :with_missing_holds) {
     (result is none)
       == if @is_at(station) {
         any i in 0..@steps.size { is_unsettled(@steps, i) }
@@ -413,8 +417,9 @@ pub fn Parcel.refusal(self, station: Station, event: Event, now: Time) -> Refusa
 
   if @is_delivered() { return :already_delivered }
   if @is_discarded() { return :already_discarded }
+  is_finding_with_holds = event is :found_in(_, :with_holds | :with_missing_holds)
   if @is_written_off() {
-    return if event is :found_in(_, :with_holds) { none } else { :already_written_off }
+    return if is_finding_with_holds { none } else { :already_written_off }
   }
 
   latest = @latest()
@@ -432,7 +437,8 @@ pub fn Parcel.refusal(self, station: Station, event: Event, now: Time) -> Refusa
       @unless_open(number) else latest.unless_offered_to(station) else @unless_fit_for(station, now)
     :canceled(number) => @unless_open(number) else latest.unless_kept_by(station)
     :declined(number, _, _) => @unless_open(number) else latest.unless_offered_to(station)
-    :found_in(_, :with_holds) if latest.keeper == station and not @complaints().is_empty() => none
+    :found_in(_, _)
+      if is_finding_with_holds and latest.keeper == station and not @complaints().is_empty() => none
     :found | :found_in(_, _) => if latest.keeper == station { :found_by_keeper } else { none }
     :reported(_) => none
     :delivered => @unless_sound(now) else latest.unless_kept_by(station) else latest.unless_free()
@@ -606,10 +612,22 @@ pub fn Parcel.record(edit self, station: Station, event: Event, now: Time) {
 }
 
 fn Parcel.is_put_in_doubt_by(self, station: Station, event: Event) -> Bool {
-  if event is :declined(_, :damaged, :with_holds) | :reported(_) { return true }
-  :found_in(storage, :with_holds) = event else return false
+  if event is :declined(_, _, :before_holds) | :found_in(_, :before_holds) { return false }
+  if event is :declined(_, :damaged, _) | :reported(_) { return true }
+  if event is :found_in(:warm, :with_missing_holds) and @went_missing_cold() { return true }
+  :found_in(storage, _) = event else return false
   is_newly_warm = storage is :warm and @latest().storage is :cold
   @is_written_off() or (is_newly_warm and not @is_with_finder(station))
+}
+
+// A move doesn't say where it was meanwhile, so only a finding or a settlement ends this.
+fn Parcel.went_missing_cold(self) -> Bool {
+  claim result == is_missing_from_cold(@steps)
+
+  seen = @steps.find_last_where(
+    step => step.event is :found | :found_in(_, _) or step.settles_complaints()
+  ) else 0
+  @steps[seen..].any(step => step.event is :declined(_, :missing, _) and step.storage is :cold)
 }
 
 // A station that isn't the keeper can only move a parcel by reporting it found again.

@@ -37,16 +37,16 @@ def retries():
     yield "depot", {"offer": ["cage", "van"]}, cage
 
 
-def findings():
+def findings(action):
     """One parcel is lost and found again and again. Each finding looks back through its history."""
     yield "depot", {"register": "depot"}, []
     yield "van", {"register": "van"}, []
     yield "depot", {"intake": [30, "cold"]}, ["p0"]
     for _ in range(RETRIES):
         yield "depot", "write_off", ["p0"]
-        yield "van", {"find_in": "cold"}, ["p0"]
-        yield "van", {"find_in": "warm"}, ["p0"]
-        yield "depot", {"find_in": "cold"}, ["p0"]
+        yield "van", {action: "cold"}, ["p0"]
+        yield "van", {action: "warm"}, ["p0"]
+        yield "depot", {action: "cold"}, ["p0"]
 
 
 def late_scans():
@@ -131,8 +131,9 @@ for count, words, exit_code in [
 ]:
     assert expect_lines(count, words, exit_code) < limit, words
 
-write_journal(findings())
-assert expect_lines(2, "discrepancies") < limit
+for action in ["find_in", "turn_up_in"]:
+    write_journal(findings(action))
+    assert expect_lines(2, "discrepancies") < limit
 
 write_journal(late_scans(), seconds_apart=60)
 assert expect_lines(1, "move --as depot --into warm --ago 600 p0") < limit
