@@ -242,6 +242,43 @@ test "every command refuses a look-alike for a station, a cage or a parcel" with
   })
 }
 
+test "an option that's given twice is refused by name, even with the same value" with scenarios {
+  with_dock(() => {
+    _ = ok(offer_all)
+    journal = read_file("dock/journal")
+    twice = handover("intake --as depot --allowance 10 --into cold A --allowance 30 B")
+    expect (twice.exit_code, twice.stdout) == (2, "") and twice.stderr.contains("--allowance")
+    joiner = each(" ", "=")
+    for command in [
+      "register ota --kind depot",
+      "intake --as depot --allowance 1 --into cold d",
+      "move --as depot --into warm --ago 1 a",
+      "offer --as depot --to van --cage c2 --wait 1s a",
+      "accept --as van --into cold 1",
+      "cancel --as depot 1",
+      "decline --as van --reason missing 1",
+      "found --as van --into cold a",
+      "hold --as van --reason warmed a",
+      "deliver --as depot a",
+      "inspect --as lab --verdict pass a",
+      "write-off --as depot a",
+      "history a --at 2027-03-01T09:00:00Z",
+      "loading depot --to van",
+      "discrepancies --patience 1",
+    ] {
+      words = command.words().list()
+      for place, option in words {
+        if not option.starts_with("--") { continue }
+        outcome = handover("{command} {option}{joiner}{words[place + 1]}")
+        expect (outcome.exit_code, outcome.stdout) == (2, "")
+        expect outcome.stderr.contains("{option} was given twice")
+      }
+    }
+
+    expect read_file("dock/journal") == journal
+  })
+}
+
 const offer_all = "offer --as depot --to van --cage c1 a b c"
 
 test "a whole cage is handed over, and its warm time goes with it" with scenarios {
