@@ -26,6 +26,7 @@
 - The allowance is checked at the offer and again at the acceptance. A parcel that runs out in between stays on offer until it's canceled or declined, and `offer --wait` stops waiting for it.
 - A change is timed when it gets the journal's lock. A report is as of when it began, or of the latest record if that's later.
 - A command that names parcels happens to all of them or none. A name that's given twice counts once.
+- An option that's given twice, even with the same value, exits with 2, names the option and changes nothing.
 - A parcel is on one offer at a time. Its sender can still move it, but can't deliver it.
 - Accepting part of an offer leaves the rest open. A cage's label can be used again, but an offer's number and a parcel's name can't.
 - A name is one word of visible characters. Upper and lower case are different names. Half-width Hangul is refused.

@@ -37,7 +37,10 @@ fn complain(exit_code: u8, lines: [Text]) -> u8 {
 }
 
 fn main() -> u8 {
-  Arguments { folder, command } = cli.read<Arguments>("handover") catch e { return cli.report(e) }
+  Arguments { folder, command } = cli.read<Arguments>("handover", reject_repeats: true) catch e {
+    return cli.report(e)
+  }
+
   outcome = commands.run(folder.path(), command) catch failure {
     return match failure {
       ledgers.Rejection(rejection) => complain(refused, wording.rejection(rejection))
