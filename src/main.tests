@@ -1655,3 +1655,113 @@ test "whatever fails, a parcel is never both reported and delivered" with scenar
     expect history.contains(", held\n") == was_reported
   })
 }
+
+// Shinagawa has P1 to P4 in cold storage, with 30, 20, 18 and 5 minutes left.
+const four_at_the_depot: [u8] = embed "golden/four_at_the_depot.journal"
+
+// It has since offered P1, P2 and P3 to van-1, which has accepted P1.
+const partly_accepted: [u8] = embed "golden/partly_accepted.journal"
+
+// This has every spelling of a decline and a finding. P4 and P5 were declined as damaged, before
+// and since there were holds. P1, P2 and P3 were cold when ota found them: with no storage given,
+// warm before there were holds, and warm since. P6 and P7 went missing cold, were moved, and were
+// found warm, since and before that was a cause for a hold.
+const every_era: [u8] = embed "golden/every_era.journal"
+
+test "an offer lists its cage, and the loading order for its receiver has just those parcels"
+    with scenarios {
+  with_dock(() => {
+    write_file("dock/journal", four_at_the_depot)
+    expect answer("offer --as shinagawa --to van-1 --cage C7 P1 P2 P3")
+      == (0, "offer 1: cage C7 from shinagawa to van-1\n  P1: open\n  P2: open\n  P3: open\n")
+    expect answer("loading shinagawa --to van-1")
+      == (
+        0,
+        """
+          ORDER  PARCEL    WARM TIME  STORAGE  OFFERED TO
+          1      P3      18m00s left  cold     van-1 (offer 1)
+          2      P2      20m00s left  cold     van-1 (offer 1)
+          3      P1      30m00s left  cold     van-1 (offer 1)
+
+          """,
+      )
+  })
+}
+
+test "a station can't register again as another kind" with scenarios {
+  with_dock(() => {
+    write_file("dock/journal", four_at_the_depot)
+    again = handover("register van-1 --kind inspection")
+    expect (again.exit_code, again.stdout) == (1, "") and again.stderr.contains("registered")
+  })
+}
+
+test "canceling the rest of a partly accepted offer exits with 4, as does a wait with no answer"
+    with scenarios {
+  with_dock(() => {
+    write_file("dock/journal", partly_accepted)
+    cage = "cage C7 from shinagawa to van-1"
+    expect answer("cancel --as shinagawa 1")
+      == (4, "offer 1: {cage}\n  P1: accepted\n  P2: canceled\n  P3: canceled\n")
+    expect answer("offer --as shinagawa --to van-1 --cage C7 --wait 0s P2")
+      == (4, "offer 2: {cage}\n  P2: open\noffer 2: {cage}\n  P2: canceled\n")
+  })
+}
+
+test "declining the rest of a partly accepted offer exits with 0" with scenarios {
+  with_dock(() => {
+    write_file("dock/journal", partly_accepted)
+    expect answer("decline --as van-1 --reason unwanted 1")
+      == (
+        0,
+        """
+          offer 1: cage C7 from shinagawa to van-1
+            P1: accepted
+            P2: declined as unwanted
+            P3: declined as unwanted
+
+          """,
+      )
+  })
+}
+
+test "each spelling of a decline or a finding starts just the holds that its version had"
+    with scenarios {
+  with_dock(() => {
+    write_file("dock/journal", every_era)
+    expect answer("loading shinagawa")
+      == (
+        0,
+        """
+          ORDER    PARCEL    WARM TIME  STORAGE  OFFERED TO
+          1        P7      23m00s left  warm     -
+          2        P2      25m00s left  warm     -
+          3        P1      30m00s left  cold     -
+          4        P4      30m00s left  cold     -
+          inspect  P3      25m00s left  warm     -
+          inspect  P5      30m00s left  cold     -
+          inspect  P6      23m00s left  warm     -
+
+          """,
+      )
+  })
+}
+
+test "a decline and a finding are written in the spellings that earlier builds read"
+    with scenarios {
+  with_dock(() => {
+    _ = ok(offer_all)
+    _ = ok("decline --as van --reason missing 1 a")
+    _ = ok("found --as lab --into warm a")
+    journal = read_file("dock/journal") else panic("it has been made")
+    expect journal.contains(`"action":{"decline_as":[1,"missing"]}`)
+    expect journal.contains(`"action":{"turn_up_in":"warm"}`)
+  })
+}
+
+test "a journal in which an allowance was edited is refused as damaged" with scenarios {
+  with_dock(() => {
+    write_file("dock/journal", four_at_the_depot.replace("[20,", "[90,"))
+    expect handover("discrepancies") == failure(3, "line 5 of the journal is damaged")
+  })
+}
