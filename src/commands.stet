@@ -64,7 +64,7 @@ fn move(folder: Path, options: Move) {
 }
 
 fn report_found(folder: Path, options: Found) {
-  record(folder, options.station, :turn_up_in(options.storage), options.parcels)
+  record(folder, options.station, :find(options.storage), options.parcels)
 }
 
 fn inspect(folder: Path, options: Inspect) {

@@ -1,6 +1,17 @@
 import ./helpers { offer_to, request, small_dock }
+import ./ledgers { Action }
+import ./parcels { Reason, Storage }
 
 fn listing(ledger: Ledger) -> Text { report(ledger, 5, Zone.new_utc()) }
+
+// A complaint is listed and settled in the same way, whichever version recorded it.
+fn todays_or_old_decline(number: OfferNumber, reason: Reason) -> Action {
+  each(Action.decline_as(number, reason), Action.old_decline_before_holds(number, reason))
+}
+
+fn todays_or_old_finding(storage: Storage) -> Action {
+  each(Action.find(storage), Action.old_find_before_holds(storage))
+}
 
 test "an offer becomes a discrepancy once it has waited too long" {
   var ledger = small_dock()
@@ -17,9 +28,9 @@ test "discrepancies are listed oldest first, until an acceptance settles them" {
   ledger.apply(request("depot", offer_to("van"), "a b c"))
   ledger.advance_to(60)
   ledger.apply(request("van", :accept(1, :cold), "a"))
-  ledger.apply(request("van", :decline(1, :missing), "b"))
+  ledger.apply(request("van", todays_or_old_decline(1, :missing), "b"))
   ledger.advance_to(120)
-  ledger.apply(request("lab", :report_found_in(:cold), "b"))
+  ledger.apply(request("lab", todays_or_old_finding(:cold), "b"))
   ledger.apply(request("van", :move(:warm), "a"))
   ledger.advance_to(900)
   ledger.apply(request("van", :move(:cold), "a"))
@@ -41,9 +52,11 @@ test "discrepancies are listed oldest first, until an acceptance settles them" {
 }
 
 test "each handover settles the complaints before it, and none after it" {
+  // Today's finding would hold a cold parcel that it found warm, which an old one doesn't.
+  finding = each(Action.find(:cold), Action.old_find_before_holds(:warm))
   var ledger = small_dock()
   for index, (sender, receiver) in [("depot", "van"), ("van", "depot"), ("depot", "van")] {
-    ledger.apply(request("lab", :report_found_in(:warm), "a"))
+    ledger.apply(request("lab", finding, "a"))
     ledger.apply(request(sender, offer_to(receiver), "a"))
     expect find_all(ledger, 5).map(item => "{item.keeper}: {item.problem}")
       == ["{sender}: found at lab"]
@@ -54,7 +67,7 @@ test "each handover settles the complaints before it, and none after it" {
 
 test "no offer, cancellation, move or delivery settles a complaint" {
   var ledger = small_dock()
-  ledger.apply(request("lab", :report_found_in(:warm), "a"))
+  ledger.apply(request("lab", todays_or_old_finding(:warm), "a"))
   for action in [offer_to("van"), :cancel(1), :move(:cold), :deliver] {
     ledger.apply(request("depot", action, "a"))
     expect find_all(ledger, 5).map(item => item.problem) == ["found at lab"]
@@ -94,7 +107,7 @@ test "a hold is listed from its first cause, last in its second, until inspectio
   ledger.apply(request("depot", :move(:cold), "a"))
   ledger.apply(request("depot", offer_to("lab"), "a"))
   ledger.advance_to(360)
-  ledger.apply(request("van", :turn_up_in(:warm), "a"))
+  ledger.apply(request("van", :find(:warm), "a"))
   expect listing(ledger) == """
     SINCE                      PARCEL  KEEPER  DISCREPANCY
     1970-01-01T00:01:00+00:00  a       depot   declined by van as damaged (offer 1)
@@ -111,13 +124,13 @@ test "a hold is listed from its first cause, last in its second, until inspectio
 test "a pass settles complaints, and a later hold has its own beginning" {
   var ledger = small_dock()
   ledger.apply(request("lab", :intake(10, :cold), "d"))
-  ledger.apply(request("van", :turn_up_in(:warm), "d"))
+  ledger.apply(request("van", :find(:warm), "d"))
   ledger.apply(request("lab", :inspect(:pass), "d"))
   expect listing(ledger) == "no discrepancies\n"
   ledger.apply(request("lab", offer_to("depot"), "d"))
   ledger.apply(request("depot", :accept(1, :cold), "d"))
   ledger.advance_to(60)
-  ledger.apply(request("van", :turn_up_in(:warm), "d"))
+  ledger.apply(request("van", :find(:warm), "d"))
   expect find_all(ledger, 5).map(item => "{item.since}: {item.problem}")
     == ["60: found at van", "60: held, and not at inspection"]
 }

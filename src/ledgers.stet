@@ -1,4 +1,5 @@
 // Everything that the stations know, and the one way to change it.
+import json { Json }
 import ./names { Name }
 import ./parcels {
   Event, Harm, Minutes, MinutesAgo, Offer, OfferNumber, Parcel, Reason, Refusal, Step, Storage,
@@ -15,16 +16,26 @@ pub type Action =
   | accept(OfferNumber, Storage)
   | cancel(OfferNumber)
   | decline_as(OfferNumber, Reason)
-  | turn_up_in(Storage)
+  | find(Storage)
   | hold(Harm)
   | deliver
   | inspect(Verdict)
   | write_off
-  // Only older journals have the rest, which start no hold that they didn't then.
-  | find_in(Storage)
-  | decline(OfferNumber, Reason)
-  | report_found_in(Storage)
-  | report_found  // This is from when a finder didn't give the storage.
+  // No command records the rest, which only older journals hold.
+  | old_decline_before_holds(OfferNumber, Reason)
+  | old_find_before_missing_holds(Storage)
+  | old_find_before_holds(Storage)
+  | old_find_without_storage
+
+// The journal's spellings can't change. An action took a new one whenever it gained a cause for a
+// hold, so that the records which were already written would keep their meaning.
+pub Action is Json {
+  find as "turn_up_in"
+  old_decline_before_holds as "decline"
+  old_find_before_missing_holds as "find_in"
+  old_find_before_holds as "report_found_in"
+  old_find_without_storage as "report_found"
+}
 
 // What a station asks for. It happens to all of the parcels, or to none.
 pub data Request { station: Name, action: Action, parcels: Set<Name> = Set() }
@@ -155,16 +166,16 @@ pub fn Ledger.apply(edit self, request: Request) {
     :accept(number, storage) => :accepted(number, storage)
     :cancel(number) => :canceled(number)
     :decline_as(number, reason) => :declined(number, reason, :with_holds)
-    :turn_up_in(storage) => :found_in(storage, :with_missing_holds)
+    :find(storage) => :found_in(storage, :with_missing_holds)
     :hold(harm) => :reported(harm)
     :deliver => :delivered
     :inspect(:pass) => :passed
     :inspect(:discard) => :discarded
     :write_off => :written_off
-    :find_in(storage) => :found_in(storage, :with_holds)
-    :decline(number, reason) => :declined(number, reason, :before_holds)
-    :report_found_in(storage) => :found_in(storage, :before_holds)
-    :report_found => :found
+    :old_find_before_missing_holds(storage) => :found_in(storage, :with_holds)
+    :old_decline_before_holds(number, reason) => :declined(number, reason, :before_holds)
+    :old_find_before_holds(storage) => :found_in(storage, :before_holds)
+    :old_find_without_storage => :found
   }
 
   station = @station(request.station)
@@ -219,16 +230,16 @@ spec fn event_for(action: Action, ledger: Ledger) -> Event? {
     :accept(number, storage) => :accepted(number, storage)
     :cancel(number) => :canceled(number)
     :decline_as(number, reason) => :declined(number, reason, :with_holds)
-    :turn_up_in(storage) => :found_in(storage, :with_missing_holds)
+    :find(storage) => :found_in(storage, :with_missing_holds)
     :hold(harm) => :reported(harm)
     :deliver => :delivered
     :inspect(:pass) => :passed
     :inspect(:discard) => :discarded
     :write_off => :written_off
-    :find_in(storage) => :found_in(storage, :with_holds)
-    :decline(number, reason) => :declined(number, reason, :before_holds)
-    :report_found_in(storage) => :found_in(storage, :before_holds)
-    :report_found => :found
+    :old_find_before_missing_holds(storage) => :found_in(storage, :with_holds)
+    :old_decline_before_holds(number, reason) => :declined(number, reason, :before_holds)
+    :old_find_before_holds(storage) => :found_in(storage, :before_holds)
+    :old_find_without_storage => :found
   }
 }
 
@@ -245,16 +256,17 @@ spec fn carries_out(parcel: Parcel, request: Request, now: Time) -> Bool {
     :accept(number, storage) => step.event == :accepted(number, storage)
     :cancel(number) => step.event == :canceled(number)
     :decline_as(number, reason) => step.event == :declined(number, reason, :with_holds)
-    :turn_up_in(storage) => step.event == :found_in(storage, :with_missing_holds)
+    :find(storage) => step.event == :found_in(storage, :with_missing_holds)
     :hold(harm) => step.event == :reported(harm)
     :deliver => step.event == :delivered
     :inspect(:pass) => step.event == :passed
     :inspect(:discard) => step.event == :discarded
     :write_off => step.event == :written_off
-    :find_in(storage) => step.event == :found_in(storage, :with_holds)
-    :decline(number, reason) => step.event == :declined(number, reason, :before_holds)
-    :report_found_in(storage) => step.event == :found_in(storage, :before_holds)
-    :report_found => step.event == :found
+    :old_find_before_missing_holds(storage) => step.event == :found_in(storage, :with_holds)
+    :old_decline_before_holds(number, reason) =>
+      step.event == :declined(number, reason, :before_holds)
+    :old_find_before_holds(storage) => step.event == :found_in(storage, :before_holds)
+    :old_find_without_storage => step.event == :found
   }
 }
 

@@ -50,7 +50,7 @@ test "the last tie goes to the earlier intake, whatever the names or the order o
 test "held parcels are set aside among those beyond their allowance, in order of intake" {
   var ledger = busy_dock()
   ledger.apply(request("depot", :intake(5, :cold), "d"))
-  ledger.apply(request("van", :turn_up_in(:warm), "d a"))
+  ledger.apply(request("van", :find(:warm), "d a"))
   expect report(ledger, ledger.station(name("depot")), none) == """
     ORDER    PARCEL   WARM TIME  STORAGE  OFFERED TO
     1        刺身    0m00s left  warm     -

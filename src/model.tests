@@ -145,12 +145,12 @@ fn Turn.action(self, number: Int) -> Action {
     :offer => offer_to(@other.name)
     :accept => :accept(number, storage)
     :cancel => :cancel(number)
-    :decline if @is_before_holds => :decline(number, @reason)
+    :decline if @is_before_holds => :old_decline_before_holds(number, @reason)
     :decline => :decline_as(number, @reason)
-    :found if @is_before_holds => :report_found_in(storage)
-    :found if @is_before_missing_holds => :find_in(storage)
-    :found => :turn_up_in(storage)
-    :old_found => :report_found
+    :found if @is_before_holds => :old_find_before_holds(storage)
+    :found if @is_before_missing_holds => :old_find_before_missing_holds(storage)
+    :found => :find(storage)
+    :old_found => :old_find_without_storage
     :hold => :hold(if @reason is :damaged { :damaged } else { :warmed })
     :deliver => :deliver
     :pass => :inspect(:pass)

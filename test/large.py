@@ -131,6 +131,7 @@ for count, words, exit_code in [
 ]:
     assert expect_lines(count, words, exit_code) < limit, words
 
+# These are the journal's spellings of an older finding, and of today's.
 for action in ["find_in", "turn_up_in"]:
     write_journal(findings(action))
     assert expect_lines(2, "discrepancies") < limit
