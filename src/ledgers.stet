@@ -165,17 +165,17 @@ pub fn Ledger.apply(edit self, request: Request) {
     :scan_late(minutes) => :scanned_late(minutes)
     :accept(number, storage) => :accepted(number, storage)
     :cancel(number) => :canceled(number)
-    :decline_as(number, reason) => :declined(number, reason, :with_holds)
-    :find(storage) => :found_in(storage, :with_missing_holds)
+    :decline_as(number, reason) => :declined(number, reason, :current)
+    :find(storage) => :found(storage, :current)
     :hold(harm) => :reported(harm)
     :deliver => :delivered
     :inspect(:pass) => :passed
     :inspect(:discard) => :discarded
     :write_off => :written_off
-    :old_find_before_missing_holds(storage) => :found_in(storage, :with_holds)
+    :old_find_before_missing_holds(storage) => :found(storage, :before_missing_holds)
     :old_decline_before_holds(number, reason) => :declined(number, reason, :before_holds)
-    :old_find_before_holds(storage) => :found_in(storage, :before_holds)
-    :old_find_without_storage => :found
+    :old_find_before_holds(storage) => :found(storage, :before_holds)
+    :old_find_without_storage => :found(none, :before_holds)
   }
 
   station = @station(request.station)
@@ -229,17 +229,17 @@ spec fn event_for(action: Action, ledger: Ledger) -> Event? {
       :offered(Offer { number: ledger.cages.size + 1, receiver: try ledger.stations.get(receiver) })
     :accept(number, storage) => :accepted(number, storage)
     :cancel(number) => :canceled(number)
-    :decline_as(number, reason) => :declined(number, reason, :with_holds)
-    :find(storage) => :found_in(storage, :with_missing_holds)
+    :decline_as(number, reason) => :declined(number, reason, :current)
+    :find(storage) => :found(storage, :current)
     :hold(harm) => :reported(harm)
     :deliver => :delivered
     :inspect(:pass) => :passed
     :inspect(:discard) => :discarded
     :write_off => :written_off
-    :old_find_before_missing_holds(storage) => :found_in(storage, :with_holds)
+    :old_find_before_missing_holds(storage) => :found(storage, :before_missing_holds)
     :old_decline_before_holds(number, reason) => :declined(number, reason, :before_holds)
-    :old_find_before_holds(storage) => :found_in(storage, :before_holds)
-    :old_find_without_storage => :found
+    :old_find_before_holds(storage) => :found(storage, :before_holds)
+    :old_find_without_storage => :found(none, :before_holds)
   }
 }
 
@@ -255,18 +255,18 @@ spec fn carries_out(parcel: Parcel, request: Request, now: Time) -> Bool {
     :offer(_, receiver) => step.event is :offered(offer) and offer.receiver.name == receiver
     :accept(number, storage) => step.event == :accepted(number, storage)
     :cancel(number) => step.event == :canceled(number)
-    :decline_as(number, reason) => step.event == :declined(number, reason, :with_holds)
-    :find(storage) => step.event == :found_in(storage, :with_missing_holds)
+    :decline_as(number, reason) => step.event == :declined(number, reason, :current)
+    :find(storage) => step.event == :found(storage, :current)
     :hold(harm) => step.event == :reported(harm)
     :deliver => step.event == :delivered
     :inspect(:pass) => step.event == :passed
     :inspect(:discard) => step.event == :discarded
     :write_off => step.event == :written_off
-    :old_find_before_missing_holds(storage) => step.event == :found_in(storage, :with_holds)
+    :old_find_before_missing_holds(storage) => step.event == :found(storage, :before_missing_holds)
     :old_decline_before_holds(number, reason) =>
       step.event == :declined(number, reason, :before_holds)
-    :old_find_before_holds(storage) => step.event == :found_in(storage, :before_holds)
-    :old_find_without_storage => step.event == :found
+    :old_find_before_holds(storage) => step.event == :found(storage, :before_holds)
+    :old_find_without_storage => step.event == :found(none, :before_holds)
   }
 }
 

@@ -17,11 +17,12 @@ pub type Reason = missing | damaged | unwanted
 pub type Harm = warmed | damaged
 pub type Verdict = pass | discard
 
-// A decline or a finding starts only the holds that the version which recorded it had.
+// Whose rules a decline or a finding goes by, since it starts only the holds that the version which
+// recorded it had. Today's commands record `current`, and only older journals hold the others.
 pub type Era =
+  | current
+  | before_missing_holds  // Having gone missing wasn't yet a cause for a hold.
   | before_holds
-  | with_holds
-  | with_missing_holds  // It adds the hold of a parcel that went missing cold, and turns up warm.
 
 pub type Event =
   | taken_in
@@ -31,8 +32,7 @@ pub type Event =
   | accepted(OfferNumber, Storage)
   | canceled(OfferNumber)
   | declined(OfferNumber, Reason, Era)
-  | found_in(Storage, Era)  // It turned up at a station.
-  | found                   // The same in an older journal, which doesn't give the storage.
+  | found(Storage?, Era)  // The earliest findings, from before holds, didn't give the storage.
   | reported(Harm)
   | delivered
   | passed
@@ -108,8 +108,7 @@ spec fn is_offered_only_by_keeper(before: Step, after: Step) -> Bool {
     :taken_in
       | :moved(_)
       | :scanned_late(_)
-      | :found
-      | :found_in(_, _)
+      | :found(_, _)
       | :reported(_)
       | :delivered
       | :passed
@@ -154,11 +153,11 @@ spec fn puts_in_service(step: Step) -> Bool {
 spec fn calls_for_hold(earlier: [Step], station: Station, event: Event) -> Bool {
   before = earlier.last() else return false
   match event {
-    :declined(_, _, :before_holds) | :found_in(_, :before_holds) => false
+    :declined(_, _, :before_holds) | :found(_, :before_holds) => false
     :declined(_, :damaged, _) | :reported(_) => true
-    :found_in(_, _) if before.event is :written_off => true
-    :found_in(:warm, :with_missing_holds) if is_missing_from_cold(earlier) => true
-    :found_in(:warm, _) if before.storage is :cold =>
+    :found(_, _) if before.event is :written_off => true
+    :found(some(:warm), :current) if is_missing_from_cold(earlier) => true
+    :found(some(:warm), _) if before.storage is :cold =>
       station == before.keeper or not is_stored_by_finding_of(earlier, station)
     else => false
   }
@@ -170,16 +169,19 @@ spec fn is_missing_from_cold(steps: [Step]) -> Bool {
     steps[i].event is :declined(_, :missing, _)
       and steps[i].storage is :cold
       and is_unsettled(steps, i)
-      and every later in i + 1..steps.size { steps[later].event is not :found | :found_in(_, _) }
+      and every later in i + 1..steps.size { steps[later].event is not :found(_, _) }
   }
 }
 
 spec fn is_stored_by_finding_of(steps: [Step], station: Station) -> Bool {
   any i in 0..steps.size {
-    steps[i].event is :found_in(_, _)
+    steps[i].event is :found(some(_), _)
       and steps[i].station == station
       and every later in i + 1..steps.size {
-        steps[later].event is not :moved(_) | :scanned_late(_) | :accepted(_, _) | :found_in(_, _)
+        steps[later].event is not :moved(_)
+          | :scanned_late(_)
+          | :accepted(_, _)
+          | :found(some(_), _)
       }
   }
 }
@@ -191,7 +193,8 @@ spec fn is_ended_only_by_keeper(before: Step, after: Step) -> Bool {
 }
 
 spec fn stays_written_off_until_found(before: Step, after: Step) -> Bool {
-  before.event is not :written_off or (after.event is :found_in(_, _) and after.is_held)
+  before.event is not :written_off
+    or (after.event is :found(_, :current | :before_missing_holds) and after.is_held)
 }
 
 spec fn is_by_the_right_station(before: Step, after: Step) -> Bool {
@@ -199,8 +202,8 @@ spec fn is_by_the_right_station(before: Step, after: Step) -> Bool {
     :moved(_) | :scanned_late(_) | :offered(_) | :canceled(_) | :delivered | :written_off =>
       after.station == before.keeper
     :accepted(_, _) | :declined(_, _, _) => before.open_offer?.receiver == after.station
-    :found | :found_in(_, :before_holds) => after.station != before.keeper
-    :found_in(_, _) | :reported(_) => true
+    :found(_, :before_holds) => after.station != before.keeper
+    :found(_, _) | :reported(_) => true
     :passed | :discarded => after.station == before.keeper
       and after.station.kind is :inspection
       and before.open_offer is none
@@ -214,7 +217,7 @@ spec fn is_stored_as_last_reported(before: Step, after: Step) -> Bool {
     :moved(storage) | :accepted(_, storage) =>
       after.storage == storage and after.station == after.keeper
     :scanned_late(_) => after.storage is :warm and after.station == after.keeper
-    :found_in(storage, _) => after.storage == storage
+    :found(some(storage), _) => after.storage == storage
     else => after.storage == before.storage
   }
 }
@@ -391,11 +394,11 @@ pub fn Parcel.refusal(self, station: Station, event: Event, now: Time) -> Refusa
   }
 
   spec is_gone = @is_delivered() or @is_discarded()
-  claim if event is :found | :found_in(_, :before_holds) {
+  claim if event is :found(_, :before_holds) {
     (result is none) == not (is_gone or @is_written_off() or @is_at(station))
   }
 
-  claim if event is :found_in(_, :with_holds | :with_missing_holds) {
+  claim if event is :found(_, :current | :before_missing_holds) {
     (result is none)
       == if @is_at(station) {
         any i in 0..@steps.size { is_unsettled(@steps, i) }
@@ -417,10 +420,7 @@ pub fn Parcel.refusal(self, station: Station, event: Event, now: Time) -> Refusa
 
   if @is_delivered() { return :already_delivered }
   if @is_discarded() { return :already_discarded }
-  is_finding_with_holds = event is :found_in(_, :with_holds | :with_missing_holds)
-  if @is_written_off() {
-    return if is_finding_with_holds { none } else { :already_written_off }
-  }
+  if @is_written_off() and event is not :found(_, _) { return :already_written_off }
 
   latest = @latest()
   match event {
@@ -437,9 +437,8 @@ pub fn Parcel.refusal(self, station: Station, event: Event, now: Time) -> Refusa
       @unless_open(number) else latest.unless_offered_to(station) else @unless_fit_for(station, now)
     :canceled(number) => @unless_open(number) else latest.unless_kept_by(station)
     :declined(number, _, _) => @unless_open(number) else latest.unless_offered_to(station)
-    :found_in(_, _)
-      if is_finding_with_holds and latest.keeper == station and not @complaints().is_empty() => none
-    :found | :found_in(_, _) => if latest.keeper == station { :found_by_keeper } else { none }
+    :found(_, :current | :before_missing_holds) => @unless_findable_by(station)
+    :found(_, :before_holds) => @unless_findable_before_holds_by(station)
     :reported(_) => none
     :delivered => @unless_sound(now) else latest.unless_kept_by(station) else latest.unless_free()
     :passed => latest.unless_judged_by(station) else @unless_within_allowance(now)
@@ -464,23 +463,23 @@ pub fn Parcel.complaints(self) -> List<Step> {
 
 spec fn is_unsettled(steps: [Step], index: Int) -> Bool {
   step = steps.get(index) else return false
-  is_found_elsewhere = step.event is :found | :found_in(_, _) and step.station != step.keeper
+  is_found_elsewhere = step.event is :found(_, _) and step.station != step.keeper
   (step.event is :declined(_, _, _) or is_found_elsewhere)
     and every later in index + 1..steps.size { not is_settlement(steps[later]) }
 }
 
 spec fn is_settlement(step: Step) -> Bool {
   step.event is :accepted(_, _) | :passed | :discarded | :written_off
-    or (step.event is :found_in(_, _) and step.station == step.keeper)
+    or (step.event is :found(_, _) and step.station == step.keeper)
 }
 
 fn Step.is_complaint(self) -> Bool {
-  if @event is :found | :found_in(_, _) { return @station != @keeper }
+  if @event is :found(_, _) { return @station != @keeper }
   @event is :declined(_, _, _)
 }
 
 fn Step.settles_complaints(self) -> Bool {
-  if @event is :found_in(_, _) { return @station == @keeper }
+  if @event is :found(_, _) { return @station == @keeper }
   @event is :accepted(_, _) | :passed | :discarded | :written_off
 }
 
@@ -505,8 +504,7 @@ pub fn Event.answered_offer(self) -> OfferNumber? {
       | :moved(_)
       | :scanned_late(_)
       | :offered(_)
-      | :found
-      | :found_in(_, _)
+      | :found(_, _)
       | :reported(_)
       | :delivered
       | :passed
@@ -532,6 +530,18 @@ fn Parcel.unless_kept_for(self, minutes: MinutesAgo, now: Time) -> Refusal? {
   arrival = @steps.last_where(step => step.event is :taken_in | :accepted(_, _))
     else panic("it was taken in")
   if minutes <= (now - arrival.at) / 60 { none } else { :not_kept_then }
+}
+
+// A keeper can find its own parcel only to end a write-off or to settle a complaint.
+fn Parcel.unless_findable_by(self, finder: Station) -> Refusal? {
+  if @latest().keeper != finder or @is_written_off() { return none }
+  if @complaints().is_empty() { :found_by_keeper } else { none }
+}
+
+// A finding from before holds could neither end a write-off nor settle a complaint.
+fn Parcel.unless_findable_before_holds_by(self, finder: Station) -> Refusal? {
+  if @is_written_off() { return :already_written_off }
+  if @latest().keeper == finder { :found_by_keeper } else { none }
 }
 
 fn Step.unless_free(self) -> Refusal? { :already_offered(try @open_offer) }
@@ -572,7 +582,7 @@ pub fn Parcel.record(edit self, station: Station, event: Event, now: Time) {
   claim @continues(old self) and @steps.size == old @steps.size + 1
   claim @latest().at == now and @latest().station == station and @latest().event == event
   claim @latest().storage == match event {
-    :moved(storage) | :accepted(_, storage) | :found_in(storage, _) => storage
+    :moved(storage) | :accepted(_, storage) | :found(some(storage), _) => storage
     :scanned_late(_) => :warm
     else => (old self).latest().storage
   }
@@ -612,11 +622,11 @@ pub fn Parcel.record(edit self, station: Station, event: Event, now: Time) {
 }
 
 fn Parcel.is_put_in_doubt_by(self, station: Station, event: Event) -> Bool {
-  if event is :declined(_, _, :before_holds) | :found_in(_, :before_holds) { return false }
+  if event is :declined(_, _, :before_holds) | :found(_, :before_holds) { return false }
   if event is :declined(_, :damaged, _) | :reported(_) { return true }
-  if event is :found_in(:warm, :with_missing_holds) and @went_missing_cold() { return true }
-  :found_in(storage, _) = event else return false
-  is_newly_warm = storage is :warm and @latest().storage is :cold
+  if event is :found(some(:warm), :current) and @went_missing_cold() { return true }
+  :found(storage, _) = event else return false
+  is_newly_warm = storage is some(:warm) and @latest().storage is :cold
   @is_written_off() or (is_newly_warm and not @is_with_finder(station))
 }
 
@@ -624,20 +634,19 @@ fn Parcel.is_put_in_doubt_by(self, station: Station, event: Event) -> Bool {
 fn Parcel.went_missing_cold(self) -> Bool {
   claim result == is_missing_from_cold(@steps)
 
-  seen = @steps.find_last_where(
-    step => step.event is :found | :found_in(_, _) or step.settles_complaints()
-  ) else 0
+  seen =
+    @steps.find_last_where(step => step.event is :found(_, _) or step.settles_complaints()) else 0
   @steps[seen..].any(step => step.event is :declined(_, :missing, _) and step.storage is :cold)
 }
 
 // A station that isn't the keeper can only move a parcel by reporting it found again.
 fn Parcel.is_with_finder(self, station: Station) -> Bool {
   stored = @steps.last_where(step => step.event.sets_storage()) else panic("an intake sets it")
-  station != @latest().keeper and stored.station == station and stored.event is :found_in(_, _)
+  station != @latest().keeper and stored.station == station and stored.event is :found(_, _)
 }
 
 fn Event.sets_storage(self) -> Bool {
-  self is :taken_in | :moved(_) | :scanned_late(_) | :accepted(_, _) | :found_in(_, _)
+  self is :taken_in | :moved(_) | :scanned_late(_) | :accepted(_, _) | :found(some(_), _)
 }
 
 pub spec fn Parcel.reuses_no_number(self, event: Event) -> Bool {
@@ -655,8 +664,8 @@ fn Step.followed_by(self, station: Station, event: Event, now: Time) -> Step {
 
   var next = Step { ..self, at: now, station, event, warm_seconds: @warm_seconds_at(now) }
   match event {
-    :taken_in | :found | :reported(_) | :delivered | :written_off => {}
-    :moved(storage) | :found_in(storage, _) => next.storage = storage
+    :taken_in | :found(none, _) | :reported(_) | :delivered | :written_off => {}
+    :moved(storage) | :found(some(storage), _) => next.storage = storage
     :scanned_late(_) => next.storage = :warm
     :offered(offer) => next.open_offer = offer
     :accepted(_, storage) => next = Step { ..next, keeper: station, storage, open_offer: none }

@@ -48,9 +48,10 @@ test "a late scan adds only the seconds that weren't counted already" {
 }
 
 test "a late scan makes its minutes warm, whoever had said that they were cold" {
+  era = each(Era.all)
   var parcel = Parcel.new(10, depot(), :cold, 0)
   expect parcel.attempt(depot(), :scanned_late(2), 180) is none
-  expect parcel.attempt(lab(), :found_in(:cold, :with_holds), 200) is none
+  expect parcel.attempt(lab(), :found(:cold, era), 200) is none
   expect parcel.attempt(depot(), :moved(:cold), 240) is none
   expect parcel.attempt(depot(), :scanned_late(3), 300) is none
   expect parcel.seconds_left(300) == 360 and not parcel.is_held()
@@ -105,7 +106,7 @@ test "a late answer to a canceled offer doesn't accept the next one" {
 test "each side of an offer can only play its own part" {
   var parcel = offered_to_van()
   expect parcel.attempt(each(depot(), lab()), :accepted(1, :cold), 1) is some(:not_the_receiver(_))
-  expect parcel.attempt(each(depot(), lab()), :declined(1, :missing, :with_holds), 1)
+  expect parcel.attempt(each(depot(), lab()), :declined(1, :missing, :current), 1)
     is some(:not_the_receiver(_))
   expect parcel.attempt(van(), :canceled(1), 1) == :not_the_keeper
   expect parcel.attempt(van(), :moved(:cold), 1) == :not_the_keeper

@@ -25,7 +25,7 @@ pub fn event(step: Step) -> Text {
     :accepted(number, _) => "accepted by {station} (offer {number})"
     :canceled(number) => "canceled by {station} (offer {number})"
     :declined(number, reason, _) => "declined by {station} as {reason.name} (offer {number})"
-    :found | :found_in(_, _) => "found at {station}"
+    :found(_, _) => "found at {station}"
     :reported(harm) => "reported {harm.name} by {station}"
     :delivered => "delivered by {station}"
     :passed => "passed by {station}"
