@@ -1,6 +1,8 @@
 // One parcel's custody: who keeps it, and how long it has been warm.
 import ./stations { Station }
 
+part parcels/warm_time, parcels/warm_time_proofs
+
 // A time in whole seconds since 1970, with the range of a Moment.
 pub type Time = Int where -576_460_752_304 <= it <= 576_460_752_303
 
@@ -128,13 +130,6 @@ spec fn is_open_or_answered(made: Offer?, steps: [Step]) -> Bool {
     or any step in steps { step.event.answered_offer() == offer.number }
 }
 
-spec fn respects_allowance(before: Step, after: Step, allowance: Minutes) -> Bool {
-  if after.warm_seconds <= allowance * 60 { return true }
-  if after.event is :delivered | :passed { return false }
-  if after.event is :offered(offer) and offer.receiver.kind is not :inspection { return false }
-  after.keeper == before.keeper or after.keeper.kind is :inspection
-}
-
 spec fn respects_hold(before: Step, after: Step) -> Bool {
   if after.event is :passed | :discarded { return not after.is_held }
   not before.is_held or (after.is_held and not puts_in_service(after))
@@ -211,59 +206,11 @@ spec fn is_by_the_right_station(before: Step, after: Step) -> Bool {
   }
 }
 
-// Whoever has the parcel in hand says how it's stored, and nothing else starts or stops its clock.
-spec fn is_stored_as_last_reported(before: Step, after: Step) -> Bool {
-  match after.event {
-    :moved(storage) | :accepted(_, storage) =>
-      after.storage == storage and after.station == after.keeper
-    :scanned_late(_) => after.storage is :warm and after.station == after.keeper
-    :found(some(storage), _) => after.storage == storage
-    else => after.storage == before.storage
-  }
-}
-
-spec fn carries_warm_time(before: Step, after: Step) -> Bool {
-  warm_between = if before.storage is :warm { after.at - before.at } else { 0 }
-  before.at <= after.at
-    and (after.event is :scanned_late(_)
-      or after.warm_seconds == before.warm_seconds + warm_between)
-}
-
-spec fn first_second(step: Step) -> Int {
-  if step.event is :scanned_late(minutes) { step.at - minutes * 60 } else { step.at }
-}
-
-spec fn replaces_its_minutes(earlier: [Step], step: Step) -> Bool {
-  :scanned_late(minutes) = step.event else return true
-  since = first_second(step)
-  earlier.first() is some(intake)
-    and intake.at <= since
-    and step.warm_seconds == count_warm_seconds(earlier, since) + minutes * 60
-}
-
 // Nobody took the parcel in or accepted it after this second.
 spec fn has_stayed_since(steps: [Step], second: Int) -> Bool {
   every step in steps {
     step.event is not :taken_in | :accepted(_, _) or step.at <= second
   }
-}
-
-// Whether the parcel was out of cold storage during one second, going by the last step that covers
-// it.
-spec fn was_warm(steps: [Step], second: Int) -> Bool {
-  step = steps.last() else return false
-  if first_second(step) <= second {
-    step.storage is :warm and step.event is not :delivered | :discarded
-  } else {
-    was_warm(steps[..steps.size - 1], second)
-  }
-}
-
-// Looks at each second since the intake once, and counts the warm ones.
-spec fn count_warm_seconds(steps: [Step], until: Int) -> Int {
-  require steps.size > 0
-
-  range_list(steps[0].at, until).count(second => was_warm(steps, second))
 }
 
 pub fn Parcel.new(allowance: Minutes, keeper: Station, storage: Storage, at: Time) -> Parcel {
@@ -305,50 +252,6 @@ pub fn Parcel.is_at(self, station: Station) -> Bool {
       and every step in @steps { step.event is not :delivered | :discarded })
 
   @latest().keeper == station and not (@is_delivered() or @is_discarded() or @is_written_off())
-}
-
-pub fn Step.is_warming(self) -> Bool { @storage is :warm and @event is not :delivered | :discarded }
-
-// The first second whose storage the step gives.
-fn Step.counts_from(self) -> Time {
-  if @event is :scanned_late(minutes) { @at - minutes * 60 } else { @at }
-}
-
-// The parcel's warm time at `time`, if no other step comes first.
-pub fn Step.warm_seconds_at(self, time: Time) -> Size {
-  require @counts_from() <= time
-
-  if @is_warming() { @warm_seconds + (time - @at) } else { @warm_seconds }
-}
-
-// The warm time up to a past second, including what late scans have since said of it.
-fn Parcel.warm_seconds_before(self, time: Time) -> Size {
-  require @steps[0].at <= time
-
-  claim result == count_warm_seconds(@steps, time)
-
-  last =
-    @steps.find_last_where(step => step.counts_from() <= time) else panic("it had been taken in")
-  proof later_steps_change_nothing(@steps, last + 1, time)
-  proof running_total_is_the_count(@steps[..last + 1], time)
-  @steps[last].warm_seconds_at(time)
-}
-
-// What's left of the allowance, which is negative once the parcel is beyond it.
-pub fn Parcel.seconds_left(self, now: Time) -> Int {
-  require @latest().at <= now
-
-  // Each second out of cold storage is counted exactly once, whoever kept the parcel.
-  claim result == @allowance * 60 - count_warm_seconds(@steps, now)
-
-  proof running_total_is_the_count(@steps, now)
-  Int(@allowance) * 60 - @latest().warm_seconds_at(now)
-}
-
-pub fn Parcel.is_beyond_allowance(self, now: Time) -> Bool {
-  require @latest().at <= now
-
-  @seconds_left(now) < 0
 }
 
 pub fn Parcel.may_go_to(self, receiver: Station, now: Time) -> Bool {
@@ -674,49 +577,6 @@ fn Step.followed_by(self, station: Station, event: Event, now: Time) -> Step {
   }
 
   next
-}
-
-proof fn running_total_is_the_count(steps: [Step], until: Int) {
-  require steps.size > 0 and steps[0].event is :taken_in and steps[0].warm_seconds == 0
-  require every i in 1..steps.size { steps[i - 1].event is not :delivered | :discarded }
-  require every i in 1..steps.size { carries_warm_time(steps[i - 1], steps[i]) }
-  require every i in 1..steps.size { is_stored_as_last_reported(steps[i - 1], steps[i]) }
-  require every i in 1..steps.size { replaces_its_minutes(steps[..i], steps[i]) }
-  require first_second(steps[steps.size - 1]) <= until
-
-  spec step = steps[steps.size - 1]
-  claim steps[0].at <= first_second(step)
-  claim count_warm_seconds(steps, until)
-    == step.warm_seconds + if step.is_warming() { until - step.at } else { 0 }
-
-  earlier = steps[..steps.size - 1]
-  before = range_list(steps[0].at, first_second(step))
-  since = range_list(first_second(step), until)
-  if earlier.size > 0 {
-    running_total_is_the_count(earlier, step.at)
-    count_same(before, second => was_warm(steps, second), second => was_warm(earlier, second))
-  }
-
-  prove every second in since { was_warm(steps, second) == step.is_warming() }
-  prove range_list(steps[0].at, until) == before + since
-}
-
-proof fn later_steps_change_nothing(steps: [Step], count: Int, until: Int) {
-  require 0 < count <= steps.size
-  require every i in count..steps.size { until < first_second(steps[i]) }
-
-  claim count_warm_seconds(steps, until) == count_warm_seconds(steps[..count], until)
-
-  if count < steps.size {
-    earlier = steps[..steps.size - 1]
-    later_steps_change_nothing(earlier, count, until)
-  }
-}
-
-proof fn no_second_counts_twice(steps: [Step], since: Int, until: Int) {
-  require steps.size > 0 and steps[0].at <= since <= until
-
-  claim count_warm_seconds(steps, until) <= count_warm_seconds(steps, since) + (until - since)
 }
 
 // However many steps come between, nothing but a pass lets a held parcel back into service.
