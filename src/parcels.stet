@@ -1,7 +1,7 @@
 // One parcel's custody: who keeps it, and how long it has been warm.
 import ./stations { Station }
 
-part parcels/warm_time, parcels/warm_time_proofs
+part parcels/complaints, parcels/holds, parcels/warm_time, parcels/warm_time_proofs
 
 // A time in whole seconds since 1970, with the range of a Moment.
 pub type Time = Int where -576_460_752_304 <= it <= 576_460_752_303
@@ -130,66 +130,10 @@ spec fn is_open_or_answered(made: Offer?, steps: [Step]) -> Bool {
     or any step in steps { step.event.answered_offer() == offer.number }
 }
 
-spec fn respects_hold(before: Step, after: Step) -> Bool {
-  if after.event is :passed | :discarded { return not after.is_held }
-  not before.is_held or (after.is_held and not puts_in_service(after))
-}
-
-spec fn puts_in_service(step: Step) -> Bool {
-  match step.event {
-    :delivered => true
-    :offered(offer) => offer.receiver.kind is not :inspection
-    :accepted(_, _) => step.keeper.kind is not :inspection
-    else => false
-  }
-}
-
-// The causes of a hold. Nothing that an older version recorded has since become one.
-spec fn calls_for_hold(earlier: [Step], station: Station, event: Event) -> Bool {
-  before = earlier.last() else return false
-  match event {
-    :declined(_, _, :before_holds) | :found(_, :before_holds) => false
-    :declined(_, :damaged, _) | :reported(_) => true
-    :found(_, _) if before.event is :written_off => true
-    :found(some(:warm), :current) if is_missing_from_cold(earlier) => true
-    :found(some(:warm), _) if before.storage is :cold =>
-      station == before.keeper or not is_stored_by_finding_of(earlier, station)
-    else => false
-  }
-}
-
-// It was cold when it was declined as missing, that's unsettled, and nobody has found it since.
-spec fn is_missing_from_cold(steps: [Step]) -> Bool {
-  any i in 0..steps.size {
-    steps[i].event is :declined(_, :missing, _)
-      and steps[i].storage is :cold
-      and is_unsettled(steps, i)
-      and every later in i + 1..steps.size { steps[later].event is not :found(_, _) }
-  }
-}
-
-spec fn is_stored_by_finding_of(steps: [Step], station: Station) -> Bool {
-  any i in 0..steps.size {
-    steps[i].event is :found(some(_), _)
-      and steps[i].station == station
-      and every later in i + 1..steps.size {
-        steps[later].event is not :moved(_)
-          | :scanned_late(_)
-          | :accepted(_, _)
-          | :found(some(_), _)
-      }
-  }
-}
-
 spec fn is_ended_only_by_keeper(before: Step, after: Step) -> Bool {
   if before.event is :delivered | :discarded { return false }
   after.event is not :delivered | :discarded | :written_off
     or (after.station == before.keeper and before.open_offer is none)
-}
-
-spec fn stays_written_off_until_found(before: Step, after: Step) -> Bool {
-  before.event is not :written_off
-    or (after.event is :found(_, :current | :before_missing_holds) and after.is_held)
 }
 
 spec fn is_by_the_right_station(before: Step, after: Step) -> Bool {
@@ -242,8 +186,6 @@ pub fn Parcel.is_delivered(self) -> Bool { @latest().event is :delivered }
 pub fn Parcel.is_discarded(self) -> Bool { @latest().event is :discarded }
 
 pub fn Parcel.is_written_off(self) -> Bool { @latest().event is :written_off }
-
-pub fn Parcel.is_held(self) -> Bool { @latest().is_held }
 
 pub fn Parcel.is_at(self, station: Station) -> Bool {
   claim result
@@ -348,42 +290,6 @@ pub fn Parcel.refusal(self, station: Station, event: Event, now: Time) -> Refusa
     :discarded => latest.unless_judged_by(station)
     :written_off => latest.unless_kept_by(station) else latest.unless_free()
   }
-}
-
-// The times that it was declined or found elsewhere, since the last step that settled those.
-pub fn Parcel.complaints(self) -> List<Step> {
-  claim every i, step in @steps {
-    if is_unsettled(@steps, i) { result.has(step) }
-  }
-
-  claim every step in result {
-    any i in 0..@steps.size { @steps[i] == step and is_unsettled(@steps, i) }
-  }
-
-  settled = @steps.find_last_where(step => step.settles_complaints()) else 0
-  @steps[settled..].filter(step => step.is_complaint())
-}
-
-spec fn is_unsettled(steps: [Step], index: Int) -> Bool {
-  step = steps.get(index) else return false
-  is_found_elsewhere = step.event is :found(_, _) and step.station != step.keeper
-  (step.event is :declined(_, _, _) or is_found_elsewhere)
-    and every later in index + 1..steps.size { not is_settlement(steps[later]) }
-}
-
-spec fn is_settlement(step: Step) -> Bool {
-  step.event is :accepted(_, _) | :passed | :discarded | :written_off
-    or (step.event is :found(_, _) and step.station == step.keeper)
-}
-
-fn Step.is_complaint(self) -> Bool {
-  if @event is :found(_, _) { return @station != @keeper }
-  @event is :declined(_, _, _)
-}
-
-fn Step.settles_complaints(self) -> Bool {
-  if @event is :found(_, _) { return @station == @keeper }
-  @event is :accepted(_, _) | :passed | :discarded | :written_off
 }
 
 // The step that ended the parcel's part in an offer, if it has ended.
@@ -513,7 +419,7 @@ pub fn Parcel.record(edit self, station: Station, event: Event, now: Time) {
   }
 
   var next = @latest().followed_by(station, event, now)
-  if @is_put_in_doubt_by(station, event) { next.is_held = true }
+  if @has_cause_for_hold(station, event) { next.is_held = true }
 
   // The scan's minutes take the place of what was recorded for them, so none is counted twice.
   if event is :scanned_late(minutes) {
@@ -522,34 +428,6 @@ pub fn Parcel.record(edit self, station: Station, event: Event, now: Time) {
   }
 
   @steps.push(next)
-}
-
-fn Parcel.is_put_in_doubt_by(self, station: Station, event: Event) -> Bool {
-  if event is :declined(_, _, :before_holds) | :found(_, :before_holds) { return false }
-  if event is :declined(_, :damaged, _) | :reported(_) { return true }
-  if event is :found(some(:warm), :current) and @went_missing_cold() { return true }
-  :found(storage, _) = event else return false
-  is_newly_warm = storage is some(:warm) and @latest().storage is :cold
-  @is_written_off() or (is_newly_warm and not @is_with_finder(station))
-}
-
-// A move doesn't say where it was meanwhile, so only a finding or a settlement ends this.
-fn Parcel.went_missing_cold(self) -> Bool {
-  claim result == is_missing_from_cold(@steps)
-
-  seen =
-    @steps.find_last_where(step => step.event is :found(_, _) or step.settles_complaints()) else 0
-  @steps[seen..].any(step => step.event is :declined(_, :missing, _) and step.storage is :cold)
-}
-
-// A station that isn't the keeper can only move a parcel by reporting it found again.
-fn Parcel.is_with_finder(self, station: Station) -> Bool {
-  stored = @steps.last_where(step => step.event.sets_storage()) else panic("an intake sets it")
-  station != @latest().keeper and stored.station == station and stored.event is :found(_, _)
-}
-
-fn Event.sets_storage(self) -> Bool {
-  self is :taken_in | :moved(_) | :scanned_late(_) | :accepted(_, _) | :found(some(_), _)
 }
 
 pub spec fn Parcel.reuses_no_number(self, event: Event) -> Bool {
@@ -577,19 +455,4 @@ fn Step.followed_by(self, station: Station, event: Event, now: Time) -> Step {
   }
 
   next
-}
-
-// However many steps come between, nothing but a pass lets a held parcel back into service.
-pub proof fn held_parcel_needs_a_pass(parcel: Parcel, held: Int, later: Int) {
-  require 0 <= held < later < parcel.steps.size and parcel.steps[held].is_held
-  require every i in held + 1..=later { not is_pass_by_keeping_inspector(parcel.steps[i]) }
-
-  claim not puts_in_service(parcel.steps[later])
-  claim parcel.steps[later].is_held or parcel.steps[later].event is :discarded
-
-  if held + 1 < later { held_parcel_needs_a_pass(parcel, held, later - 1) }
-}
-
-spec fn is_pass_by_keeping_inspector(step: Step) -> Bool {
-  step.event is :passed and step.station == step.keeper and step.station.kind is :inspection
 }

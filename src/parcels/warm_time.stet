@@ -46,8 +46,7 @@ fn Parcel.warm_seconds_before(self, time: Time) -> Size {
   @steps[last].warm_seconds_at(time)
 }
 
-// The rest is what the claims go by. It mustn't share the code above, or one slip could change
-// both.
+// The claims go by the spec functions below. Keep them independent of the code that they check.
 
 spec fn respects_allowance(before: Step, after: Step, allowance: Minutes) -> Bool {
   if after.warm_seconds <= allowance * 60 { return true }
