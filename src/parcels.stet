@@ -1,7 +1,11 @@
 // One parcel's custody: who keeps it, and how long it has been warm.
 import ./stations { Station }
 
-part parcels/complaints, parcels/holds, parcels/warm_time, parcels/warm_time_proofs
+part parcels/complaints
+part parcels/holds
+part parcels/refusals
+part parcels/warm_time
+part parcels/warm_time_proofs
 
 // A time in whole seconds since 1970, with the range of a Moment.
 pub type Time = Int where -576_460_752_304 <= it <= 576_460_752_303
@@ -52,23 +56,6 @@ pub data Step {
   warm_seconds: Size,
   open_offer: Offer? = none,
 }
-
-pub type Refusal =
-  | already_taken_in
-  | already_delivered
-  | already_discarded
-  | already_written_off
-  | not_the_keeper
-  | not_kept_then
-  | not_inspection
-  | offered_to_itself
-  | found_by_keeper
-  | already_offered(Offer)
-  | not_on_offer(OfferNumber)
-  | already_answered(Step)
-  | not_the_receiver(Offer)
-  | beyond_allowance
-  | held
 
 pub type Parcel { pub readonly allowance: Minutes, pub readonly steps: List<Step> }
   claim @steps.size > 0 and @steps[0].event is :taken_in and @steps[0].warm_seconds == 0
@@ -150,13 +137,6 @@ spec fn is_by_the_right_station(before: Step, after: Step) -> Bool {
   }
 }
 
-// Nobody took the parcel in or accepted it after this second.
-spec fn has_stayed_since(steps: [Step], second: Int) -> Bool {
-  every step in steps {
-    step.event is not :taken_in | :accepted(_, _) or step.at <= second
-  }
-}
-
 pub fn Parcel.new(allowance: Minutes, keeper: Station, storage: Storage, at: Time) -> Parcel {
   claim result.allowance == allowance and result.steps.size == 1
   claim result.latest().keeper == keeper and result.latest().storage == storage
@@ -196,102 +176,6 @@ pub fn Parcel.is_at(self, station: Station) -> Bool {
   @latest().keeper == station and not (@is_delivered() or @is_discarded() or @is_written_off())
 }
 
-pub fn Parcel.may_go_to(self, receiver: Station, now: Time) -> Bool {
-  require @latest().at <= now
-
-  @unless_fit_for(receiver, now) is none
-}
-
-// Returns why the station may not record this event, if it may not.
-pub fn Parcel.refusal(self, station: Station, event: Event, now: Time) -> Refusal? {
-  require @latest().at <= now
-
-  // A receiver can always accept a parcel that's sound, and inspection any parcel.
-  spec is_sound = @seconds_left(now) >= 0 and not @latest().is_held
-  claim if event is :accepted(number, _) and @latest().open_offer is some(offer) {
-    (result is none)
-      == (offer.number == number
-        and offer.receiver == station
-        and (is_sound or station.kind is :inspection))
-  }
-
-  // Its keeper can always offer a free parcel to inspection, and an unsound one to nobody else.
-  spec is_free_to_go = @is_at(station) and @latest().open_offer is none
-  claim if event is :offered(offer) {
-    (result is none)
-      == (is_free_to_go
-        and offer.receiver != station
-        and (is_sound or offer.receiver.kind is :inspection))
-  }
-
-  // Either side can always end an offer, so no parcel is stuck on one.
-  claim if event is :canceled(number) {
-    (result is none) == (@latest().open_offer?.number == number and @latest().keeper == station)
-  }
-
-  claim if event is :declined(number, _, _) {
-    (result is none) == (@latest().open_offer == Offer { number, receiver: station })
-  }
-
-  claim if event is :moved(_) { (result is none) == @is_at(station) }
-  claim if event is :scanned_late(minutes) {
-    (result is none) == (@is_at(station) and has_stayed_since(@steps, now - minutes * 60))
-  }
-
-  spec is_gone = @is_delivered() or @is_discarded()
-  claim if event is :found(_, :before_holds) {
-    (result is none) == not (is_gone or @is_written_off() or @is_at(station))
-  }
-
-  claim if event is :found(_, :current | :before_missing_holds) {
-    (result is none)
-      == if @is_at(station) {
-        any i in 0..@steps.size { is_unsettled(@steps, i) }
-      } else {
-        not is_gone
-      }
-  }
-
-  // Any station can report harm, whoever keeps the parcel and whether or not it's on offer.
-  claim if event is :reported(_) { (result is none) == not (is_gone or @is_written_off()) }
-
-  claim if event is :delivered { (result is none) == (is_free_to_go and is_sound) }
-  claim if event is :written_off { (result is none) == is_free_to_go }
-
-  // Inspection can end any hold on a free parcel that it keeps, by one verdict or the other.
-  spec may_judge = is_free_to_go and station.kind is :inspection
-  claim if event is :passed { (result is none) == (may_judge and @seconds_left(now) >= 0) }
-  claim if event is :discarded { (result is none) == may_judge }
-
-  if @is_delivered() { return :already_delivered }
-  if @is_discarded() { return :already_discarded }
-  if @is_written_off() and event is not :found(_, _) { return :already_written_off }
-
-  latest = @latest()
-  match event {
-    :taken_in => :already_taken_in
-    :moved(_) => latest.unless_kept_by(station)
-    :scanned_late(minutes) => latest.unless_kept_by(station) else @unless_kept_for(minutes, now)
-    :offered(offer) if offer.receiver == station => :offered_to_itself
-    :offered(offer) => latest.unless_kept_by(station)
-      else latest.unless_free()
-      else @unless_fit_for(offer.receiver, now)
-
-    // The parcel is checked again, since it may have run out or been held while it was on offer.
-    :accepted(number, _) =>
-      @unless_open(number) else latest.unless_offered_to(station) else @unless_fit_for(station, now)
-    :canceled(number) => @unless_open(number) else latest.unless_kept_by(station)
-    :declined(number, _, _) => @unless_open(number) else latest.unless_offered_to(station)
-    :found(_, :current | :before_missing_holds) => @unless_findable_by(station)
-    :found(_, :before_holds) => @unless_findable_before_holds_by(station)
-    :reported(_) => none
-    :delivered => @unless_sound(now) else latest.unless_kept_by(station) else latest.unless_free()
-    :passed => latest.unless_judged_by(station) else @unless_within_allowance(now)
-    :discarded => latest.unless_judged_by(station)
-    :written_off => latest.unless_kept_by(station) else latest.unless_free()
-  }
-}
-
 // The step that ended the parcel's part in an offer, if it has ended.
 pub fn Parcel.answer_to(self, number: OfferNumber) -> read Step? {
   claim if result is some(step) { @steps.has(step) and step.event.answered_offer() == number }
@@ -324,63 +208,6 @@ pub fn Event.answered_offer(self) -> OfferNumber? {
 
 pub fn Parcel.is_on_offer(self, number: OfferNumber) -> Bool {
   @latest().open_offer?.number == number
-}
-
-fn Parcel.unless_open(self, number: OfferNumber) -> Refusal? {
-  if @is_on_offer(number) { return none }
-  if @answer_to(number) is some(step) { :already_answered(step) } else { :not_on_offer(number) }
-}
-
-fn Step.unless_kept_by(self, station: Station) -> Refusal? {
-  if @keeper == station { none } else { :not_the_keeper }
-}
-
-fn Parcel.unless_kept_for(self, minutes: MinutesAgo, now: Time) -> Refusal? {
-  arrival = @steps.last_where(step => step.event is :taken_in | :accepted(_, _))
-    else panic("it was taken in")
-  if minutes <= (now - arrival.at) / 60 { none } else { :not_kept_then }
-}
-
-// A keeper can find its own parcel only to end a write-off or to settle a complaint.
-fn Parcel.unless_findable_by(self, finder: Station) -> Refusal? {
-  if @latest().keeper != finder or @is_written_off() { return none }
-  if @complaints().is_empty() { :found_by_keeper } else { none }
-}
-
-// A finding from before holds could neither end a write-off nor settle a complaint.
-fn Parcel.unless_findable_before_holds_by(self, finder: Station) -> Refusal? {
-  if @is_written_off() { return :already_written_off }
-  if @latest().keeper == finder { :found_by_keeper } else { none }
-}
-
-fn Step.unless_free(self) -> Refusal? { :already_offered(try @open_offer) }
-
-fn Step.unless_judged_by(self, station: Station) -> Refusal? {
-  if station.kind is not :inspection { return :not_inspection }
-  @unless_kept_by(station) else @unless_free()
-}
-
-fn Step.unless_offered_to(self, station: Station) -> Refusal? {
-  offer = try @open_offer
-  if offer.receiver == station { none } else { :not_the_receiver(offer) }
-}
-
-fn Parcel.unless_fit_for(self, receiver: Station, now: Time) -> Refusal? {
-  require @latest().at <= now
-
-  if receiver.kind is :inspection { none } else { @unless_sound(now) }
-}
-
-fn Parcel.unless_sound(self, now: Time) -> Refusal? {
-  require @latest().at <= now
-
-  @unless_within_allowance(now) else if @is_held() { :held } else { none }
-}
-
-fn Parcel.unless_within_allowance(self, now: Time) -> Refusal? {
-  require @latest().at <= now
-
-  if @is_beyond_allowance(now) { :beyond_allowance } else { none }
 }
 
 pub fn Parcel.record(edit self, station: Station, event: Event, now: Time) {
