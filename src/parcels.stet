@@ -1,7 +1,9 @@
-// One parcel's custody: who keeps it, and how long it has been warm.
+// One parcel's history, and the one way to add a step to it. Each part has the rules for one topic,
+// and then the spec functions that state them for the claims.
 import ./stations { Station }
 
 part parcels/complaints
+part parcels/custody
 part parcels/holds
 part parcels/refusals
 part parcels/warm_time
@@ -59,83 +61,34 @@ pub data Step {
 
 pub type Parcel { pub readonly allowance: Minutes, pub readonly steps: List<Step> }
   claim @steps.size > 0 and @steps[0].event is :taken_in and @steps[0].warm_seconds == 0
-  claim every i in 1..@steps.size { carries_warm_time(@steps[i - 1], @steps[i]) }
   claim every j in 0..@steps.size {
     every i in 0..j { @steps[i].at <= @steps[j].at }
   }
-  claim every i in 1..@steps.size { replaces_its_minutes(@steps[..i], @steps[i]) }
+
+  // These are about custody.
   claim @steps[0].open_offer is none and @steps[0].keeper == @steps[0].station
   claim every i in 1..@steps.size { changes_keeper_only_by_acceptance(@steps[i - 1], @steps[i]) }
-  claim every i in 1..@steps.size { is_offered_only_by_keeper(@steps[i - 1], @steps[i]) }
-  claim every i in 1..@steps.size { respects_allowance(@steps[i - 1], @steps[i], @allowance) }
-  claim every i in 1..@steps.size { is_ended_only_by_keeper(@steps[i - 1], @steps[i]) }
   claim every i in 1..@steps.size { is_by_the_right_station(@steps[i - 1], @steps[i]) }
-  claim every i in 1..@steps.size { is_stored_as_last_reported(@steps[i - 1], @steps[i]) }
-  claim every i in 1..@steps.size { stays_written_off_until_found(@steps[i - 1], @steps[i]) }
-  claim not @steps[0].is_held
-  claim every step in @steps { step.event is not :reported(_) or step.is_held }
-  claim every i in 1..@steps.size { respects_hold(@steps[i - 1], @steps[i]) }
+  claim every i in 1..@steps.size { is_ended_only_by_keeper(@steps[i - 1], @steps[i]) }
+  claim every i in 1..@steps.size { is_offered_only_by_keeper(@steps[i - 1], @steps[i]) }
+
   // An offer has one answer at most, so it's never both accepted and canceled.
   claim every j in 0..@steps.size {
     every i in 0..j { stays_answered(@steps[i], @steps[j]) }
   }
   claim every step in @steps { is_open_or_answered(step.open_offer, @steps) }
 
-spec fn changes_keeper_only_by_acceptance(before: Step, after: Step) -> Bool {
-  :accepted(number, _) = after.event else return after.keeper == before.keeper
-  offer = before.open_offer else return false
-  offer.number == number and offer.receiver == after.station and after.keeper == after.station
-}
+  // These are about warm time.
+  claim every i in 1..@steps.size { is_stored_as_last_reported(@steps[i - 1], @steps[i]) }
+  claim every i in 1..@steps.size { carries_warm_time(@steps[i - 1], @steps[i]) }
+  claim every i in 1..@steps.size { replaces_its_minutes(@steps[..i], @steps[i]) }
+  claim every i in 1..@steps.size { respects_allowance(@steps[i - 1], @steps[i], @allowance) }
 
-// Only the keeper opens an offer, and its first answer ends it.
-spec fn is_offered_only_by_keeper(before: Step, after: Step) -> Bool {
-  match after.event {
-    :offered(offer) =>
-      after.station == before.keeper and before.open_offer is none and after.open_offer == offer
-    :accepted(number, _) | :canceled(number) | :declined(number, _, _) =>
-      before.open_offer?.number == number and after.open_offer is none
-    :taken_in
-      | :moved(_)
-      | :scanned_late(_)
-      | :found(_, _)
-      | :reported(_)
-      | :delivered
-      | :passed
-      | :discarded
-      | :written_off => after.open_offer == before.open_offer
-  }
-}
-
-spec fn stays_answered(earlier: Step, later: Step) -> Bool {
-  number = earlier.event.answered_offer() else return true
-  later.open_offer?.number != number and later.event.answered_offer() != number
-}
-
-spec fn is_open_or_answered(made: Offer?, steps: [Step]) -> Bool {
-  offer = made else return true
-  steps.last()?.open_offer == offer
-    or any step in steps { step.event.answered_offer() == offer.number }
-}
-
-spec fn is_ended_only_by_keeper(before: Step, after: Step) -> Bool {
-  if before.event is :delivered | :discarded { return false }
-  after.event is not :delivered | :discarded | :written_off
-    or (after.station == before.keeper and before.open_offer is none)
-}
-
-spec fn is_by_the_right_station(before: Step, after: Step) -> Bool {
-  match after.event {
-    :moved(_) | :scanned_late(_) | :offered(_) | :canceled(_) | :delivered | :written_off =>
-      after.station == before.keeper
-    :accepted(_, _) | :declined(_, _, _) => before.open_offer?.receiver == after.station
-    :found(_, :before_holds) => after.station != before.keeper
-    :found(_, _) | :reported(_) => true
-    :passed | :discarded => after.station == before.keeper
-      and after.station.kind is :inspection
-      and before.open_offer is none
-    :taken_in => false
-  }
-}
+  // These are about holds.
+  claim not @steps[0].is_held
+  claim every step in @steps { step.event is not :reported(_) or step.is_held }
+  claim every i in 1..@steps.size { respects_hold(@steps[i - 1], @steps[i]) }
+  claim every i in 1..@steps.size { stays_written_off_until_found(@steps[i - 1], @steps[i]) }
 
 pub fn Parcel.new(allowance: Minutes, keeper: Station, storage: Storage, at: Time) -> Parcel {
   claim result.allowance == allowance and result.steps.size == 1
@@ -159,55 +112,6 @@ pub fn Parcel.as_of(self, time: Time) -> Parcel? {
   } else {
     Parcel { allowance: @allowance, steps: copy @steps[..count] }
   }
-}
-
-pub fn Parcel.is_delivered(self) -> Bool { @latest().event is :delivered }
-
-pub fn Parcel.is_discarded(self) -> Bool { @latest().event is :discarded }
-
-pub fn Parcel.is_written_off(self) -> Bool { @latest().event is :written_off }
-
-pub fn Parcel.is_at(self, station: Station) -> Bool {
-  claim result
-    == (@latest().keeper == station
-      and @latest().event is not :written_off
-      and every step in @steps { step.event is not :delivered | :discarded })
-
-  @latest().keeper == station and not (@is_delivered() or @is_discarded() or @is_written_off())
-}
-
-// The step that ended the parcel's part in an offer, if it has ended.
-pub fn Parcel.answer_to(self, number: OfferNumber) -> read Step? {
-  claim if result is some(step) { @steps.has(step) and step.event.answered_offer() == number }
-
-  // There's only one, so the sender and the receiver are told the same, whenever they ask.
-  claim every step in @steps {
-    if step.event is :accepted(n, _) | :canceled(n) | :declined(n, _, _) and n == number {
-      result == step and not @is_on_offer(number)
-    }
-  }
-
-  @steps.first_where(step => step.event.answered_offer() == number)
-}
-
-pub fn Event.answered_offer(self) -> OfferNumber? {
-  match self {
-    :accepted(number, _) | :canceled(number) | :declined(number, _, _) => number
-    :taken_in
-      | :moved(_)
-      | :scanned_late(_)
-      | :offered(_)
-      | :found(_, _)
-      | :reported(_)
-      | :delivered
-      | :passed
-      | :discarded
-      | :written_off => none
-  }
-}
-
-pub fn Parcel.is_on_offer(self, number: OfferNumber) -> Bool {
-  @latest().open_offer?.number == number
 }
 
 pub fn Parcel.record(edit self, station: Station, event: Event, now: Time) {
@@ -255,11 +159,6 @@ pub fn Parcel.record(edit self, station: Station, event: Event, now: Time) {
   }
 
   @steps.push(next)
-}
-
-pub spec fn Parcel.reuses_no_number(self, event: Event) -> Bool {
-  :offered(offer) = event else return true
-  every step in @steps { step.open_offer?.number != offer.number }
 }
 
 // Nothing in the earlier parcel's record has been changed or lost.
