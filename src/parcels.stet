@@ -149,36 +149,30 @@ pub fn Parcel.record(edit self, station: Station, event: Event, now: Time) {
     }
   }
 
-  var next = @latest().followed_by(station, event, now)
-  if @has_cause_for_hold(station, event) { next.is_held = true }
-
-  // The scan's minutes take the place of what was recorded for them, so none is counted twice.
   if event is :scanned_late(minutes) {
-    next.warm_seconds = @warm_seconds_before(next.counts_from()) + minutes * 60
-    proof no_second_counts_twice(@steps, first_second(next), now)
+    proof no_second_counts_twice(@steps, now - minutes * 60, now)
   }
 
-  @steps.push(next)
+  @steps.push(@next_step(station, event, now))
+}
+
+fn Parcel.next_step(self, station: Station, event: Event, now: Time) -> Step {
+  require @latest().at <= now
+
+  latest = @latest()
+  Step {
+    at: now,
+    station,
+    event,
+    keeper: latest.keeper_after(station, event),
+    storage: latest.storage_after(event),
+    is_held: @is_held_after(station, event),
+    warm_seconds: @warm_seconds_after(event, now),
+    open_offer: latest.open_offer_after(event),
+  }
 }
 
 // Nothing in the earlier parcel's record has been changed or lost.
 pub spec fn Parcel.continues(self, earlier: Parcel) -> Bool {
   @allowance == earlier.allowance and earlier.steps.is_prefix_of(@steps)
-}
-
-fn Step.followed_by(self, station: Station, event: Event, now: Time) -> Step {
-  require @at <= now
-
-  var next = Step { ..self, at: now, station, event, warm_seconds: @warm_seconds_at(now) }
-  match event {
-    :taken_in | :found(none, _) | :reported(_) | :delivered | :written_off => {}
-    :moved(storage) | :found(some(storage), _) => next.storage = storage
-    :scanned_late(_) => next.storage = :warm
-    :offered(offer) => next.open_offer = offer
-    :accepted(_, storage) => next = Step { ..next, keeper: station, storage, open_offer: none }
-    :canceled(_) | :declined(_, _, _) => next.open_offer = none
-    :passed | :discarded => next.is_held = false
-  }
-
-  next
 }

@@ -50,6 +50,15 @@ pub fn Event.answered_offer(self) -> OfferNumber? {
   }
 }
 
+fn Step.keeper_after(self, station: Station, event: Event) -> Station {
+  if event is :accepted(_, _) { station } else { @keeper }
+}
+
+fn Step.open_offer_after(self, event: Event) -> Offer? {
+  if event is :offered(offer) { return offer }
+  if event.answered_offer() is none { @open_offer } else { none }
+}
+
 // The claims go by the spec functions below. Keep them independent of the code that they check.
 
 spec fn changes_keeper_only_by_acceptance(before: Step, after: Step) -> Bool {

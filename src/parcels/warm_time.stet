@@ -33,6 +33,32 @@ fn Step.counts_from(self) -> Time {
   if @event is :scanned_late(minutes) { @at - minutes * 60 } else { @at }
 }
 
+fn Step.storage_after(self, event: Event) -> Storage {
+  match event {
+    :moved(storage) | :accepted(_, storage) | :found(some(storage), _) => storage
+    :scanned_late(_) => :warm
+    :taken_in
+      | :offered(_)
+      | :canceled(_)
+      | :declined(_, _, _)
+      | :found(none, _)
+      | :reported(_)
+      | :delivered
+      | :passed
+      | :discarded
+      | :written_off => @storage
+  }
+}
+
+fn Parcel.warm_seconds_after(self, event: Event, now: Time) -> Size {
+  require @latest().at <= now
+
+  :scanned_late(minutes) = event else return @latest().warm_seconds_at(now)
+
+  // The scan's minutes take the place of what was recorded for them, so none is counted twice.
+  @warm_seconds_before(now - minutes * 60) + minutes * 60
+}
+
 // The warm time up to a past second, including what late scans have since said of it.
 fn Parcel.warm_seconds_before(self, time: Time) -> Size {
   require @steps[0].at <= time
