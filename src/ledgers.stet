@@ -2,8 +2,8 @@
 import json { Json }
 import ./names { Name }
 import ./parcels {
-  Event, Harm, Minutes, MinutesAgo, Offer, OfferNumber, Parcel, Reason, Refusal, Step, Storage,
-  Time, Verdict,
+  Event, FoundIn, Harm, Minutes, MinutesAgo, Offer, OfferNumber, Parcel, Reason, Refusal, Step,
+  Storage, Time, Verdict,
 }
 import ./stations { Kind, Registration, Station }
 
@@ -166,16 +166,16 @@ pub fn Ledger.apply(edit self, request: Request) {
     :accept(number, storage) => :accepted(number, storage)
     :cancel(number) => :canceled(number)
     :decline_as(number, reason) => :declined(number, reason, :current)
-    :find(storage) => :found(storage, :current)
+    :find(storage) => :found(FoundIn(storage), :current)
     :hold(harm) => :reported(harm)
     :deliver => :delivered
     :inspect(:pass) => :passed
     :inspect(:discard) => :discarded
     :write_off => :written_off
-    :old_find_before_missing_holds(storage) => :found(storage, :before_missing_holds)
+    :old_find_before_missing_holds(storage) => :found(FoundIn(storage), :before_missing_holds)
     :old_decline_before_holds(number, reason) => :declined(number, reason, :before_holds)
-    :old_find_before_holds(storage) => :found(storage, :before_holds)
-    :old_find_without_storage => :found(none, :before_holds)
+    :old_find_before_holds(storage) => :found(FoundIn(storage), :before_holds)
+    :old_find_without_storage => :found(:unstated, :before_holds)
   }
 
   station = @station(request.station)
@@ -230,16 +230,16 @@ spec fn event_for(action: Action, ledger: Ledger) -> Event? {
     :accept(number, storage) => :accepted(number, storage)
     :cancel(number) => :canceled(number)
     :decline_as(number, reason) => :declined(number, reason, :current)
-    :find(storage) => :found(storage, :current)
+    :find(storage) => :found(as_stated(storage), :current)
     :hold(harm) => :reported(harm)
     :deliver => :delivered
     :inspect(:pass) => :passed
     :inspect(:discard) => :discarded
     :write_off => :written_off
-    :old_find_before_missing_holds(storage) => :found(storage, :before_missing_holds)
+    :old_find_before_missing_holds(storage) => :found(as_stated(storage), :before_missing_holds)
     :old_decline_before_holds(number, reason) => :declined(number, reason, :before_holds)
-    :old_find_before_holds(storage) => :found(storage, :before_holds)
-    :old_find_without_storage => :found(none, :before_holds)
+    :old_find_before_holds(storage) => :found(as_stated(storage), :before_holds)
+    :old_find_without_storage => :found(:unstated, :before_holds)
   }
 }
 
@@ -256,17 +256,25 @@ spec fn carries_out(parcel: Parcel, request: Request, now: Time) -> Bool {
     :accept(number, storage) => step.event == :accepted(number, storage)
     :cancel(number) => step.event == :canceled(number)
     :decline_as(number, reason) => step.event == :declined(number, reason, :current)
-    :find(storage) => step.event == :found(storage, :current)
+    :find(storage) => step.event == :found(as_stated(storage), :current)
     :hold(harm) => step.event == :reported(harm)
     :deliver => step.event == :delivered
     :inspect(:pass) => step.event == :passed
     :inspect(:discard) => step.event == :discarded
     :write_off => step.event == :written_off
-    :old_find_before_missing_holds(storage) => step.event == :found(storage, :before_missing_holds)
+    :old_find_before_missing_holds(storage) =>
+      step.event == :found(as_stated(storage), :before_missing_holds)
     :old_decline_before_holds(number, reason) =>
       step.event == :declined(number, reason, :before_holds)
-    :old_find_before_holds(storage) => step.event == :found(storage, :before_holds)
-    :old_find_without_storage => step.event == :found(none, :before_holds)
+    :old_find_before_holds(storage) => step.event == :found(as_stated(storage), :before_holds)
+    :old_find_without_storage => step.event == :found(:unstated, :before_holds)
+  }
+}
+
+spec fn as_stated(storage: Storage) -> FoundIn {
+  match storage {
+    :cold => :cold
+    :warm => :warm
   }
 }
 

@@ -25,6 +25,14 @@ pub type Reason = missing | damaged | unwanted
 pub type Harm = warmed | damaged
 pub type Verdict = pass | discard
 
+// The storage that a finder gave. The earliest findings, from before holds, gave none. This isn't a
+// `Storage?`, since that would make every step 8 bytes larger.
+pub type FoundIn = cold | warm | unstated
+
+pub fn FoundIn.new(storage: Storage) -> FoundIn {
+  if storage is :cold { :cold } else { :warm }
+}
+
 // Whose rules a decline or a finding goes by, since it starts only the holds that the version which
 // recorded it had. Today's commands record `current`, and only older journals hold the others.
 pub type Era =
@@ -40,7 +48,7 @@ pub type Event =
   | accepted(OfferNumber, Storage)
   | canceled(OfferNumber)
   | declined(OfferNumber, Reason, Era)
-  | found(Storage?, Era)  // The earliest findings, from before holds, didn't give the storage.
+  | found(FoundIn, Era)
   | reported(Harm)
   | delivered
   | passed
@@ -122,8 +130,9 @@ pub fn Parcel.record(edit self, station: Station, event: Event, now: Time) {
   claim @continues(old self) and @steps.size == old @steps.size + 1
   claim @latest().at == now and @latest().station == station and @latest().event == event
   claim @latest().storage == match event {
-    :moved(storage) | :accepted(_, storage) | :found(some(storage), _) => storage
-    :scanned_late(_) => :warm
+    :moved(storage) | :accepted(_, storage) => storage
+    :found(:cold, _) => :cold
+    :found(:warm, _) | :scanned_late(_) => :warm
     else => (old self).latest().storage
   }
 

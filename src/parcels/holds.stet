@@ -11,9 +11,9 @@ fn Parcel.is_held_after(self, station: Station, event: Event) -> Bool {
 fn Parcel.has_cause_for_hold(self, station: Station, event: Event) -> Bool {
   if event is :declined(_, _, :before_holds) | :found(_, :before_holds) { return false }
   if event is :declined(_, :damaged, _) | :reported(_) { return true }
-  if event is :found(some(:warm), :current) and @went_missing_cold() { return true }
-  :found(storage, _) = event else return false
-  is_newly_warm = storage is some(:warm) and @latest().storage is :cold
+  if event is :found(:warm, :current) and @went_missing_cold() { return true }
+  :found(found_in, _) = event else return false
+  is_newly_warm = found_in is :warm and @latest().storage is :cold
   @is_written_off() or (is_newly_warm and not @is_with_finder(station))
 }
 
@@ -33,7 +33,7 @@ fn Parcel.is_with_finder(self, station: Station) -> Bool {
 }
 
 fn Event.sets_storage(self) -> Bool {
-  self is :taken_in | :moved(_) | :scanned_late(_) | :accepted(_, _) | :found(some(_), _)
+  self is :taken_in | :moved(_) | :scanned_late(_) | :accepted(_, _) | :found(:cold | :warm, _)
 }
 
 // The claims go by the spec functions below. Keep them independent of the code that they check.
@@ -46,8 +46,8 @@ spec fn calls_for_hold(earlier: [Step], station: Station, event: Event) -> Bool 
     :declined(_, _, :before_holds) | :found(_, :before_holds) => false
     :declined(_, :damaged, _) | :reported(_) => true
     :found(_, _) if before.event is :written_off => true
-    :found(some(:warm), :current) if is_missing_from_cold(earlier) => true
-    :found(some(:warm), _) if before.storage is :cold =>
+    :found(:warm, :current) if is_missing_from_cold(earlier) => true
+    :found(:warm, _) if before.storage is :cold =>
       station == before.keeper or not is_stored_by_finding_of(earlier, station)
     else => false
   }
@@ -65,13 +65,13 @@ spec fn is_missing_from_cold(steps: [Step]) -> Bool {
 
 spec fn is_stored_by_finding_of(steps: [Step], station: Station) -> Bool {
   any i in 0..steps.size {
-    steps[i].event is :found(some(_), _)
+    steps[i].event is :found(:cold | :warm, _)
       and steps[i].station == station
       and every later in i + 1..steps.size {
         steps[later].event is not :moved(_)
           | :scanned_late(_)
           | :accepted(_, _)
-          | :found(some(_), _)
+          | :found(:cold | :warm, _)
       }
   }
 }

@@ -35,13 +35,14 @@ fn Step.counts_from(self) -> Time {
 
 fn Step.storage_after(self, event: Event) -> Storage {
   match event {
-    :moved(storage) | :accepted(_, storage) | :found(some(storage), _) => storage
-    :scanned_late(_) => :warm
+    :moved(storage) | :accepted(_, storage) => storage
+    :found(:cold, _) => :cold
+    :found(:warm, _) | :scanned_late(_) => :warm
     :taken_in
       | :offered(_)
       | :canceled(_)
       | :declined(_, _, _)
-      | :found(none, _)
+      | :found(:unstated, _)
       | :reported(_)
       | :delivered
       | :passed
@@ -87,7 +88,8 @@ spec fn is_stored_as_last_reported(before: Step, after: Step) -> Bool {
     :moved(storage) | :accepted(_, storage) =>
       after.storage == storage and after.station == after.keeper
     :scanned_late(_) => after.storage is :warm and after.station == after.keeper
-    :found(some(storage), _) => after.storage == storage
+    :found(:cold, _) => after.storage is :cold
+    :found(:warm, _) => after.storage is :warm
     else => after.storage == before.storage
   }
 }
