@@ -4,7 +4,7 @@ import ./journals { Journal }
 import ./ledgers { Ledger, Rejection, Request }
 import ./output
 import ./parcels { Time }
-import ./stamps { Stamp }
+import ./stamps { Reading, Stamp }
 import ./wording
 
 const gap_warning_seconds = 60
@@ -57,13 +57,13 @@ pub fn Dock.catch_up(
   warn: fn(take Text) = output.warn,
 ) -> Time {
   // A later reading could fall after an entry that this process hasn't seen.
-  claim before Journal.read_new { Stamp.read returned _ }
+  claim before Journal.read_new { Reading.now returned _ }
   claim if succeeds {
-    Stamp.read.calls[0].result is some(first)
-      and result == first.following(@replay.latest).at.seconds()
+    Reading.now.calls[0].result is some(first)
+      and result == first.stamp_after(@replay.latest).at.seconds()
   }
 
-  reading = Stamp.read()
+  reading = Reading.now()
   @journal.read_new((record, line) => {
     request = @replay.read(record, line)
     observe(@replay.ledger, request)
@@ -75,11 +75,11 @@ pub fn Dock.catch_up(
   }
 
   // The first reading may be older than the latest entry, which would look like a gap.
-  @warn_of_gap(Stamp.read(), warn)
-  reading.following(@replay.latest).at.seconds()
+  @warn_of_gap(Reading.now(), warn)
+  reading.stamp_after(@replay.latest).at.seconds()
 }
 
-fn Dock.warn_of_gap(edit self, reading: Stamp, warn: fn(take Text)) {
+fn Dock.warn_of_gap(edit self, reading: Reading, warn: fn(take Text)) {
   gap = reading.seconds_behind(@replay.latest)
   if gap < gap_warning_seconds or @has_warned_of_gap { return }
   warn("handover: warning: the journal's times are {wording.duration(gap)} ahead of the date")
@@ -104,21 +104,21 @@ pub fn Dock.submit(
   // The request is judged by a clock that was read after the wait for the lock, in which a parcel
   // may have run out.
   claim before Journal.append {
-    Journal.take_turn returned _ and after Journal.take_turn returned _ { Stamp.read returned _ }
+    Journal.take_turn returned _ and after Journal.take_turn returned _ { Reading.now returned _ }
   }
 
   claim before Journal.append {
-    last Stamp.read returned reading
+    last Reading.now returned reading
       and last Replay.apply(_, entry) returned _
-      and entry.stamp.at >= reading.at
+      and entry.stamp.at >= reading.date
   }
 
   claim if succeeds { Journal.append returned _ }
 
   _ = @catch_up(warn: warn)  // The long replay comes before the turn, so that it holds nobody up.
   var turn = @journal.take_turn((record, line) => { _ = @replay.read(record, line) })
-  reading = Stamp.read()
-  stamp = reading.following(@replay.latest)
+  reading = Reading.now()
+  stamp = reading.stamp_after(@replay.latest)
   @replay.ledger.advance_to(stamp.at.seconds())
 
   entry = Entry { stamp, request: decide(@replay.ledger) }

@@ -44,7 +44,7 @@ test "a replay takes parcels in, in the order in which they were named" {
 
 test "a line that's unreadable, out of order or against the rules stops the replay" {
   var dock = with_depot()
-  stamp = Stamp.read()
+  stamp = Reading.now().stamp_after(none)
   record = each(
     "nonsense",
     json.encode(Entry { stamp, request: request("depot", :move(:cold), "a") }),
@@ -79,7 +79,7 @@ type Happening =
 
 fn boot(id: Str, uptime: Duration) {
   Fs.files["/proc/sys/kernel/random/boot_id"] = copy id.bytes
-  Process.time_asleep += uptime - Stamp.read().uptime_micros * 1us
+  Process.time_asleep += uptime - Reading.now().uptime_micros * 1us
 }
 
 test "a folder that's moved to a machine that has long been up goes by the date" {
@@ -100,7 +100,7 @@ test "a machine whose id is blank or unreadable is unknown" {
     io.save("/etc/machine-id", "\n")
   }
 
-  expect Stamp.read().machine is none
+  expect Reading.now().machine is none
 }
 
 test "a slow date loses no warm time that a clock can vouch for, and only a restart makes any up" (

@@ -4,20 +4,23 @@ import crc
 import io
 import unix
 
-// One reading of the machine's clocks. `machine` tells a restart from a folder that was moved.
+// What the machine's clocks say. `machine` tells a restart from a folder that was moved.
+pub data Reading { date: Moment, boot: Text, uptime_micros: Size, machine: u32? = none }
+
+// When a record was made, as the journal has it: the folder's time, and the reading behind that.
 pub data Stamp {
   at: Moment,
   boot: Text,
   uptime_micros: Size,
   machine: u32? = none,
-  date: Moment? = none,  // What `at` was before `following` moved it. Older journals don't say.
+  date: Moment? = none,  // Only an earlier version's record has none.
 }
 
-pub fn Stamp.read() -> Stamp {
+pub fn Reading.now() -> Reading {
   boot = io.read_text("/proc/sys/kernel/random/boot_id")
   machine = read_machine()
-  Stamp {
-    at: Clock.now(),
+  Reading {
+    date: Clock.now(),
     boot: boot.trim(),
     uptime_micros: unix.Process.read_clock(:since_boot) / 1000,
     machine,
@@ -31,16 +34,16 @@ fn read_machine() -> u32? {
   if id.trim().is_empty() { none } else { crc.crc32(0, id.trim()) }
 }
 
-// Moves this reading forward, if that's needed for it to follow the previous one.
-pub fn Stamp.following(self, previous: Stamp?) -> Stamp {
-  claim result.at >= @at
+// The stamp of a record that's made at this reading, after the previous one.
+pub fn Reading.stamp_after(self, previous: Stamp?) -> Stamp {
+  claim result.at >= @date
   claim if previous is some(earlier) { result.at >= earlier.at }
 
   // Within one boot no time is lost, and none is made up.
   claim if previous is some(earlier) and earlier.boot == @boot {
     by_uptime = earlier.at + (@uptime_micros - earlier.uptime_micros) * 1us
     result.at >= by_uptime
-      and (result.at == by_uptime or result.at == @at or result.at == earlier.at)
+      and (result.at == by_uptime or result.at == @date or result.at == earlier.at)
   }
 
   // A restart came after the previous reading, so all of the new uptime has passed since, and as
@@ -49,66 +52,81 @@ pub fn Stamp.following(self, previous: Stamp?) -> Stamp {
     is_restart = @machine is not none and @machine == earlier.machine
     earliest = if is_restart { earlier.at + @uptime_micros * 1us } else { earlier.at }
     by_date = if @machine == earlier.machine and earlier.date is some(date) {
-      earlier.at + (@at - date)
+      earlier.at + (@date - date)
     } else {
-      @at
+      @date
     }
 
     result.at >= earliest
       and result.at >= by_date
-      and (result.at == earliest or result.at == by_date or result.at == @at)
+      and (result.at == earliest or result.at == by_date or result.at == @date)
   }
 
-  claim if previous is none { result.at == @at }
-  claim result == Stamp { ..self, at: result.at, date: @at }
+  claim if previous is none { result.at == @date }
+  claim result.date == @date and result.machine == @machine
+  claim result.boot == @boot and result.uptime_micros == @uptime_micros
 
-  earlier = previous else return Stamp { ..self, date: @at }
-  Stamp { ..self, at: max(@at, max(@date_after(earlier), @earliest_after(earlier))), date: @at }
+  at = if previous is some(earlier) {
+    Estimate { by_date, by_uptime } = @estimate_after(earlier)
+    max(@date, max(by_date, by_uptime))
+  } else {
+    @date
+  }
+
+  Stamp { at, boot: @boot, uptime_micros: @uptime_micros, machine: @machine, date: @date }
 }
 
 // How far this reading's date is behind the journal's time. It's rounded, since the two clocks
 // aren't read at the same instant, and an hour would often come out as 59m59s.
-pub fn Stamp.seconds_behind(self, previous: Stamp?) -> Size {
-  (@following(previous).at - @at + 500ms).seconds()
+pub fn Reading.seconds_behind(self, previous: Stamp?) -> Size {
+  (@stamp_after(previous).at - @date + 500ms).seconds()
 }
 
 // After a restart only the date can say how long the machine was off, so it mustn't be behind.
-pub fn Stamp.has_lost_track_of(self, previous: Stamp?) -> Bool {
+pub fn Reading.has_lost_track_of(self, previous: Stamp?) -> Bool {
   earlier = previous else return false
-  @boot != earlier.boot and @date_after(earlier) < @earliest_after(earlier)
+  Estimate { by_date, by_uptime } = @estimate_after(earlier)
+  @change_since(earlier) is not :same_boot and by_date < by_uptime
 }
 
-// This reading's date, in the journal's time. After a restart, that's as far ahead as it was
-// before.
-fn Stamp.date_after(self, earlier: Stamp) -> Moment {
-  date = earlier.date else return @at
-  if @boot != earlier.boot and @machine == earlier.machine {
-    earlier.at + (@at - date)
-  } else {
-    @at
-  }
+// What has become of the machine since a record was made.
+type Change =
+  | same_boot
+  | restart
+  | restart_or_other_machine  // Neither side has an id, so the two look alike.
+  | other_machine
+
+fn Reading.change_since(self, earlier: Stamp) -> Change {
+  if @boot == earlier.boot { return :same_boot }
+  if @machine != earlier.machine { return :other_machine }
+  if @machine is none { :restart_or_other_machine } else { :restart }
 }
 
-// The earliest that this reading can have been taken, whatever its date says.
-fn Stamp.earliest_after(self, earlier: Stamp) -> Moment {
-  micros_since = if @boot == earlier.boot {
-    max(@uptime_micros - earlier.uptime_micros, 0)
-  } else if @machine is not none and @machine == earlier.machine {
-    @uptime_micros
-  } else {
-    0
+// The folder's time by each clock. `by_uptime` is the earliest it can be, whatever the date says.
+data Estimate { by_date: Moment, by_uptime: Moment }
+
+fn Reading.estimate_after(self, earlier: Stamp) -> Estimate {
+  date_with_gap = if earlier.date is some(date) { earlier.at + (@date - date) } else { @date }
+  (by_date, micros_since) = match @change_since(earlier) {
+    :same_boot => (@date, max(@uptime_micros - earlier.uptime_micros, 0))
+    :restart => (date_with_gap, @uptime_micros)
+
+    // If it was a restart, dropping the gap would lose warm time. If it's another machine, its
+    // uptime could be months, and counting that would spoil every warm parcel.
+    :restart_or_other_machine => (date_with_gap, 0)
+    :other_machine => (@date, 0)
   }
 
-  earlier.at + micros_since * 1us
+  Estimate { by_date, by_uptime: earlier.at + micros_since * 1us }
 }
 
 // However far ahead the journal was, it goes on across a restart by just the time that passed, if
 // the date was left alone. A date that's left alone moves by at least the new uptime.
-pub proof fn restart_counts_the_time_that_passed(previous: Stamp?, last: Stamp, next: Stamp) {
+pub proof fn restart_counts_the_time_that_passed(previous: Stamp?, last: Reading, next: Reading) {
   require next.boot != last.boot and next.machine == last.machine
-  require next.at - last.at >= next.uptime_micros * 1us
+  require next.date - last.date >= next.uptime_micros * 1us
 
-  spec recorded = last.following(previous)
-  claim next.following(recorded).at == recorded.at + (next.at - last.at)
+  spec recorded = last.stamp_after(previous)
+  claim next.stamp_after(recorded).at == recorded.at + (next.date - last.date)
   claim not next.has_lost_track_of(recorded)
 }
