@@ -2,18 +2,19 @@
 import system
 import zone
 import ./arguments {
-  Accept, Cancel, Command, Decline, Discrepancies, Found, History, Inspect, Intake, Loading, Move,
-  Offer, Register,
+  Accept, Cancel, Command, Decline, Deliver, Discrepancies, Found, History, Hold, Inspect, Intake,
+  Loading, Move, Offer, Register, WriteOff,
 }
 import ./discrepancies
 import ./docks { Dock }
 import ./histories
 import ./journals
-import ./ledgers { Action, Request }
+import ./ledgers { Action, Ledger, Request }
 import ./loading
 import ./names { Name }
 import ./offers
 import ./output { print }
+import ./parcels { OfferNumber, Reason, Storage }
 import ./waiting
 import ./watching
 
@@ -26,17 +27,27 @@ pub fn run(folder: Path, command: Command) -> Outcome {
 
   match command {
     :register(options) => register(folder, options)
-    :intake(options) => take_in(folder, options)
-    :move(options) => move(folder, options)
+    :intake(Intake { station, allowance, storage, parcels }) =>
+      change_parcels(folder, station, :intake(allowance, storage), parcels)
+    :move(Move { station, ago: some(minutes), parcels, .. }) =>
+      change_parcels(folder, station, :scan_late(minutes), parcels)
+    :move(Move { station, storage, parcels, .. }) =>
+      change_parcels(folder, station, :move(storage), parcels)
     :offer(options) => return offer(folder, options)
-    :accept(options) => return accept(folder, options)
-    :cancel(options) => return cancel(folder, options)
-    :decline(options) => decline(folder, options)
-    :found(options) => report_found(folder, options)
-    :hold(options) => record(folder, options.station, :hold(options.harm), options.parcels)
-    :deliver(options) => record(folder, options.station, :deliver, options.parcels)
-    :inspect(options) => inspect(folder, options)
-    :write_off(options) => record(folder, options.station, :write_off, options.parcels)
+    :accept(Accept { station, storage, number, parcels }) =>
+      return answer_offer(folder, station, number, :accept(storage), parcels)
+    :cancel(Cancel { station, number, parcels }) =>
+      return answer_offer(folder, station, number, :cancel, parcels)
+    :decline(Decline { station, reason, number, parcels }) =>
+      return answer_offer(folder, station, number, :decline(reason), parcels)
+    :found(Found { station, storage, parcels }) =>
+      change_parcels(folder, station, :find(storage), parcels)
+    :hold(Hold { station, harm, parcels }) => change_parcels(folder, station, :hold(harm), parcels)
+    :deliver(Deliver { station, parcels }) => change_parcels(folder, station, :deliver, parcels)
+    :inspect(Inspect { station, verdict, parcels }) =>
+      change_parcels(folder, station, :inspect(verdict), parcels)
+    :write_off(WriteOff { station, parcels }) =>
+      change_parcels(folder, station, :write_off, parcels)
     :history(options) => print_histories(folder, options)
     :loading(options) => print_loading_order(folder, options)
     :discrepancies(options) => print_discrepancies(folder, options)
@@ -53,25 +64,8 @@ fn register(folder: Path, options: Register) {
   print("{options.name}: registered as {options.kind.name}\n")
 }
 
-fn take_in(folder: Path, options: Intake) {
-  record(folder, options.station, :intake(options.allowance, options.storage), options.parcels)
-}
-
-fn move(folder: Path, options: Move) {
-  Move { station, storage, ago, parcels } = options
-  action: Action = if ago is some(minutes) { :scan_late(minutes) } else { :move(storage) }
-  record(folder, station, action, parcels)
-}
-
-fn report_found(folder: Path, options: Found) {
-  record(folder, options.station, :find(options.storage), options.parcels)
-}
-
-fn inspect(folder: Path, options: Inspect) {
-  record(folder, options.station, :inspect(options.verdict), options.parcels)
-}
-
-fn record(folder: Path, station: Name, action: Action, parcels: [Name]) {
+// Records the action, and prints a line for each parcel.
+fn change_parcels(folder: Path, station: Name, action: Action, parcels: [Name]) {
   var dock = Dock.open(folder)
   request = dock.submit(_ => Request { station, action, parcels: Set.of(parcels) })
   print(histories.latest_steps(dock.ledger(), request.parcels.keys()))
@@ -91,42 +85,49 @@ fn offer(folder: Path, options: Offer) -> Outcome {
   :complete
 }
 
-fn accept(folder: Path, options: Accept) -> Outcome {
-  Accept { station, storage, number, parcels } = options
-  action = Action.accept(number, storage)
+type Answer = accept(Storage) | cancel | decline(Reason)
+
+// With no parcels named, the answer covers the rest of the offer, and the whole cage is printed.
+fn answer_offer(
+  folder: Path,
+  station: Name,
+  number: OfferNumber,
+  answer: Answer,
+  parcels: [Name],
+) -> Outcome {
+  action = answer.action(number)
   if not parcels.is_empty() {
-    record(folder, station, action, parcels)
+    change_parcels(folder, station, action, parcels)
     return :complete
   }
 
   var dock = Dock.open(folder)
-  _ = dock.submit(ledger => Request { station, action, parcels: offers.to_accept(ledger, number) })
+  _ = dock.submit(ledger => Request { station, action, parcels: answer.rest_of(ledger, number) })
   print(offers.report(dock.ledger(), number))
-  if offers.acceptance(dock.ledger(), number) is :whole { :complete } else { :partial }
+  if answer.got_its_way(dock.ledger(), number) { :complete } else { :partial }
 }
 
-fn cancel(folder: Path, options: Cancel) -> Outcome {
-  Cancel { station, number, parcels } = options
-  action = Action.cancel(number)
-  if not parcels.is_empty() {
-    record(folder, station, action, parcels)
-    return :complete
+fn Answer.action(self, number: OfferNumber) -> Action {
+  match self {
+    :accept(storage) => :accept(number, storage)
+    :cancel => :cancel(number)
+    :decline(reason) => :decline_as(number, reason)
   }
-
-  var dock = Dock.open(folder)
-  _ = dock.submit(ledger => Request { station, action, parcels: offers.to_close(ledger, number) })
-  print(offers.report(dock.ledger(), number))
-  if offers.acceptance(dock.ledger(), number) is :nothing { :complete } else { :partial }
 }
 
-fn decline(folder: Path, options: Decline) {
-  Decline { station, reason, number, parcels } = options
-  action = Action.decline_as(number, reason)
-  if not parcels.is_empty() { return record(folder, station, action, parcels) }
+fn Answer.rest_of(self, ledger: Ledger, number: OfferNumber) -> Set<Name> {
+  match self {
+    :accept(_) => offers.to_accept(ledger, number)
+    :cancel | :decline(_) => offers.to_close(ledger, number)
+  }
+}
 
-  var dock = Dock.open(folder)
-  _ = dock.submit(ledger => Request { station, action, parcels: offers.to_close(ledger, number) })
-  print(offers.report(dock.ledger(), number))
+fn Answer.got_its_way(self, ledger: Ledger, number: OfferNumber) -> Bool {
+  match self {
+    :accept(_) => offers.acceptance(ledger, number) is :whole
+    :cancel => offers.acceptance(ledger, number) is :nothing
+    :decline(_) => true  // Any that were accepted before, this receiver chose to accept.
+  }
 }
 
 fn print_histories(folder: Path, options: History) {
