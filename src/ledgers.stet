@@ -167,7 +167,7 @@ pub fn Ledger.apply(edit self, request: Request) {
     :cancel(number) => :canceled(number)
     :decline_as(number, reason) => :declined(number, reason, :current)
     :find(storage) => :found(FoundIn(storage), :current)
-    :hold(harm) => :reported(harm)
+    :hold(harm) => :put_on_hold(harm)
     :deliver => :delivered
     :inspect(:pass) => :passed
     :inspect(:discard) => :discarded
@@ -180,7 +180,7 @@ pub fn Ledger.apply(edit self, request: Request) {
 
   station = @station(request.station)
   @check(station, event, request.parcels)
-  record(edit @parcels, station, event, request.parcels, @now)
+  add_steps(edit @parcels, station, event, request.parcels, @now)
 
   // Without this step, the proof takes a much longer search.
   prove every parcel: Parcel {
@@ -231,7 +231,7 @@ spec fn event_for(action: Action, ledger: Ledger) -> Event? {
     :cancel(number) => :canceled(number)
     :decline_as(number, reason) => :declined(number, reason, :current)
     :find(storage) => :found(as_stated(storage), :current)
-    :hold(harm) => :reported(harm)
+    :hold(harm) => :put_on_hold(harm)
     :deliver => :delivered
     :inspect(:pass) => :passed
     :inspect(:discard) => :discarded
@@ -257,7 +257,7 @@ spec fn carries_out(parcel: Parcel, request: Request, now: Time) -> Bool {
     :cancel(number) => step.event == :canceled(number)
     :decline_as(number, reason) => step.event == :declined(number, reason, :current)
     :find(storage) => step.event == :found(as_stated(storage), :current)
-    :hold(harm) => step.event == :reported(harm)
+    :hold(harm) => step.event == :put_on_hold(harm)
     :deliver => step.event == :delivered
     :inspect(:pass) => step.event == :passed
     :inspect(:discard) => step.event == :discarded
@@ -316,7 +316,7 @@ fn Ledger.offer(edit self, request: Request, label: Name, receiver: Name) {
   sender = @station(request.station)
   offer = Offer { number: @latest_offer() + 1, receiver: @station(receiver) }
   @check(sender, :offered(offer), request.parcels)
-  record(edit @parcels, sender, :offered(offer), request.parcels, @now)
+  add_steps(edit @parcels, sender, :offered(offer), request.parcels, @now)
   prove every cage in @cages {
     every name in cage.parcels { was_offered_in(@parcels.get(name), cage) }
   }
@@ -341,7 +341,7 @@ fn Ledger.check(self, station: Station, event: Event, chosen: Set<Name>) {
 }
 
 // This isn't a method, because an offer's steps and its cage only agree once both have been added.
-fn record(
+fn add_steps(
   edit all: Map<Name, Parcel>,
   station: Station,
   event: Event,

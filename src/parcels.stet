@@ -49,7 +49,7 @@ pub type Event =
   | canceled(OfferNumber)
   | declined(OfferNumber, Reason, Era)
   | found(FoundIn, Era)
-  | reported(Harm)
+  | put_on_hold(Harm)  // A station said that it was warmed or damaged.
   | delivered
   | passed
   | discarded
@@ -87,14 +87,14 @@ pub type Parcel { pub readonly allowance: Minutes, pub readonly steps: List<Step
   claim every step in @steps { is_open_or_answered(step.open_offer, @steps) }
 
   // These are about warm time.
-  claim every i in 1..@steps.size { is_stored_as_last_reported(@steps[i - 1], @steps[i]) }
+  claim every i in 1..@steps.size { is_stored_as_last_stated(@steps[i - 1], @steps[i]) }
   claim every i in 1..@steps.size { carries_warm_time(@steps[i - 1], @steps[i]) }
   claim every i in 1..@steps.size { replaces_its_minutes(@steps[..i], @steps[i]) }
   claim every i in 1..@steps.size { respects_allowance(@steps[i - 1], @steps[i], @allowance) }
 
   // These are about holds.
   claim not @steps[0].is_held
-  claim every step in @steps { step.event is not :reported(_) or step.is_held }
+  claim every step in @steps { step.event is not :put_on_hold(_) or step.is_held }
   claim every i in 1..@steps.size { respects_hold(@steps[i - 1], @steps[i]) }
   claim every i in 1..@steps.size { stays_written_off_until_found(@steps[i - 1], @steps[i]) }
 

@@ -87,14 +87,14 @@ fn Feed.warn(edit self, ledger: Ledger, now: Time) {
   }
 }
 
-fn report_stuck_lock() {
+fn warn_of_stuck_lock() {
   io.print_error("handover: the journal is locked by another process, so this feed is behind")
 }
 
 fn first_catch_up(edit dock: Dock) -> Time {
   loop {
     return dock.catch_up() catch Locked(_) {
-      report_stuck_lock()
+      warn_of_stuck_lock()
       continue
     }
   }
@@ -117,7 +117,7 @@ pub fn watch(folder: Path, station: Name, local: Zone) {
       for name in request.parcels { feed.note_step(name, ledger.parcels[name]) }
       for name in request.parcels { feed.note_hold(name, ledger.parcels[name], ledger.now) }
     }) catch Locked(_) {
-      report_stuck_lock()
+      warn_of_stuck_lock()
       continue
     }
   }

@@ -26,7 +26,7 @@ pub fn event(step: Step) -> Text {
     :canceled(number) => "canceled by {station} (offer {number})"
     :declined(number, reason, _) => "declined by {station} as {reason.name} (offer {number})"
     :found(_, _) => "found at {station}"
-    :reported(harm) => "reported {harm.name} by {station}"
+    :put_on_hold(harm) => "reported {harm.name} by {station}"
     :delivered => "delivered by {station}"
     :passed => "passed by {station}"
     :discarded => "discarded by {station}"

@@ -42,7 +42,7 @@ pub fn Event.answered_offer(self) -> OfferNumber? {
       | :scanned_late(_)
       | :offered(_)
       | :found(_, _)
-      | :reported(_)
+      | :put_on_hold(_)
       | :delivered
       | :passed
       | :discarded
@@ -73,7 +73,7 @@ spec fn is_by_the_right_station(before: Step, after: Step) -> Bool {
       after.station == before.keeper
     :accepted(_, _) | :declined(_, _, _) => before.open_offer?.receiver == after.station
     :found(_, :before_holds) => after.station != before.keeper
-    :found(_, _) | :reported(_) => true
+    :found(_, _) | :put_on_hold(_) => true
     :passed | :discarded => after.station == before.keeper
       and after.station.kind is :inspection
       and before.open_offer is none
@@ -98,7 +98,7 @@ spec fn is_offered_only_by_keeper(before: Step, after: Step) -> Bool {
       | :moved(_)
       | :scanned_late(_)
       | :found(_, _)
-      | :reported(_)
+      | :put_on_hold(_)
       | :delivered
       | :passed
       | :discarded

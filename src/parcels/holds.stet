@@ -10,7 +10,7 @@ fn Parcel.is_held_after(self, station: Station, event: Event) -> Bool {
 // Whether this event would start a hold. It's proved to agree with `calls_for_hold`, below.
 fn Parcel.has_cause_for_hold(self, station: Station, event: Event) -> Bool {
   if event is :declined(_, _, :before_holds) | :found(_, :before_holds) { return false }
-  if event is :declined(_, :damaged, _) | :reported(_) { return true }
+  if event is :declined(_, :damaged, _) | :put_on_hold(_) { return true }
   if event is :found(:warm, :current) and @went_missing_cold() { return true }
   :found(found_in, _) = event else return false
   is_newly_warm = found_in is :warm and @latest().storage is :cold
@@ -26,7 +26,7 @@ fn Parcel.went_missing_cold(self) -> Bool {
   @steps[seen..].any(step => step.event is :declined(_, :missing, _) and step.storage is :cold)
 }
 
-// A station that isn't the keeper can only move a parcel by reporting it found again.
+// A station that isn't the keeper can only move a parcel by finding it again.
 fn Parcel.is_with_finder(self, station: Station) -> Bool {
   stored = @steps.last_where(step => step.event.sets_storage()) else panic("an intake sets it")
   station != @latest().keeper and stored.station == station and stored.event is :found(_, _)
@@ -44,7 +44,7 @@ spec fn calls_for_hold(earlier: [Step], station: Station, event: Event) -> Bool 
   before = earlier.last() else return false
   match event {
     :declined(_, _, :before_holds) | :found(_, :before_holds) => false
-    :declined(_, :damaged, _) | :reported(_) => true
+    :declined(_, :damaged, _) | :put_on_hold(_) => true
     :found(_, _) if before.event is :written_off => true
     :found(:warm, :current) if is_missing_from_cold(earlier) => true
     :found(:warm, _) if before.storage is :cold =>

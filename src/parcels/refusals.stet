@@ -68,8 +68,8 @@ pub fn Parcel.refusal(self, station: Station, event: Event, now: Time) -> Refusa
       }
   }
 
-  // Any station can report harm, whoever keeps the parcel and whether or not it's on offer.
-  claim if event is :reported(_) { (result is none) == not (is_gone or @is_written_off()) }
+  // Any station can put a parcel on hold, whoever keeps it and whether or not it's on offer.
+  claim if event is :put_on_hold(_) { (result is none) == not (is_gone or @is_written_off()) }
 
   claim if event is :delivered { (result is none) == (is_free_to_go and is_sound) }
   claim if event is :written_off { (result is none) == is_free_to_go }
@@ -100,7 +100,7 @@ pub fn Parcel.refusal(self, station: Station, event: Event, now: Time) -> Refusa
     :declined(number, _, _) => @unless_open(number) else latest.unless_offered_to(station)
     :found(_, :current | :before_missing_holds) => @unless_findable_by(station)
     :found(_, :before_holds) => @unless_findable_before_holds_by(station)
-    :reported(_) => none
+    :put_on_hold(_) => none
     :delivered => @unless_sound(now) else latest.unless_kept_by(station) else latest.unless_free()
     :passed => latest.unless_judged_by(station) else @unless_within_allowance(now)
     :discarded => latest.unless_judged_by(station)

@@ -43,7 +43,7 @@ fn Step.storage_after(self, event: Event) -> Storage {
       | :canceled(_)
       | :declined(_, _, _)
       | :found(:unstated, _)
-      | :reported(_)
+      | :put_on_hold(_)
       | :delivered
       | :passed
       | :discarded
@@ -83,7 +83,7 @@ spec fn respects_allowance(before: Step, after: Step, allowance: Minutes) -> Boo
 }
 
 // Whoever has the parcel in hand says how it's stored, and nothing else starts or stops its clock.
-spec fn is_stored_as_last_reported(before: Step, after: Step) -> Bool {
+spec fn is_stored_as_last_stated(before: Step, after: Step) -> Bool {
   match after.event {
     :moved(storage) | :accepted(_, storage) =>
       after.storage == storage and after.station == after.keeper

@@ -5,7 +5,7 @@ proof fn running_total_is_the_count(steps: [Step], until: Int) {
   require steps.size > 0 and steps[0].event is :taken_in and steps[0].warm_seconds == 0
   require every i in 1..steps.size { steps[i - 1].event is not :delivered | :discarded }
   require every i in 1..steps.size { carries_warm_time(steps[i - 1], steps[i]) }
-  require every i in 1..steps.size { is_stored_as_last_reported(steps[i - 1], steps[i]) }
+  require every i in 1..steps.size { is_stored_as_last_stated(steps[i - 1], steps[i]) }
   require every i in 1..steps.size { replaces_its_minutes(steps[..i], steps[i]) }
   require first_second(steps[steps.size - 1]) <= until
 
