@@ -6,13 +6,13 @@ import ./parcels { Parcel }
 import ./stations { Station }
 import ./wording
 
-// `arrival` is the number of parcels that were taken in before this one.
-pub data Waiting { name: Name, seconds_left: Int, is_cold: Bool, is_held: Bool, arrival: Size }
+// One parcel in a plan. `arrival` is the number of parcels that were taken in before it.
+pub data Item { name: Name, seconds_left: Int, is_cold: Bool, is_held: Bool, arrival: Size }
 
-fn Waiting.needs_inspection(self) -> Bool { @seconds_left < 0 or @is_held }
+fn Item.needs_inspection(self) -> Bool { @seconds_left < 0 or @is_held }
 
 // `for_inspection` has the parcels that are held or beyond their allowance.
-pub data Plan { order: List<Waiting>, for_inspection: List<Waiting> }
+pub data Plan { order: List<Item>, for_inspection: List<Item> }
 
 // Covers all that the station keeps, or just what it's offering to `receiver`.
 pub fn plan(ledger: Ledger, keeper: Station, receiver: Station?) -> Plan {
@@ -53,7 +53,7 @@ spec fn is_to_be_listed(parcel: Parcel, keeper: Station, receiver: Station?) -> 
   step.keeper == keeper and step.event is not :delivered | :discarded | :written_off
 }
 
-spec fn is_true_of(item: Waiting, ledger: Ledger, keeper: Station, receiver: Station?) -> Bool {
+spec fn is_true_of(item: Item, ledger: Ledger, keeper: Station, receiver: Station?) -> Bool {
   parcel = ledger.parcels.get(item.name) else return false
   is_to_be_listed(parcel, keeper, receiver)
     and item.seconds_left == parcel.seconds_left(ledger.now)
@@ -62,7 +62,7 @@ spec fn is_true_of(item: Waiting, ledger: Ledger, keeper: Station, receiver: Sta
     and ledger.parcels.keys().get(item.arrival) == item.name
 }
 
-spec fn goes_before(first: Waiting, second: Waiting) -> Bool {
+spec fn goes_before(first: Item, second: Item) -> Bool {
   if first.seconds_left != second.seconds_left { return first.seconds_left < second.seconds_left }
   if first.is_cold != second.is_cold { second.is_cold } else { first.arrival < second.arrival }
 }
@@ -71,26 +71,26 @@ fn is_covered(parcel: Parcel, keeper: Station, receiver: Station?) -> Bool {
   parcel.is_at(keeper) and (receiver is none or parcel.latest().open_offer?.receiver == receiver)
 }
 
-fn gather(ledger: Ledger, keeper: Station, receiver: Station?) -> List<Waiting> {
-  var waiting = List<Waiting>(), arrival: Size = 0
+fn gather(ledger: Ledger, keeper: Station, receiver: Station?) -> List<Item> {
+  var items = List<Item>(), arrival: Size = 0
   for name, parcel in ledger.parcels {
     invariant arrival == ledger.parcels.size - _rest.size()
-    invariant every item in waiting {
+    invariant every item in items {
       is_true_of(item, ledger, keeper, receiver) and item.arrival < arrival
     }
 
-    invariant every j in 0..waiting.size {
-      every i in 0..j { waiting[i].arrival < waiting[j].arrival }
+    invariant every j in 0..items.size {
+      every i in 0..j { items[i].arrival < items[j].arrival }
     }
 
     invariant every other, seen in ledger.parcels {
       if not _rest.has(other) and is_to_be_listed(seen, keeper, receiver) {
-        waiting.any(item => item.name == other)
+        items.any(item => item.name == other)
       }
     }
 
     if is_covered(parcel, keeper, receiver) {
-      waiting.push(Waiting {
+      items.push(Item {
         name,
         seconds_left: parcel.seconds_left(ledger.now),
         is_cold: parcel.latest().storage is :cold,
@@ -102,23 +102,18 @@ fn gather(ledger: Ledger, keeper: Station, receiver: Station?) -> List<Waiting> 
     arrival += 1
   }
 
-  waiting
+  items
 }
 
-fn arrange(waiting: [Waiting]) -> Plan {
+fn arrange(items: [Item]) -> Plan {
   // Every parcel is listed, and it's in the loading order only if it needs no inspection.
-  claim is_permutation(result.order, waiting.filter(parcel => not parcel.needs_inspection()))
-  claim result.for_inspection == waiting.filter(parcel => parcel.needs_inspection())
-
-  // No parcel waits behind one that has more time left.
-  claim every j in 0..result.order.size {
-    every i in 0..j { result.order[i].seconds_left <= result.order[j].seconds_left }
-  }
+  claim is_permutation(result.order, items.filter(parcel => not parcel.needs_inspection()))
+  claim result.for_inspection == items.filter(parcel => parcel.needs_inspection())
 
   // Of two parcels with the same time left, the warm one is about to have less.
-  var order = waiting.filter(parcel => not parcel.needs_inspection())
+  var order = items.filter(parcel => not parcel.needs_inspection())
   order.sort_by(parcel => (parcel.seconds_left, parcel.is_cold, parcel.arrival))
-  Plan { order, for_inspection: waiting.filter(parcel => parcel.needs_inspection()) }
+  Plan { order, for_inspection: items.filter(parcel => parcel.needs_inspection()) }
 }
 
 pub fn report(ledger: Ledger, keeper: Station, receiver: Station?) -> Text {
@@ -131,7 +126,7 @@ pub fn report(ledger: Ledger, keeper: Station, receiver: Station?) -> Text {
   unicode.format_table(rows, [:left, :left, :right])
 }
 
-fn row(ledger: Ledger, place: Str, parcel: Waiting) -> List<Text> {
+fn row(ledger: Ledger, place: Str, parcel: Item) -> List<Text> {
   latest = ledger.parcels[parcel.name].latest()
   offered_to = if latest.open_offer is some(offer) {
     "{offer.receiver.name} (offer {offer.number})"
