@@ -1,43 +1,12 @@
 // These tests run the real main on a simulated machine.
-import io
 import tasks
 import server/scenarios {
   CommandResult, HostProcess, check_all_or_nothing, check_concurrent, main_host, move_clock,
   power_loss, read_file, run_command, set_disk_fault, start_command, wait, write_file,
 }
-
-fn handover(words: Str) -> CommandResult { run_command("dock {words}") }
-
-// Runs a command that has to succeed, and returns what it printed.
-fn ok(words: Str, warning: Str = "") -> Text {
-  outcome = handover(words)
-  expect (outcome.exit_code, outcome.stderr) == (0, warning)
-  outcome.stdout
-}
-
-fn failure(exit_code: Int, message: Str) -> CommandResult {
-  CommandResult { exit_code, stderr: "handover: {message}\n" }
-}
-
-fn ahead(gap: Str) -> Text {
-  "handover: warning: the journal's times are {gap} ahead of the date\n"
-}
-
-// A depot, a van and a lab. The depot has a, b and c in cold storage, with ten minutes each.
-fn with_dock(scene: fn()) {
-  scenarios.run(
-    main,
-    autostart: false,
-    settings: ["TZ=JST-9"],
-    files: [("/proc/sys/kernel/random/boot_id", "first\n"), ("/etc/machine-id", "ours\n")],
-    () => {
-      _ = ok("register depot --kind depot")
-      _ = ok("register van --kind van")
-      _ = ok("register lab --kind inspection")
-      _ = ok("intake --as depot --allowance 10 --into cold a b c")
-      scene()
-    },
-  )
+import ./scenes/golden
+import ./scenes/setup {
+  ahead, answer, behind_lock, failure, handover, hold_lock, news, offer_all, ok, with_dock,
 }
 
 test "a history shows each move, and can stop at a past time" with scenarios {
@@ -279,8 +248,6 @@ test "an option that's given twice is refused by name, even with the same value"
   })
 }
 
-const offer_all = "offer --as depot --to van --cage c1 a b c"
-
 test "a whole cage is handed over, and its warm time goes with it" with scenarios {
   with_dock(() => {
     _ = ok("move --as depot --into warm a")
@@ -463,12 +430,9 @@ test "a finder has to say how it stores the parcel" with scenarios {
   })
 }
 
-// P1 was cold and P2 warm when both were found, 15 minutes before this journal's last record.
-const old_findings: [u8] = embed "golden/old_findings.journal"
-
 test "a finding in an older journal changes no storage" with scenarios {
   with_dock(() => {
-    write_file("dock/journal", old_findings)
+    write_file("dock/journal", golden.old_findings)
     loading = handover("loading shinagawa")
     expect loading.exit_code == 0 and loading.stderr.count("ahead of the date") == 1
     expect loading.stdout == """
@@ -480,19 +444,10 @@ test "a finding in an older journal changes no storage" with scenarios {
   })
 }
 
-// An earlier version recorded that van-1 declined P2 as damaged. It's on offer again, with P1.
-const old_decline: [u8] = embed "golden/old_decline.journal"
-
-// Leaves out standard error, which warns that a golden journal is ahead of the date.
-fn answer(words: Str) -> (Int, Text) {
-  outcome = handover(words)
-  (outcome.exit_code, outcome.stdout)
-}
-
 test "a cold parcel that's found warm is held, but not one that an older journal calls damaged"
     with scenarios {
   with_dock(() => {
-    write_file("dock/journal", old_decline)
+    write_file("dock/journal", golden.old_decline)
     expect answer("found --as ota --into warm P1")
       == (0, "P1: found at ota, warm, 30m00s left, held\n")
     expect answer("accept --as van-1 --into cold 2")
@@ -503,7 +458,7 @@ test "a cold parcel that's found warm is held, but not one that an older journal
 test "an older finding is a complaint that the keeper can settle, but it set no storage"
     with scenarios {
   with_dock(() => {
-    write_file("dock/journal", old_findings)
+    write_file("dock/journal", golden.old_findings)
     expect answer("found --as ota --into warm P1")
       == (0, "P1: found at ota, warm, 30m00s left, held\n")
     expect answer("found --as shinagawa --into cold P2")
@@ -559,14 +514,10 @@ test "a finder that's just moving a parcel doesn't hold it" with scenarios {
   })
 }
 
-// P1 and P3 were cold when they were declined as missing, and P2 was warm. Ota then found P3 cold,
-// and shinagawa has since moved all three out of cold storage.
-const missing_then_moved: [u8] = embed "golden/missing_then_moved.journal"
-
 test "a parcel that went missing cold is held if it's first found warm, even after a move"
     with scenarios {
   with_dock(() => {
-    write_file("dock/journal", missing_then_moved)
+    write_file("dock/journal", golden.missing_then_moved)
     expect answer("found --as shinagawa --into warm P1 P2 P3")
       == (
         0,
@@ -596,23 +547,17 @@ test "no move excuses that finding, and none holds the parcel by itself" with sc
   })
 }
 
-// An earlier version recorded the same of P1, and then that shinagawa found it warm.
-const moved_then_found: [u8] = embed "golden/moved_then_found.journal"
-
 test "such a finding starts no hold if it's already in the journal" with scenarios {
   with_dock(() => {
-    write_file("dock/journal", moved_then_found)
+    write_file("dock/journal", golden.moved_then_found)
     expect answer("deliver --as shinagawa P1")
       == (0, "P1: delivered by shinagawa, warm, 28m00s left\n")
   })
 }
 
-// The lab keeps P2, which is beyond its allowance, and is offering P1. Shinagawa keeps P3.
-const at_inspection: [u8] = embed "golden/at_inspection.journal"
-
 test "a pass ends a hold, but a parcel beyond its allowance can only be discarded" with scenarios {
   with_dock(() => {
-    write_file("dock/journal", at_inspection)
+    write_file("dock/journal", golden.at_inspection)
     expect answer("decline --as van-1 --reason damaged 2 P1")
       == (0, "P1: declined by van-1 as damaged (offer 2), cold, 22m00s left, held\n")
     both = handover("inspect --as lab --verdict pass P1 P2")
@@ -666,7 +611,7 @@ test "a discard ends a hold, stops the clock and ends the record" with scenarios
 
 test "a written-off parcel is held when it's found, even cold and by its keeper" with scenarios {
   with_dock(() => {
-    write_file("dock/journal", at_inspection)
+    write_file("dock/journal", golden.at_inspection)
     expect answer("write-off --as shinagawa P3")
       == (0, "P3: written off by shinagawa, cold, 30m00s left\n")
     expect answer("found --as shinagawa --into cold P3")
@@ -732,21 +677,9 @@ test "a written-off parcel leaves the reports, while its warm clock and its hold
   })
 }
 
-// Each of these ends at 06:20. Here P1 has been cold since 06:00, and P2 since 06:05.
-const chilled_again: [u8] = embed "golden/chilled_again.journal"
-
-// Both were taken in cold at 06:00, P1 with 20 minutes and P2 with 18.
-const short_allowances: [u8] = embed "golden/short_allowances.journal"
-
-// Van-1 took P2 in at 06:00, and accepted P1 at 06:15.
-const just_accepted: [u8] = embed "golden/just_accepted.journal"
-
-// Van-1 has declined P1 as damaged, and P2 is still on offer.
-const held_on_offer: [u8] = embed "golden/held_on_offer.journal"
-
 test "a late scan adds its minutes to the warm time that each parcel had" with scenarios {
   with_dock(() => {
-    write_file("dock/journal", chilled_again)
+    write_file("dock/journal", golden.chilled_again)
     expect answer("move --as shinagawa --into warm --ago 10 P1 P2")
       == (
         0,
@@ -761,7 +694,7 @@ test "a late scan adds its minutes to the warm time that each parcel had" with s
 
 test "a late scan is recorded even if it puts a parcel beyond its allowance" with scenarios {
   with_dock(() => {
-    write_file("dock/journal", short_allowances)
+    write_file("dock/journal", golden.short_allowances)
     expect answer("move --as shinagawa --into warm --ago 20 P1 P2")
       == (
         0,
@@ -778,7 +711,7 @@ test "a late scan is recorded even if it puts a parcel beyond its allowance" wit
 
 test "a late scan reaches back to the acceptance, for all of its parcels or none" with scenarios {
   with_dock(() => {
-    write_file("dock/journal", just_accepted)
+    write_file("dock/journal", golden.just_accepted)
     for (options, exit_code, complaint) in [
       ("--into warm --ago 6 P1 P2", 1, "handover: P1 wasn't kept by this station then\n"),
       ("--into warm --ago {Int.max_value()} P2", 1, "P2 wasn't kept by this station then\n"),
@@ -793,7 +726,7 @@ test "a late scan reaches back to the acceptance, for all of its parcels or none
       expect outcome.stderr.contains(complaint)
     }
 
-    expect read_file("dock/journal")?.bytes == just_accepted
+    expect read_file("dock/journal")?.bytes == golden.just_accepted
     expect answer("move --as van-1 --into warm --ago 5 P1 P2")
       == (
         0,
@@ -808,7 +741,7 @@ test "a late scan reaches back to the acceptance, for all of its parcels or none
 
 test "a late scan leaves a hold, a complaint and an open offer as they are" with scenarios {
   with_dock(() => {
-    write_file("dock/journal", held_on_offer)
+    write_file("dock/journal", golden.held_on_offer)
     listed = answer("discrepancies")
     expect answer("move --as shinagawa --into warm --ago 3 P1 P2")
       == (
@@ -852,13 +785,10 @@ test "a late scan shows at its own time, and leaves the history before it alone"
   })
 }
 
-// Van-1 has accepted P1, P2, P4 and P5 from shinagawa, and delivered P4. P3's offer was canceled.
-const handed_over: [u8] = embed "golden/handed_over.journal"
-
 test "warmth or damage can be reported after the offer has closed, and holds the parcel"
     with scenarios {
   with_dock(() => {
-    write_file("dock/journal", handed_over)
+    write_file("dock/journal", golden.handed_over)
     expect answer("hold --as shinagawa --reason warmed P2")
       == (0, "P2: reported warmed by shinagawa, cold, 30m00s left, held\n")
     expect answer("hold --as van-1 --reason damaged P1 P3")
@@ -1191,11 +1121,6 @@ test "a station's feed has its open offers, its own news, and each warning once"
   })
 }
 
-// What a feed has printed, without the times.
-fn news(feed: HostProcess) -> Text {
-  feed.stdout().lines().filter_map(line => line.cut_text("  ").1).join("\n")
-}
-
 test "a restarted feed has only its own current offers, and warns of parcels that it had already"
     with scenarios {
   with_dock(() => {
@@ -1326,27 +1251,6 @@ test "a feed tells of a new hold after a pass" with scenarios {
     wait(2s)
     expect news(feed).count("d: found at van\nd: HELD, inspection only\nd: passed by lab") == 2
   })
-}
-
-// Acts as a station that's slow to finish reading or writing.
-fn hold_lock(time: Duration, is_reader: Bool = false) {
-  main_host().run_function(() => {
-    _lock = io.lock("dock/journal", shared: is_reader) catch e { panic("the lock is free: {e}") }
-    _ = tasks.sleep(time)
-  })
-}
-
-// Runs a command that has to wait six seconds for the lock.
-fn behind_lock(words: Str, is_reader: Bool) -> CommandResult {
-  (_, outcome) = tasks.all(
-    () => hold_lock(7s, is_reader),
-    () => {
-      _ = tasks.sleep(1s)
-      handover(words)
-    },
-  )
-
-  outcome
 }
 
 // A reader lets the command replay the journal, and holds up only its turn to write.
@@ -1656,22 +1560,10 @@ test "whatever fails, a parcel is never both reported and delivered" with scenar
   })
 }
 
-// Shinagawa has P1 to P4 in cold storage, with 30, 20, 18 and 5 minutes left.
-const four_at_the_depot: [u8] = embed "golden/four_at_the_depot.journal"
-
-// It has since offered P1, P2 and P3 to van-1, which has accepted P1.
-const partly_accepted: [u8] = embed "golden/partly_accepted.journal"
-
-// This has every spelling of a decline and a finding. P4 and P5 were declined as damaged, before
-// and since there were holds. P1, P2 and P3 were cold when ota found them: with no storage given,
-// warm before there were holds, and warm since. P6 and P7 went missing cold, were moved, and were
-// found warm, since and before that was a cause for a hold.
-const every_era: [u8] = embed "golden/every_era.journal"
-
 test "an offer lists its cage, and the loading order for its receiver has just those parcels"
     with scenarios {
   with_dock(() => {
-    write_file("dock/journal", four_at_the_depot)
+    write_file("dock/journal", golden.four_at_the_depot)
     expect answer("offer --as shinagawa --to van-1 --cage C7 P1 P2 P3")
       == (0, "offer 1: cage C7 from shinagawa to van-1\n  P1: open\n  P2: open\n  P3: open\n")
     expect answer("loading shinagawa --to van-1")
@@ -1690,7 +1582,7 @@ test "an offer lists its cage, and the loading order for its receiver has just t
 
 test "a station can't register again as another kind" with scenarios {
   with_dock(() => {
-    write_file("dock/journal", four_at_the_depot)
+    write_file("dock/journal", golden.four_at_the_depot)
     again = handover("register van-1 --kind inspection")
     expect (again.exit_code, again.stdout) == (1, "") and again.stderr.contains("registered")
   })
@@ -1699,7 +1591,7 @@ test "a station can't register again as another kind" with scenarios {
 test "canceling the rest of a partly accepted offer exits with 4, as does a wait with no answer"
     with scenarios {
   with_dock(() => {
-    write_file("dock/journal", partly_accepted)
+    write_file("dock/journal", golden.partly_accepted)
     cage = "cage C7 from shinagawa to van-1"
     expect answer("cancel --as shinagawa 1")
       == (4, "offer 1: {cage}\n  P1: accepted\n  P2: canceled\n  P3: canceled\n")
@@ -1710,7 +1602,7 @@ test "canceling the rest of a partly accepted offer exits with 4, as does a wait
 
 test "declining the rest of a partly accepted offer exits with 0" with scenarios {
   with_dock(() => {
-    write_file("dock/journal", partly_accepted)
+    write_file("dock/journal", golden.partly_accepted)
     expect answer("decline --as van-1 --reason unwanted 1")
       == (
         0,
@@ -1728,7 +1620,7 @@ test "declining the rest of a partly accepted offer exits with 0" with scenarios
 test "each spelling of a decline or a finding starts just the holds that its version had"
     with scenarios {
   with_dock(() => {
-    write_file("dock/journal", every_era)
+    write_file("dock/journal", golden.every_era)
     expect answer("loading shinagawa")
       == (
         0,
@@ -1761,7 +1653,7 @@ test "a decline and a finding are written in the spellings that earlier builds r
 
 test "a journal in which an allowance was edited is refused as damaged" with scenarios {
   with_dock(() => {
-    write_file("dock/journal", four_at_the_depot.replace("[20,", "[90,"))
+    write_file("dock/journal", golden.four_at_the_depot.replace("[20,", "[90,"))
     expect handover("discrepancies") == failure(3, "line 5 of the journal is damaged")
   })
 }
