@@ -9,6 +9,12 @@ import ./scenes/setup {
   ahead, answer, behind_lock, failure, handover, hold_lock, news, offer_all, ok, with_dock,
 }
 
+// The machine starts again under a new boot id.
+fn restart(date_moves_by: Duration) {
+  write_file("/proc/sys/kernel/random/boot_id", "second\n")
+  move_clock(date_moves_by)
+}
+
 test "a history shows each move, and can stop at a past time" with scenarios {
   with_dock(() => {
     wait(1m)
@@ -63,8 +69,7 @@ test "a record under a fast date leaves the times ahead, with a warning" with sc
 
 test "a restart with the date set back is warned of, until the next record" with scenarios {
   with_dock(() => {
-    write_file("/proc/sys/kernel/random/boot_id", "second\n")
-    move_clock(-1h)
+    restart(date_moves_by: -1h)
     moved = handover("move --as depot --into warm a")
     expect moved.exit_code == 0 and moved.stderr.contains("the date is behind")
     wait(1m)
@@ -77,9 +82,8 @@ test "a parcel runs out after a restart with a slow date, even once that has pas
   with_dock(() => {
     _ = ok("move --as depot --into warm a")
     _ = ok(offer_all)
-    write_file("/proc/sys/kernel/random/boot_id", "second\n")
     minutes = each(5, 60)
-    move_clock(minutes * -1m)
+    restart(date_moves_by: minutes * -1m)
     wait(11m)
     expect handover("accept --as van --into cold 1 a") == CommandResult {
       exit_code: 1,
@@ -95,8 +99,7 @@ test "a parcel runs out after a restart with a slow date, even once that has pas
 
 test "a feed warns of a slow date only once" with scenarios {
   with_dock(() => {
-    write_file("/proc/sys/kernel/random/boot_id", "second\n")
-    move_clock(-1h)
+    restart(date_moves_by: -1h)
     feed = start_command("dock watch van")
     wait(5s)
     expect feed.stderr().count("the date is behind") == 1
@@ -108,8 +111,7 @@ test "the time for which the power is off counts as warm, with no warning" with 
     _ = ok("move --as depot --into warm a")
     _ = ok(offer_all)
     power_loss()
-    write_file("/proc/sys/kernel/random/boot_id", "second\n")
-    move_clock(11m)
+    restart(date_moves_by: 11m)
     expect ok("history a").contains("kept by depot, warm, 1m00s over\n")
     expect handover("accept --as van --into cold 1 a")
       == failure(1, "a is beyond its allowance, and can only go to inspection")
@@ -125,9 +127,8 @@ test "a restart loses no warm time while the times are ahead of the date" with s
     _ = ok("intake --as depot --allowance 30 --into warm P1", gap)
     _ = ok("offer --as depot --to van --cage c1 P1", gap)
     power_loss()
-    write_file("/proc/sys/kernel/random/boot_id", "second\n")
     minutes = each(70, 41)
-    move_clock(minutes * 1m - 30s)
+    restart(date_moves_by: minutes * 1m - 30s)
     wait(30s)
     expect handover("accept --as van --into cold 1 P1") == CommandResult {
       exit_code: 1,
@@ -1467,7 +1468,7 @@ table Rival  | arguments: Str {
   cancel     | "dock cancel --as depot 1"
   offer      | "dock offer --as depot --to lab --cage c2 c"
   intake     | "dock intake --as van --allowance 5 --into cold d"
-  hold       | "dock decline --as van --reason damaged 1 a"
+  decline    | "dock decline --as van --reason damaged 1 a"
   write_off  | "dock write-off --as depot c"
 }
 
@@ -1480,6 +1481,25 @@ fn with_open_offer(scene: fn()) {
 
 // Between them, these show each parcel's keeper and open offer.
 const keeper_reports: List<Text> = ["dock loading depot", "dock loading van"]
+
+// A command about parcel a, and the mark that it leaves in that parcel's history.
+data Racer { words: Text, mark: Text }
+
+const acceptance = Racer { words: "accept --as van --into cold 1 a", mark: "kept by van" }
+
+// Runs both at once under faults, and then cuts the power. One that succeeded must have left its
+// mark. Returns the history, and whether each mark is in it.
+fn race(first: Racer, second: Racer) -> (Text, Bool, Bool) {
+  racers: List<Racer> = [first, second]
+  codes = simulate(() => tasks.map(racers, racer => handover(racer.words).exit_code))
+  power_loss()
+  history = ok("history a")
+  for index, racer in racers {
+    if codes[index] == 0 { expect history.contains(racer.mark) }
+  }
+
+  (history, history.contains(first.mark), history.contains(second.mark))
+}
 
 test "two commands at once act as if one ran after the other" (first: Rival, second: Rival)
     with scenarios {
@@ -1515,15 +1535,10 @@ test "whatever fails, sender and receiver are never both told that they won" wit
 test "whatever fails, a van never accepts a parcel after the finding that held it" with scenarios {
   set_time_limit(120s)
   with_open_offer(() => {
-    racing: List<Text> = ["found --as lab --into warm a", "accept --as van --into cold 1 a"]
-    codes = simulate(() => tasks.map(racing, words => handover(words).exit_code))
-    power_loss()
-    history = ok("history a")
-    (_, since_finding) = history.cut_text("found at lab")
-    if codes[0] == 0 { expect since_finding is not none }
-    if codes[1] == 0 { expect history.contains("kept by van") }
-    expect history.contains(", held\n") == (since_finding is not none)
-    if since_finding is some(rest) { expect rest == "\n" }
+    finding = Racer { words: "found --as lab --into warm a", mark: "found at lab" }
+    (history, was_found, _) = race(finding, acceptance)
+    expect history.contains(", held\n") == was_found
+    if history.cut_text(finding.mark).1 is some(since_finding) { expect since_finding == "\n" }
   })
 }
 
@@ -1532,14 +1547,8 @@ test "whatever fails, a van never accepts a parcel after the late scan that put 
   set_time_limit(120s)
   with_open_offer(() => {
     wait(11m)
-    scan = "move --as depot --into warm --ago 11 a"
-    racing: List<Text> = [scan, "accept --as van --into cold 1 a"]
-    codes = simulate(() => tasks.map(racing, words => handover(words).exit_code))
-    power_loss()
-    history = ok("history a")
-    (was_scanned, was_accepted) = (history.contains("earlier"), history.contains("kept by van"))
-    if codes[0] == 0 { expect was_scanned }
-    if codes[1] == 0 { expect was_accepted }
+    scan = Racer { words: "move --as depot --into warm --ago 11 a", mark: "earlier" }
+    (history, was_scanned, was_accepted) = race(scan, acceptance)
     expect not (was_scanned and was_accepted)
     expect history.contains(" over\n") == was_scanned
   })
@@ -1548,15 +1557,11 @@ test "whatever fails, a van never accepts a parcel after the late scan that put 
 test "whatever fails, a parcel is never both reported and delivered" with scenarios {
   set_time_limit(120s)
   with_dock(() => {
-    racing: List<Text> = ["hold --as van --reason damaged a", "deliver --as depot a"]
-    codes = simulate(() => tasks.map(racing, words => handover(words).exit_code))
-    power_loss()
-    history = ok("history a")
-    (was_reported, was_delivered) = (history.contains("reported"), history.contains("delivered"))
-    if codes[0] == 0 { expect was_reported }
-    if codes[1] == 0 { expect was_delivered }
-    expect not (was_reported and was_delivered)
-    expect history.contains(", held\n") == was_reported
+    hold = Racer { words: "hold --as van --reason damaged a", mark: "reported" }
+    delivery = Racer { words: "deliver --as depot a", mark: "delivered" }
+    (history, was_put_on_hold, was_delivered) = race(hold, delivery)
+    expect not (was_put_on_hold and was_delivered)
+    expect history.contains(", held\n") == was_put_on_hold
   })
 }
 
