@@ -77,7 +77,7 @@ test "a restart with the date set back is warned of, until the next record" with
   })
 }
 
-test "a parcel runs out after a restart with a slow date, even once that has passed the journal's"
+test "a parcel runs out after a restart with a slow date, even once the date passes the last record"
     with scenarios {
   with_dock(() => {
     _ = ok("move --as depot --into warm a")
@@ -262,7 +262,7 @@ test "a whole cage is handed over, and its warm time goes with it" with scenario
   })
 }
 
-test "each side is told what the other did first" with scenarios {
+test "a sender and a receiver are each told which answer the other gave first" with scenarios {
   with_dock(() => {
     _ = ok(offer_all)
     _ = ok("cancel --as depot 1 b")
@@ -323,7 +323,8 @@ test "ending a whole offer frees a parcel that has run out, along with the rest"
   })
 }
 
-test "no other station can answer a whole offer" with scenarios {
+test "only the receiver accepts or declines a whole offer, and only the sender cancels it"
+    with scenarios {
   with_dock(() => {
     _ = ok(offer_all)
     journal = read_file("dock/journal")
@@ -533,7 +534,8 @@ test "a parcel that went missing cold is held if it's first found warm, even aft
   })
 }
 
-test "no move excuses that finding, and none holds the parcel by itself" with scenarios {
+test "a parcel that went missing cold is held when it's found warm, and not by any move before that"
+    with scenarios {
   with_dock(() => {
     _ = ok("found --as lab --into cold a")
     _ = ok(offer_all)
@@ -548,7 +550,8 @@ test "no move excuses that finding, and none holds the parcel by itself" with sc
   })
 }
 
-test "such a finding starts no hold if it's already in the journal" with scenarios {
+test "an earlier version's warm finding doesn't hold a parcel for having gone missing cold"
+    with scenarios {
   with_dock(() => {
     write_file("dock/journal", golden.moved_then_found)
     expect answer("deliver --as shinagawa P1")
@@ -786,7 +789,7 @@ test "a late scan shows at its own time, and leaves the history before it alone"
   })
 }
 
-test "warmth or damage can be reported after the offer has closed, and holds the parcel"
+test "any station can hold a parcel as warmed or damaged after its offer has closed"
     with scenarios {
   with_dock(() => {
     write_file("dock/journal", golden.handed_over)
@@ -819,7 +822,7 @@ test "warmth or damage can be reported after the offer has closed, and holds the
   })
 }
 
-test "a report shows like a finding, and changes nothing but the hold" with scenarios {
+test "`hold` shows in histories and feeds, and changes nothing but the hold" with scenarios {
   with_dock(() => {
     _ = ok("offer --as depot --to van --cage c1 a")
     feeds = ["depot", "van", "lab"].map(station => start_command("dock watch {station}"))
@@ -850,7 +853,8 @@ test "a report shows like a finding, and changes nothing but the hold" with scen
   })
 }
 
-test "a report is of warmth or damage, and a decline isn't of warmth" with scenarios {
+test "`hold` needs warmed or damaged as its reason, and `decline` doesn't take warmed"
+    with scenarios {
   with_dock(() => {
     _ = ok(offer_all)
     words = each(
@@ -890,9 +894,9 @@ fn Deed.attempt(self, edit offers: Int) -> Post? {
   actor
 }
 
-test "wherever a parcel has got to, any station's report sends it to inspection until it's passed" (
+test "wherever a parcel has got to, any station's `hold` sends it to inspection until it's passed" (
   before: List<Deed>,
-  reporter: Post,
+  holder: Post,
   is_damaged: Bool,
   after: List<Deed>,
 ) with scenarios {
@@ -904,7 +908,7 @@ test "wherever a parcel has got to, any station's report sends it to inspection 
     }
 
     if ok("history a").contains(": written off") { _ = ok("found --as van --into cold a") }
-    _ = ok("hold --as {reporter.name} --reason {if is_damaged { "damaged" } else { "warmed" }} a")
+    _ = ok("hold --as {holder.name} --reason {if is_damaged { "damaged" } else { "warmed" }} a")
     for deed in after {
       actor = deed.attempt(edit offers) else continue
       expect deed is not :deliver | :offer_depot | :offer_van
@@ -963,7 +967,7 @@ test "a history names the keeper at each step, whoever took that step" with scen
   })
 }
 
-test "the reports follow --to and --patience" with scenarios {
+test "`loading` follows --to, and `discrepancies` follows --patience" with scenarios {
   with_dock(() => {
     _ = ok("offer --as depot --to van --cage c1 b")
     expect ok("loading depot --to lab") == "nothing to load\n"
@@ -977,7 +981,7 @@ test "the reports follow --to and --patience" with scenarios {
   })
 }
 
-test "lost output isn't reported as a refusal, since the change was made" with scenarios {
+test "lost output exits with 3, and not as a refusal, since the change was made" with scenarios {
   with_dock(() => {
     sender = start_command("dock {offer_all} --wait 5s", has_piped_output: true)
     wait(1s)
@@ -988,7 +992,7 @@ test "lost output isn't reported as a refusal, since the change was made" with s
   })
 }
 
-test "a disk that fails isn't reported as a refusal either" with scenarios {
+test "a disk that fails exits with 3, and not as a refusal" with scenarios {
   with_dock(() => {
     set_disk_fault(each(:full, :error))
     expect handover("move --as depot --into warm a").exit_code == 3
@@ -1271,7 +1275,8 @@ test "a parcel that runs out while a command waits for the lock goes nowhere" wi
   })
 }
 
-test "the rest of its cage is still accepted, and the wait counts as warm time" with scenarios {
+test "a wait for the lock counts as warm, and the parcels that outlast it are still accepted"
+    with scenarios {
   with_dock(() => {
     _ = ok("move --as depot --into warm a")
     _ = ok(offer_all)
@@ -1326,7 +1331,8 @@ test "a sender whose deadline comes while the lock is stuck still cancels" with 
   })
 }
 
-test "a signal makes that sender give up, and it's still the keeper" with scenarios {
+test "a signal makes a sender give up canceling behind a stuck lock, and it's still the keeper"
+    with scenarios {
   with_dock(() => {
     sender = start_command("dock {offer_all} --wait 5s")
     wait(1s)
@@ -1440,7 +1446,7 @@ test "a feed and a waiting sender warn when the gap first reaches a minute" with
   })
 }
 
-test "the warning goes by the date after the wait for the lock" with scenarios {
+test "the warning of a gap goes by the date after the wait for the lock" with scenarios {
   with_dock(() => {
     (command, is_reader, at_first, change, warning) = each(
       ("history a", false, -1h, 1h, ""),
@@ -1554,7 +1560,7 @@ test "whatever fails, a van never accepts a parcel after the late scan that put 
   })
 }
 
-test "whatever fails, a parcel is never both reported and delivered" with scenarios {
+test "whatever fails, a parcel is never both put on hold and delivered" with scenarios {
   set_time_limit(120s)
   with_dock(() => {
     hold = Racer { words: "hold --as van --reason damaged a", mark: "reported" }
