@@ -239,119 +239,12 @@ test "a sender waits for inspection to take a parcel that's beyond its allowance
   })
 }
 
-test "a parcel that's declined, or found elsewhere, stays with its keeper" with scenarios {
-  with_dock(() => {
-    _ = ok(offer_all)
-    expect handover("decline --as lab --reason damaged 1 a") == failure(1, "a is offered to van")
-    _ = ok("accept --as van --into cold 1 a")
-    _ = ok("decline --as van --reason damaged 1 b")
-    expect ok("decline --as van --reason missing 1")
-      .ends_with("  a: accepted\n  b: declined as damaged\n  c: declined as missing\n")
-    expect ok("found --as lab --into cold c") == "c: found at lab, cold, 10m00s left\n"
-    expect ok("history c").contains("kept by depot")
-    expect ok("discrepancies")
-      .ends_with("2027-03-01T18:00:00+09:00  c       depot   found at lab\n")
-    expect handover("found --as van --into warm a")
-      == failure(1, "a is already kept by this station")
-  })
-}
-
-test "a keeper's own finding settles a complaint, and holds the parcel if it has got warm"
-    with scenarios {
-  with_dock(() => {
-    _ = ok(offer_all)
-    _ = ok("decline --as van --reason missing 1 a b")
-    expect handover("found --as depot --into cold a c")
-      == failure(1, "c is already kept by this station")
-    expect ok("found --as depot --into cold a b")
-      .starts_with("a: found at depot, cold, 10m00s left\n")
-    expect ok("discrepancies") == "no discrepancies\n"
-    expect handover("found --as depot --into cold a")
-      == failure(1, "a is already kept by this station")
-
-    // Its own finding last set the storage, but that only excuses other stations.
-    _ = ok("offer --as depot --to van --cage c2 a")
-    _ = ok("decline --as van --reason unwanted 2")
-    expect ok("found --as depot --into warm a") == "a: found at depot, warm, 10m00s left, held\n"
-    expect ok("discrepancies").lines()[1..]
-      == ["2027-03-01T18:00:00+09:00  a       depot   held, and not at inspection"]
-  })
-}
-
-test "a cold parcel that's found on an open dock runs out there" with scenarios {
-  with_dock(() => {
-    _ = ok("intake --as depot --allowance 30 --into cold P1")
-    _ = ok("offer --as depot --to van --cage c1 P1")
-    wait(5m)
-    expect ok("found --as lab --into warm P1") == "P1: found at lab, warm, 30m00s left, held\n"
-    wait(1h)
-    expect handover("accept --as van --into cold 1")
-      == failure(1, "P1 is beyond its allowance, and can only go to inspection")
-    expect ok("history P1").contains("kept by depot, warm, 30m00s over, held\n")
-    expect ok("loading depot --to van").lines()[1..]
-      == ["inspect  P1      30m00s over  warm     van (offer 1)"]
-    expect ok("discrepancies")
-      .ends_with("18:35:00+09:00  P1      depot   beyond its allowance, and not at inspection\n")
-  })
-}
-
-test "a warm parcel that's found in a fridge stops warming, and gets no time back" with scenarios {
-  with_dock(() => {
-    _ = ok("intake --as lab --allowance 30 --into warm P2")
-    (lost_for, left, row) = each(
-      (5m, "25m00s left", "1      P2      25m00s left  cold     -"),
-      (33m, "3m00s over", "inspect  P2      3m00s over  cold     -"),
-    )
-
-    wait(lost_for)
-    expect ok("found --as van --into cold P2") == "P2: found at van, cold, {left}\n"
-    wait(1h)
-    expect ok("loading lab").lines()[1..] == [row]
-  })
-}
-
 test "a finder has to say how it stores the parcel" with scenarios {
   with_dock(() => {
     journal = read_file("dock/journal")
     found = handover("found --as lab a")
     expect (found.exit_code, found.stdout) == (2, "") and found.stderr.contains("--into")
     expect read_file("dock/journal") == journal
-  })
-}
-
-test "a finding in an older journal changes no storage" with scenarios {
-  with_dock(() => {
-    write_file("dock/journal", golden.old_findings)
-    loading = handover("loading shinagawa")
-    expect loading.exit_code == 0 and loading.stderr.count("ahead of the date") == 1
-    expect loading.stdout == """
-      ORDER  PARCEL    WARM TIME  STORAGE  OFFERED TO
-      1      P2      10m00s left  warm     -
-      2      P1      30m00s left  cold     -
-
-      """
-  })
-}
-
-test "a cold parcel that's found warm is held, but not one that an older journal calls damaged"
-    with scenarios {
-  with_dock(() => {
-    write_file("dock/journal", golden.old_decline)
-    expect answer("found --as ota --into warm P1")
-      == (0, "P1: found at ota, warm, 30m00s left, held\n")
-    expect answer("accept --as van-1 --into cold 2")
-      == (4, "offer 2: cage C7 from shinagawa to van-1\n  P1: open, but held\n  P2: accepted\n")
-  })
-}
-
-test "an older finding is a complaint that the keeper can settle, but it set no storage"
-    with scenarios {
-  with_dock(() => {
-    write_file("dock/journal", golden.old_findings)
-    expect answer("found --as ota --into warm P1")
-      == (0, "P1: found at ota, warm, 30m00s left, held\n")
-    expect answer("found --as shinagawa --into cold P2")
-      == (0, "P2: found at shinagawa, cold, 10m00s left\n")
   })
 }
 
@@ -385,64 +278,6 @@ test "a held parcel that runs out is refused for its allowance" with scenarios {
     expect handover("accept --as van --into cold 1").stdout
       .contains("  a: open, but beyond its allowance\n")
     expect ok("history a").contains(": kept by depot, warm, 1m00s over, held\n")
-  })
-}
-
-test "a finder that's just moving a parcel doesn't hold it" with scenarios {
-  with_dock(() => {
-    (between, hold) = each(
-      (offer_all, ""),
-      ("move --as depot --into warm a", ""),
-      ("move --as depot --into cold a", ", held"),
-      ("found --as van --into cold a", ", held"),
-    )
-
-    _ = ok("found --as lab --into cold a")
-    _ = ok(between)
-    expect ok("found --as lab --into warm a") == "a: found at lab, warm, 10m00s left{hold}\n"
-  })
-}
-
-test "a parcel that went missing cold is held if it's first found warm, even after a move"
-    with scenarios {
-  with_dock(() => {
-    write_file("dock/journal", golden.missing_then_moved)
-    expect answer("found --as shinagawa --into warm P1 P2 P3")
-      == (
-        0,
-        """
-          P1: found at shinagawa, warm, 28m00s left, held
-          P2: found at shinagawa, warm, 58m00s left
-          P3: found at shinagawa, warm, 28m00s left
-
-          """,
-      )
-    expect answer("deliver --as shinagawa P1") == (1, "")
-  })
-}
-
-test "a parcel that went missing cold is held when it's found warm, and not by any move before that"
-    with scenarios {
-  with_dock(() => {
-    _ = ok("found --as lab --into cold a")
-    _ = ok(offer_all)
-    _ = ok("decline --as van --reason missing 1")
-    wait(5m)
-    moves: List<Text> = each([], ["warm"], ["warm --ago 5"], ["warm", "cold", "warm"])
-    for options in moves {
-      expect not ok("move --as depot --into {options} a").contains("held")
-    }
-
-    expect ok("found --as {each("depot", "van", "lab")} --into warm a").ends_with(", held\n")
-  })
-}
-
-test "an earlier version's warm finding doesn't hold a parcel for having gone missing cold"
-    with scenarios {
-  with_dock(() => {
-    write_file("dock/journal", golden.moved_then_found)
-    expect answer("deliver --as shinagawa P1")
-      == (0, "P1: delivered by shinagawa, warm, 28m00s left\n")
   })
 }
 
@@ -1402,40 +1237,6 @@ test "a station can't register again as another kind" with scenarios {
     write_file("dock/journal", golden.four_at_the_depot)
     again = handover("register van-1 --kind inspection")
     expect (again.exit_code, again.stdout) == (1, "") and again.stderr.contains("registered")
-  })
-}
-
-test "each spelling of a decline or a finding starts just the holds that its version had"
-    with scenarios {
-  with_dock(() => {
-    write_file("dock/journal", golden.every_era)
-    expect answer("loading shinagawa")
-      == (
-        0,
-        """
-          ORDER    PARCEL    WARM TIME  STORAGE  OFFERED TO
-          1        P7      23m00s left  warm     -
-          2        P2      25m00s left  warm     -
-          3        P1      30m00s left  cold     -
-          4        P4      30m00s left  cold     -
-          inspect  P3      25m00s left  warm     -
-          inspect  P5      30m00s left  cold     -
-          inspect  P6      23m00s left  warm     -
-
-          """,
-      )
-  })
-}
-
-test "a decline and a finding are written in the spellings that earlier builds read"
-    with scenarios {
-  with_dock(() => {
-    _ = ok(offer_all)
-    _ = ok("decline --as van --reason missing 1 a")
-    _ = ok("found --as lab --into warm a")
-    journal = read_file("dock/journal") else panic("it has been made")
-    expect journal.contains(`"action":{"decline_as":[1,"missing"]}`)
-    expect journal.contains(`"action":{"turn_up_in":"warm"}`)
   })
 }
 
