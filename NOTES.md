@@ -4,7 +4,7 @@
 1. Every parcel has exactly one keeper, and no parcel ever drops out of the record.
 2. I stay responsible for a parcel until the station that I offered it to accepts it, and I never become responsible for one that I didn't accept or take in. No finding, late scan, verdict or write-off changes that.
 3. If I cancel while the receiver accepts, each parcel goes one way or the other, and we both get the same answer.
-4. A parcel's warm time is all the time that it was recorded as out of cold storage, whoever kept it or found it. None is counted twice, and none is lost, even across a restart, so long as the date was right at the last record and has been since. If the times were ahead of the date, that record has to be one that gives its date, as this version's do.
+4. A parcel's warm time is all the time that it was recorded as out of cold storage, whoever kept it. From the moment that it's found, that goes by where the finder says it is. None is counted twice, and none is lost, even across a restart, so long as the date was right at the last record and has been since. If the times were ahead of the date, that record has to be one that gives its date, as this version's do.
 5. Nothing gives back any warm time, and a late scan never leaves a parcel more time than an ordinary move would.
 6. A parcel beyond its allowance goes nowhere but inspection.
 7. A held parcel, such as one that any station has said is warmed or damaged, is never delivered. It goes nowhere but inspection, until an inspection station that keeps it passes it.
@@ -20,7 +20,7 @@ These are the ones that neither SPEC.md nor README.md gives.
 - A name is one word of visible characters. Upper and lower case are different names.
 - A cage's label can be used again, but a parcel's name can't.
 - In a command that makes a change, a parcel that's named twice counts once. `history` prints it each time.
-- An option that's given twice is refused by name, even if both values are the same.
+- An option that's given twice exits with 2 and is named, even if both values are the same.
 - A late scan that an ordinary move's rules refuse is refused in their words. An `--ago` that's too large for 64 bits exits with 2.
 
 ### Offers
@@ -34,7 +34,6 @@ These are the ones that neither SPEC.md nor README.md gives.
 - A second cause doesn't restart a hold.
 - An intake, a move, an acceptance and a finding with `--into` each set the storage, even to what it already was, and even if an earlier version recorded them.
 - An earlier version's declines and findings are complaints like any other. Such a decline can make a parcel missing, and such a finding can be the first since, though it doesn't hold the parcel for that.
-- A discrepancy is a parcel that has an unsettled complaint, that's beyond its allowance or held and not at inspection, or that's still open on an offer which was partly accepted or has waited for `--patience`.
 - A parcel that a late scan puts beyond its allowance is a discrepancy from the scan. One that had already run out keeps its earlier time.
 
 ### `watch`

@@ -4,21 +4,25 @@ import tasks
 import server/scenarios { CommandResult, HostProcess, main_host, run_command }
 import ../main
 
-// A depot, a van and a lab. The depot has a, b and c in cold storage, with ten minutes each.
-pub fn with_dock(scene: fn()) {
+pub fn on_new_machine(scene: fn()) {
   scenarios.run(
     main.main,
     autostart: false,
     settings: ["TZ=JST-9"],
     files: [("/proc/sys/kernel/random/boot_id", "first\n"), ("/etc/machine-id", "ours\n")],
-    () => {
-      _ = ok("register depot --kind depot")
-      _ = ok("register van --kind van")
-      _ = ok("register lab --kind inspection")
-      _ = ok("intake --as depot --allowance 10 --into cold a b c")
-      scene()
-    },
+    () => scene(),
   )
+}
+
+// A depot, a van and a lab. The depot has a, b and c in cold storage, with ten minutes each.
+pub fn with_dock(scene: fn()) {
+  on_new_machine(() => {
+    _ = ok("register depot --kind depot")
+    _ = ok("register van --kind van")
+    _ = ok("register lab --kind inspection")
+    _ = ok("intake --as depot --allowance 10 --into cold a b c")
+    scene()
+  })
 }
 
 pub const offer_all = "offer --as depot --to van --cage c1 a b c"
