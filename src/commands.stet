@@ -126,7 +126,7 @@ fn Answer.got_its_way(self, ledger: Ledger, number: OfferNumber) -> Bool {
   match self {
     :accept(_) => offers.acceptance(ledger, number) is :whole
     :cancel => offers.acceptance(ledger, number) is :nothing
-    :decline(_) => true  // Any that were accepted before, this receiver chose to accept.
+    :decline(_) => true  // A receiver may well take some parcels, and decline the rest.
   }
 }
 
