@@ -7,7 +7,7 @@ fn Parcel.is_held_after(self, station: Station, event: Event) -> Bool {
   event is not :passed | :discarded and (@is_held() or @has_cause_for_hold(station, event))
 }
 
-// Whether this event would start a hold. It's proved to agree with `calls_for_hold`, below.
+// Whether this event would start a hold. `record`'s claim checks that against `calls_for_hold`.
 fn Parcel.has_cause_for_hold(self, station: Station, event: Event) -> Bool {
   if event is :declined(_, _, :before_holds) | :found(_, :before_holds) { return false }
   if event is :declined(_, :damaged, _) | :put_on_hold(_) { return true }
